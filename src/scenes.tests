@@ -1,0 +1,23 @@
+// Helpers for the tests that run the real server on a simulated network, disk and clock. A scene
+// begins on Monday 2027-03-01, just after 09:00 UTC.
+import server/scenarios { TestClient, anonymous, as_user }
+import ./main as server
+
+pub fn with_server(scene: fn()) {
+  scenarios.run(server.main, settings: ["ADMIN_NAME=head", "ADMIN_PASSWORD=head password"], scene)
+}
+
+pub data Person { id: Text, api: TestClient }
+
+fn enter(path: Str, name: Str) -> Person {
+  reply = anonymous().post(path, "name={name}&password={name}+password", :form)
+  Person { id: reply.text_at("id"), api: as_user(name).with_login(reply) }
+}
+
+pub fn sign_up(name: Str) -> Person { enter("/join", name) }
+pub fn log_in(name: Str) -> Person { enter("/login", name) }
+pub fn log_in_as_admin() -> TestClient { log_in("head").api }
+
+pub fn require_minutes(admin: TestClient, technique: Str, minutes: Int) {
+  expect admin.put("/techniques/{technique}", "\{\"required_minutes\":{minutes}}").status() == 200
+}

@@ -1,0 +1,20 @@
+// These tests break each rule in `State.rules` on purpose. The routes never do, so nothing else
+// would notice if a rule were weakened or removed.
+
+// Returns the name or the message of the rule that this edit breaks, or "" if it's allowed.
+fn broken_rule(before: State, user_id: Str, make_edit: fn(edit State)) -> Text {
+  role = if user_id == "head" { access.admin_role } else { 0 }
+  var after = copy before, tx = saved_state.fake_tx(user_id, Moment.epoch(), role)
+  make_edit(edit after)
+  saved_state.run_rules(before, after, edit tx)
+  if tx.broken_rule is some(broken) { "{broken.text()}" } else { "" }
+}
+
+fn add_technique(edit state: State) {
+  state.techniques.put("oil", Technique { required_minutes: 60 })
+}
+
+test "only the admin sets up the school" {
+  expect broken_rule(State {}, "head", add_technique) == ""
+  expect broken_rule(State {}, "ann", add_technique) == "only the admin sets up the school"
+}
