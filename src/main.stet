@@ -11,12 +11,14 @@ import server/members
 import server/saved_state
 import ./access
 import ./accounts
+import ./menu
 import ./state { database }
 import ./techniques
 
 fn add_routes(edit router: http.Router<Text>) {
   accounts.add_routes(edit router)
   techniques.add_routes(edit router)
+  menu.add_routes(edit router)
   router.health("/healthz", () => true)
 }
 

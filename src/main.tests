@@ -2,7 +2,7 @@
 import server/access_test { Customer }
 import server/request_search
 import server/scenarios
-import ./scenes { log_in_as_admin, require_minutes, sign_up, with_server }
+import ./scenes { foot_treatment, log_in_as_admin, require_minutes, sign_up, with_server }
 
 with scenarios
 
@@ -10,8 +10,13 @@ with scenarios
 fn set_up_customer(name: Str) -> Customer {
   admin = log_in_as_admin()
   require_minutes(admin, "foot", 600)
+  expect admin.put("/treatments/feet", foot_treatment).status() == 200
   client = sign_up(name).api
-  Customer { people: [client], staff: [admin], staff_only: ["PUT /techniques/*"] }
+  Customer {
+    people: [client],
+    staff: [admin],
+    staff_only: ["PUT /techniques/*", "PUT DELETE /treatments/*"],
+  }
 }
 
 test "each route keeps clients apart" {

@@ -21,3 +21,7 @@ pub fn log_in_as_admin() -> TestClient { log_in("head").api }
 pub fn require_minutes(admin: TestClient, technique: Str, minutes: Int) {
   expect admin.put("/techniques/{technique}", "\{\"required_minutes\":{minutes}}").status() == 200
 }
+
+// An hour of one technique, with the teacher there for the first and last ten minutes.
+pub const foot_treatment =
+  `{"opening_minutes":10,"closing_minutes":10,"portions":[{"technique":"foot","minutes":60}]}`

@@ -2,6 +2,7 @@
 import server/saved_state { Tx }
 import server/store
 import ./access
+import ./treatment { Treatment }
 
 pub type RequiredMinutes = Int where 0 <= it <= 1_000_000
 
@@ -10,6 +11,7 @@ pub data Technique { required_minutes: RequiredMinutes }
 
 pub type State {
   pub techniques: store.Table<Text, Technique> = store.Table(),  // by name
+  pub treatments: store.Table<Text, Treatment> = store.Table(),  // by name
 }
 
 pub State is store.Tables
@@ -21,9 +23,10 @@ pub State is saved_state.Stored {
 
   fn rules(before: State, after: State, edit tx: Tx) {
     // A new table won't compile until it's listed here.
-    State { techniques } = after
+    State { techniques, treatments } = after
 
     is_same_school = techniques.all_changes(before.techniques, (_, _, _) => false)
+      and treatments.all_changes(before.treatments, (_, _, _) => false)
     tx.guard_rule("only the admin sets up the school", is_same_school or access.is_admin(tx.role))
   }
 }

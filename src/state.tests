@@ -10,11 +10,18 @@ fn broken_rule(before: State, user_id: Str, make_edit: fn(edit State)) -> Text {
   if tx.broken_rule is some(broken) { "{broken.text()}" } else { "" }
 }
 
-fn add_technique(edit state: State) {
-  state.techniques.put("oil", Technique { required_minutes: 60 })
+const feet = Treatment {
+  opening_minutes: 10,
+  closing_minutes: 10,
+  portions: [treatment.Portion { technique: "foot", minutes: 60 }],
+}
+
+fn expect_only_for_admin(make_edit: fn(edit State)) {
+  expect broken_rule(State {}, "head", make_edit) == ""
+  expect broken_rule(State {}, "ann", make_edit) == "only the admin sets up the school"
 }
 
 test "only the admin sets up the school" {
-  expect broken_rule(State {}, "head", add_technique) == ""
-  expect broken_rule(State {}, "ann", add_technique) == "only the admin sets up the school"
+  expect_only_for_admin(state => state.techniques.put("oil", Technique { required_minutes: 60 }))
+  expect_only_for_admin(state => state.treatments.put("feet", feet))
 }

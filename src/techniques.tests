@@ -1,4 +1,4 @@
-import server/scenarios
+import server/scenarios { anonymous }
 import ./scenes { log_in_as_admin, sign_up, with_server }
 
 with scenarios
@@ -8,6 +8,8 @@ test "only the admin sets a requirement" {
     body = `{"required_minutes":600}`
     expect sign_up("ann").api.put("/techniques/foot", body).status() == 403
     expect log_in_as_admin().put("/techniques/foot", body).int_at("required_minutes") == 600
+    expect anonymous().get("/techniques").json_at("techniques")
+      == `[{"name":"foot","required_minutes":600}]`
   })
 }
 

@@ -1,4 +1,5 @@
 // A treatment is what a client books: one portion after another, each in a single technique.
+import json { Json }
 import ./name { Name }
 import ./spans { Minute, Span }
 
@@ -16,6 +17,9 @@ pub data Treatment { opening_minutes: Length, closing_minutes: Length, portions:
       <= portions.sum(portion => portion.minutes)
       <= max_minutes,
     "must last at least as long as its opening and its close, and at most 480 minutes"
+
+pub Portion is Json
+pub Treatment is Json
 
 pub fn Treatment.minutes(self) -> Length { @portions.sum(portion => portion.minutes) }
 
