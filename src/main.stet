@@ -11,6 +11,7 @@ import server/members
 import server/saved_state
 import ./access
 import ./accounts
+import ./mats
 import ./menu
 import ./state { database }
 import ./techniques
@@ -19,6 +20,7 @@ fn add_routes(edit router: http.Router<Text>) {
   accounts.add_routes(edit router)
   techniques.add_routes(edit router)
   menu.add_routes(edit router)
+  mats.add_routes(edit router)
   router.health("/healthz", () => true)
 }
 

@@ -2,7 +2,7 @@
 import server/access_test { Customer }
 import server/request_search
 import server/scenarios
-import ./scenes { foot_treatment, log_in_as_admin, require_minutes, sign_up, with_server }
+import ./scenes { add_mat, foot_treatment, log_in_as_admin, require_minutes, sign_up, with_server }
 
 with scenarios
 
@@ -11,11 +11,12 @@ fn set_up_customer(name: Str) -> Customer {
   admin = log_in_as_admin()
   require_minutes(admin, "foot", 600)
   expect admin.put("/treatments/feet", foot_treatment).status() == 200
+  add_mat(admin, "window")
   client = sign_up(name).api
   Customer {
     people: [client],
     staff: [admin],
-    staff_only: ["PUT /techniques/*", "PUT DELETE /treatments/*"],
+    staff_only: ["PUT /techniques/*", "PUT DELETE /treatments/*", "/mats/*"],
   }
 }
 

@@ -25,3 +25,5 @@ pub fn require_minutes(admin: TestClient, technique: Str, minutes: Int) {
 // An hour of one technique, with the teacher there for the first and last ten minutes.
 pub const foot_treatment =
   `{"opening_minutes":10,"closing_minutes":10,"portions":[{"technique":"foot","minutes":60}]}`
+
+pub fn add_mat(admin: TestClient, mat: Str) { expect admin.put("/mats/{mat}", "").status() == 200 }

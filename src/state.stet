@@ -9,9 +9,12 @@ pub type RequiredMinutes = Int where 0 <= it <= 1_000_000
 // Every student has to practice a technique for this long before they graduate.
 pub data Technique { required_minutes: RequiredMinutes }
 
+pub data Mat {}
+
 pub type State {
   pub techniques: store.Table<Text, Technique> = store.Table(),  // by name
   pub treatments: store.Table<Text, Treatment> = store.Table(),  // by name
+  pub mats: store.Table<Text, Mat> = store.Table(),              // by name
 }
 
 pub State is store.Tables
@@ -23,10 +26,11 @@ pub State is saved_state.Stored {
 
   fn rules(before: State, after: State, edit tx: Tx) {
     // A new table won't compile until it's listed here.
-    State { techniques, treatments } = after
+    State { techniques, treatments, mats } = after
 
     is_same_school = techniques.all_changes(before.techniques, (_, _, _) => false)
       and treatments.all_changes(before.treatments, (_, _, _) => false)
+      and mats.all_changes(before.mats, (_, _, _) => false)
     tx.guard_rule("only the admin sets up the school", is_same_school or access.is_admin(tx.role))
   }
 }

@@ -24,4 +24,5 @@ fn expect_only_for_admin(make_edit: fn(edit State)) {
 test "only the admin sets up the school" {
   expect_only_for_admin(state => state.techniques.put("oil", Technique { required_minutes: 60 }))
   expect_only_for_admin(state => state.treatments.put("feet", feet))
+  expect_only_for_admin(state => state.mats.put("door", Mat {}))
 }
