@@ -13,6 +13,7 @@ import ./access
 import ./accounts
 import ./mats
 import ./menu
+import ./people
 import ./state { database }
 import ./techniques
 
@@ -21,6 +22,7 @@ fn add_routes(edit router: http.Router<Text>) {
   techniques.add_routes(edit router)
   menu.add_routes(edit router)
   mats.add_routes(edit router)
+  people.add_routes(edit router)
   router.health("/healthz", () => true)
 }
 

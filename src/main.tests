@@ -2,21 +2,34 @@
 import server/access_test { Customer }
 import server/request_search
 import server/scenarios
-import ./scenes { add_mat, foot_treatment, log_in_as_admin, require_minutes, sign_up, with_server }
+import ./scenes {
+  add_mat, add_student, add_teacher, foot_treatment, log_in, log_in_as_admin, require_minutes,
+  sign_up, with_server,
+}
 
 with scenarios
 
-// A customer is one client of the school.
+// A customer is one client, with a student and a teacher of their own.
 fn set_up_customer(name: Str) -> Customer {
   admin = log_in_as_admin()
   require_minutes(admin, "foot", 600)
   expect admin.put("/treatments/feet", foot_treatment).status() == 200
   add_mat(admin, "window")
-  client = sign_up(name).api
+  student = add_student(admin, "{name}-student", "2027-04-01")
+  teacher = add_teacher(admin, "{name}-teacher", 2)
+  (client, spare) = (sign_up(name).api, log_in(name).api)
   Customer {
-    people: [client],
+    people: [client, student.api, teacher.api],
     staff: [admin],
-    staff_only: ["PUT /techniques/*", "PUT DELETE /treatments/*", "/mats/*"],
+    staff_only: [
+      "PUT /techniques/*",
+      "PUT DELETE /treatments/*",
+      "/mats/*",
+      "GET /members",
+      "PUT DELETE /students/:id",
+      "PUT DELETE /teachers/:id",
+    ],
+    leavers: [(spare, spare.new_request("POST", "/logout", ""))],
   }
 }
 

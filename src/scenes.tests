@@ -1,5 +1,6 @@
 // Helpers for the tests that run the real server on a simulated network, disk and clock. A scene
 // begins on Monday 2027-03-01, just after 09:00 UTC.
+import json
 import server/scenarios { TestClient, anonymous, as_user }
 import ./main as server
 
@@ -27,3 +28,17 @@ pub const foot_treatment =
   `{"opening_minutes":10,"closing_minutes":10,"portions":[{"technique":"foot","minutes":60}]}`
 
 pub fn add_mat(admin: TestClient, mat: Str) { expect admin.put("/mats/{mat}", "").status() == 200 }
+
+pub fn add_student(admin: TestClient, name: Str, graduation_day: Str) -> Person {
+  student = sign_up(name)
+  body = json.object().put("graduates_at", "{graduation_day}T00:00:00Z").finish()
+  expect admin.put("/students/{student.id}", body).status() == 200
+  student
+}
+
+pub fn add_teacher(admin: TestClient, name: Str, max_students: Int) -> Person {
+  teacher = sign_up(name)
+  body = json.object().put("max_students", max_students).finish()
+  expect admin.put("/teachers/{teacher.id}", body).status() == 200
+  teacher
+}

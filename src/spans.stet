@@ -1,6 +1,21 @@
 // The timetable counts in whole minutes since 1970, in UTC.
+import error
+import time
 
 pub type Minute = Int
+
+pub fn moment(minute: Minute) -> Moment { Moment.from_ms(minute * 60_000) }
+
+// Reads the time that a request gave in `field`, or refuses it with 400.
+pub fn minute_in(field: Str, given: Moment) -> Minute {
+  minute = given.ms() / 60_000
+  is_valid = 0 <= given.ms() <= time.max_millis and moment(minute) == given
+  error.check_field(
+    field,
+    if is_valid { some(minute) } else { none },
+    "must be a whole minute from 1970 to 9999",
+  )
+}
 
 // The minutes from `start` up to `end`, which isn't one of them. So two spans may be back to back.
 pub data Span { start: Minute, end: Minute } where start < end

@@ -2,6 +2,7 @@
 import server/saved_state { Tx }
 import server/store
 import ./access
+import ./spans { Minute }
 import ./treatment { Treatment }
 
 pub type RequiredMinutes = Int where 0 <= it <= 1_000_000
@@ -11,10 +12,19 @@ pub data Technique { required_minutes: RequiredMinutes }
 
 pub data Mat {}
 
+pub data Student { graduates_at: Minute }
+
+// How many students a teacher can supervise at once, including the one they're observing.
+pub type MaxStudents = Int where it >= 1
+
+pub data Teacher { max_students: MaxStudents }
+
 pub type State {
   pub techniques: store.Table<Text, Technique> = store.Table(),  // by name
   pub treatments: store.Table<Text, Treatment> = store.Table(),  // by name
   pub mats: store.Table<Text, Mat> = store.Table(),              // by name
+  pub students: store.Table<Text, Student> = store.Table(),      // by member
+  pub teachers: store.Table<Text, Teacher> = store.Table(),      // by member
 }
 
 pub State is store.Tables
@@ -26,11 +36,13 @@ pub State is saved_state.Stored {
 
   fn rules(before: State, after: State, edit tx: Tx) {
     // A new table won't compile until it's listed here.
-    State { techniques, treatments, mats } = after
+    State { techniques, treatments, mats, students, teachers } = after
 
     is_same_school = techniques.all_changes(before.techniques, (_, _, _) => false)
       and treatments.all_changes(before.treatments, (_, _, _) => false)
       and mats.all_changes(before.mats, (_, _, _) => false)
+      and students.all_changes(before.students, (_, _, _) => false)
+      and teachers.all_changes(before.teachers, (_, _, _) => false)
     tx.guard_rule("only the admin sets up the school", is_same_school or access.is_admin(tx.role))
   }
 }

@@ -25,4 +25,6 @@ test "only the admin sets up the school" {
   expect_only_for_admin(state => state.techniques.put("oil", Technique { required_minutes: 60 }))
   expect_only_for_admin(state => state.treatments.put("feet", feet))
   expect_only_for_admin(state => state.mats.put("door", Mat {}))
+  expect_only_for_admin(state => state.students.put("ann", Student { graduates_at: 9_000 }))
+  expect_only_for_admin(state => state.teachers.put("ann", Teacher { max_students: 2 }))
 }
