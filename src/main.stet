@@ -11,6 +11,7 @@ import server/members
 import server/saved_state
 import ./access
 import ./accounts
+import ./availability
 import ./mats
 import ./menu
 import ./people
@@ -23,6 +24,7 @@ fn add_routes(edit router: http.Router<Text>) {
   menu.add_routes(edit router)
   mats.add_routes(edit router)
   people.add_routes(edit router)
+  availability.add_routes(edit router)
   router.health("/healthz", () => true)
 }
 

@@ -17,6 +17,10 @@ fn set_up_customer(name: Str) -> Customer {
   add_mat(admin, "window")
   student = add_student(admin, "{name}-student", "2027-04-01")
   teacher = add_teacher(admin, "{name}-teacher", 2)
+  for person in [student, teacher] {
+    expect person.set_available("10:00", "18:00").status() == 200
+  }
+
   (client, spare) = (sign_up(name).api, log_in(name).api)
   Customer {
     people: [client, student.api, teacher.api],

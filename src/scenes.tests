@@ -1,7 +1,7 @@
 // Helpers for the tests that run the real server on a simulated network, disk and clock. A scene
 // begins on Monday 2027-03-01, just after 09:00 UTC.
 import json
-import server/scenarios { TestClient, anonymous, as_user }
+import server/scenarios { Reply, TestClient, anonymous, as_user }
 import ./main as server
 
 pub fn with_server(scene: fn()) {
@@ -41,4 +41,17 @@ pub fn add_teacher(admin: TestClient, name: Str, max_students: Int) -> Person {
   body = json.object().put("max_students", max_students).finish()
   expect admin.put("/teachers/{teacher.id}", body).status() == 200
   teacher
+}
+
+// A time such as "10:30" on the scene's second day, as the server writes it.
+pub fn at(clock: Str) -> Text { "2027-03-02T{clock}:00.000Z" }
+
+pub fn periods(times: [(Str, Str)]) -> Text {
+  items =
+    times.map(((start, end)) => json.object().put("start", at(start)).put("end", at(end)).finish())
+  "\{\"periods\":[{items.join(",")}]}"
+}
+
+pub fn Person.set_available(self, start: Str, end: Str) -> Reply {
+  @api.put("/members/{@id}/availability", periods([(start, end)]))
 }

@@ -1,5 +1,6 @@
 // The timetable counts in whole minutes since 1970, in UTC.
 import error
+import json { Json }
 import time
 
 pub type Minute = Int
@@ -25,3 +26,28 @@ pub fn Span.has(self, minute: Minute) -> Bool { @start <= minute < @end }
 pub fn Span.covers(self, other: Span) -> Bool { @start <= other.start and other.end <= @end }
 
 pub fn Span.overlaps(self, other: Span) -> Bool { @start < other.end and other.start < @end }
+
+// Returns the same minutes in order, in as few spans as possible.
+pub fn join(spans: [Span]) -> List<Span> {
+  var joined = List<Span>()
+  for span in spans.sorted_by(each_span => each_span.start) {
+    if joined.last() is some(last) and span.start <= last.end {
+      joined[joined.size - 1] = Span { start: last.start, end: max(last.end, span.end) }
+    } else {
+      joined.push(span)
+    }
+  }
+
+  joined
+}
+
+// A span as it's sent and received.
+pub data Period { start: Moment, end: Moment } where start < end, "must end after it starts"
+pub Period is Json
+
+pub fn Span.period(self) -> Period { Period { start: moment(@start), end: moment(@end) } }
+
+// Refuses a time that isn't a whole minute, with 400.
+pub fn Period.span(self) -> Span {
+  Span { start: minute_in("start", @start), end: minute_in("end", @end) }
+}

@@ -8,3 +8,18 @@ test "overlapping and covering agree with the minutes that two spans have" {
     }
   }
 }
+
+type Start = Int where 0 <= it < 30
+type Length = Int where 1 <= it <= 6
+
+test "joining keeps just the same minutes, and leaves a gap between spans" (
+  drawn: List<(Start, Length)>,
+) {
+  spans = drawn.map(((start, length)) => Span { start, end: start + length })
+  joined = join(spans)
+  for minute in 0..40 {
+    expect joined.any(span => span.has(minute)) == spans.any(span => span.has(minute))
+  }
+
+  for i in 1..joined.size { expect joined[i - 1].end < joined[i].start }
+}

@@ -2,7 +2,7 @@
 import server/saved_state { Tx }
 import server/store
 import ./access
-import ./spans { Minute }
+import ./spans { Minute, Span }
 import ./treatment { Treatment }
 
 pub type RequiredMinutes = Int where 0 <= it <= 1_000_000
@@ -19,30 +19,46 @@ pub type MaxStudents = Int where it >= 1
 
 pub data Teacher { max_students: MaxStudents }
 
+// When a student or a teacher can take sessions.
+pub data Availability { spans: List<Span> }
+
 pub type State {
-  pub techniques: store.Table<Text, Technique> = store.Table(),  // by name
-  pub treatments: store.Table<Text, Treatment> = store.Table(),  // by name
-  pub mats: store.Table<Text, Mat> = store.Table(),              // by name
-  pub students: store.Table<Text, Student> = store.Table(),      // by member
-  pub teachers: store.Table<Text, Teacher> = store.Table(),      // by member
+  pub techniques: store.Table<Text, Technique> = store.Table(),       // by name
+  pub treatments: store.Table<Text, Treatment> = store.Table(),       // by name
+  pub mats: store.Table<Text, Mat> = store.Table(),                   // by name
+  pub students: store.Table<Text, Student> = store.Table(),           // by member
+  pub teachers: store.Table<Text, Teacher> = store.Table(),           // by member
+  pub availability: store.Table<Text, Availability> = store.Table(),  // by member
 }
 
 pub State is store.Tables
 
 pub const database = saved_state.Database<State>.new()
 
+pub fn State.gives_sessions(self, member_id: Str) -> Bool {
+  @students.has(member_id) or @teachers.has(member_id)
+}
+
+pub fn State.available(self, member_id: Str) -> List<Span> {
+  @availability.get(member_id)?.spans else []
+}
+
 pub State is saved_state.Stored {
   keeps_members = true
 
   fn rules(before: State, after: State, edit tx: Tx) {
     // A new table won't compile until it's listed here.
-    State { techniques, treatments, mats, students, teachers } = after
+    State { techniques, treatments, mats, students, teachers, availability } = after
+    is_admin = access.is_admin(tx.role)
 
     is_same_school = techniques.all_changes(before.techniques, (_, _, _) => false)
       and treatments.all_changes(before.treatments, (_, _, _) => false)
       and mats.all_changes(before.mats, (_, _, _) => false)
       and students.all_changes(before.students, (_, _, _) => false)
       and teachers.all_changes(before.teachers, (_, _, _) => false)
-    tx.guard_rule("only the admin sets up the school", is_same_school or access.is_admin(tx.role))
+    tx.guard_rule("only the admin sets up the school", is_same_school or is_admin)
+
+    only_own_times = availability.all_changes(before.availability, (id, _, _) => id == tx.user_id)
+    tx.guard_rule("people set only their own availability", only_own_times or is_admin)
   }
 }

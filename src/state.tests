@@ -28,3 +28,10 @@ test "only the admin sets up the school" {
   expect_only_for_admin(state => state.students.put("ann", Student { graduates_at: 9_000 }))
   expect_only_for_admin(state => state.teachers.put("ann", Teacher { max_students: 2 }))
 }
+
+fn clear_sams_times(edit state: State) { state.availability.put("sam", Availability { spans: [] }) }
+
+test "people set only their own availability" {
+  expect broken_rule(State {}, each("sam", "head"), clear_sams_times) == ""
+  expect broken_rule(State {}, "ann", clear_sams_times) == "people set only their own availability"
+}
