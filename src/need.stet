@@ -1,0 +1,43 @@
+// How much practice a student still needs, and how urgently.
+
+// A student's minutes in one technique.
+pub data Standing { technique: Text, required: Size, signed_off: Size, upcoming: Size }
+
+// Minutes past the requirement don't carry over to another technique.
+pub fn Standing.remaining(self) -> Size {
+  claim result == if @signed_off >= @required { 0 } else { @required - @signed_off }
+
+  max(@required - @signed_off, 0)
+}
+
+pub type Days = Int where it >= 1
+
+pub data Need { minutes: Size, days_left: Days }
+
+// Compares minutes per day exactly, with no rounding.
+pub fn Need.exceeds(self, other: Need) -> Bool {
+  claim result == (@minutes * other.days_left > other.minutes * @days_left)
+
+  i128(@minutes) * other.days_left > i128(other.minutes) * @days_left
+}
+
+const minutes_per_day = 24 * 60
+
+// A student's need for a session in the techniques of these standings. It's none if they've
+// graduated, or if their upcoming sessions would already finish all of those techniques.
+pub fn of(standings: [Standing], minutes_to_graduation: Int) -> Need? {
+  claim (result is not none)
+    == (minutes_to_graduation > 0
+      and any standing in standings { standing.signed_off + standing.upcoming < standing.required })
+  claim if result is some(need) {
+    need.minutes == standings.sum(standing => max(standing.required - standing.signed_off, 0))
+      and (need.days_left - 1) * 1440 < minutes_to_graduation <= need.days_left * 1440
+  }
+
+  if minutes_to_graduation <= 0 { return none }
+  if standings.all(standing => standing.upcoming >= standing.remaining()) { return none }
+  Need {
+    minutes: standings.sum(standing => standing.remaining()),
+    days_left: minutes_to_graduation.ceil_div(minutes_per_day),
+  }
+}
