@@ -1,6 +1,8 @@
 // Small values for the tests that need no server.
 import ./booking { Booking, Slot }
+import ./session { Session }
 import ./spans { Minute, Span }
+import ./treatment { Portion }
 
 // An hour, with the teacher there for the first and last ten minutes.
 pub fn hour_from(start: Minute) -> Slot {
@@ -20,4 +22,8 @@ pub fn hour_with(teacher: Str, start: Minute) -> Booking {
     mat: "mat {start}",
     slot: hour_from(start),
   }
+}
+
+pub fn session_of(booking: Booking) -> Session {
+  Session { booking, treatment: "feet", portions: [Portion { technique: "foot", minutes: 60 }] }
 }

@@ -2,6 +2,8 @@
 import server/saved_state { Tx }
 import server/store
 import ./access
+import ./booking { Booking }
+import ./session { Session, SessionIndexes }
 import ./spans { Minute, Span }
 import ./treatment { Treatment }
 
@@ -29,6 +31,7 @@ pub type State {
   pub students: store.Table<Text, Student> = store.Table(),           // by member
   pub teachers: store.Table<Text, Teacher> = store.Table(),           // by member
   pub availability: store.Table<Text, Availability> = store.Table(),  // by member
+  pub sessions: store.Table<Text, Session, store.InMemory, SessionIndexes> = store.Table(),
 }
 
 pub State is store.Tables
@@ -43,12 +46,27 @@ pub fn State.available(self, member_id: Str) -> List<Span> {
   @availability.get(member_id)?.spans else []
 }
 
+// Has every booking that overlaps the span, and may have some that ended shortly before it.
+pub fn State.booked_near(self, span: Span) -> List<Booking> {
+  near =
+    @sessions.all_by(it => it.timetable).after(span.start - treatment.max_minutes).before(span.end)
+  near.values().map(found => found.booking)
+}
+
+// The sessions in which this person has any part, in order of their starts.
+pub fn State.upcoming_for(self, person: Str, now: Minute) -> List<(Text, Session)> {
+  theirs = @sessions.all_by(it => it.person).under(person)
+  var found = theirs.after((person, now - treatment.max_minutes)).to_list()
+  found.retain(((_, each_session)) => each_session.is_upcoming(now))
+  found
+}
+
 pub State is saved_state.Stored {
   keeps_members = true
 
   fn rules(before: State, after: State, edit tx: Tx) {
     // A new table won't compile until it's listed here.
-    State { techniques, treatments, mats, students, teachers, availability } = after
+    State { techniques, treatments, mats, students, teachers, availability, sessions } = after
     is_admin = access.is_admin(tx.role)
 
     is_same_school = techniques.all_changes(before.techniques, (_, _, _) => false)
@@ -60,5 +78,19 @@ pub State is saved_state.Stored {
 
     only_own_times = availability.all_changes(before.availability, (id, _, _) => id == tx.user_id)
     tx.guard_rule("people set only their own availability", only_own_times or is_admin)
+
+    // A booking clashes with itself, so that's the one that's allowed.
+    no_clash = sessions.all_new_values(
+      before.sessions,
+      row => row.booking,
+      new => {
+        after.booked_near(new.slot.span).count(other => new.clashes_with(other)) == 1
+      },
+    )
+
+    tx.guard_rule("no mat or person is needed twice at once", no_clash)
+
+    is_as_booked = sessions.all_old_rows(before.sessions, _ => false)
+    tx.guard_rule("a session stays as it was booked", is_as_booked)
   }
 }

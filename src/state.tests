@@ -1,5 +1,6 @@
 // These tests break each rule in `State.rules` on purpose. The routes never do, so nothing else
 // would notice if a rule were weakened or removed.
+import ./samples { hour_with, session_of }
 
 // Returns the name or the message of the rule that this edit breaks, or "" if it's allowed.
 fn broken_rule(before: State, user_id: Str, make_edit: fn(edit State)) -> Text {
@@ -34,4 +35,47 @@ fn clear_sams_times(edit state: State) { state.availability.put("sam", Availabil
 test "people set only their own availability" {
   expect broken_rule(State {}, each("sam", "head"), clear_sams_times) == ""
   expect broken_rule(State {}, "ann", clear_sams_times) == "people set only their own availability"
+}
+
+// Has Tia's session "a", for the hour from minute 1000.
+fn with_one_session() -> State {
+  var state = State {}
+  add_session(edit state, "a", 1000)
+  state
+}
+
+fn add_session(edit state: State, id: Str, start: Minute) {
+  state.sessions.put(id, session_of(hour_with("tia", start)))
+}
+
+test "no mat or person is needed twice at once" {
+  before = with_one_session()
+  expect broken_rule(before, "ann", state => add_session(edit state, "b", 1010)) == ""
+  expect broken_rule(
+    before,
+    "ann",
+    state => add_session(edit state, "b", each(945, 1000, 1009, 1059)),
+  ) == "no mat or person is needed twice at once"
+}
+
+test "a session stays as it was booked" {
+  before = with_one_session()
+  expect broken_rule(before, "head", state => add_session(edit state, "a", 2000))
+    == "a session stays as it was booked"
+  expect broken_rule(before, "head", state => state.sessions.remove("a"))
+    == "a session stays as it was booked"
+}
+
+test "the longest session is found until its last minute" {
+  var state = State {}
+  long = Booking {
+    ..hour_with("tia", 0),
+    slot: booking.Slot { span: Span { start: 0, end: 480 }, observations: [] },
+  }
+
+  state.sessions.put("a", session_of(long))
+  expect state.booked_near(Span { start: 479, end: 500 }) == [long]
+  expect state.upcoming_for("tia", 479).size == 1
+  expect state.upcoming_for("tia", 480).is_empty()
+  expect state.upcoming_for("ti", 0).is_empty()
 }
