@@ -15,6 +15,7 @@ import ./availability
 import ./mats
 import ./menu
 import ./people
+import ./sessions
 import ./state { database }
 import ./techniques
 
@@ -25,6 +26,7 @@ fn add_routes(edit router: http.Router<Text>) {
   mats.add_routes(edit router)
   people.add_routes(edit router)
   availability.add_routes(edit router)
+  sessions.add_routes(edit router)
   router.health("/healthz", () => true)
 }
 

@@ -3,33 +3,34 @@ import server/access_test { Customer }
 import server/request_search
 import server/scenarios
 import ./scenes {
-  add_mat, add_student, add_teacher, foot_treatment, log_in, log_in_as_admin, require_minutes,
-  sign_up, with_server,
+  foot_treatment, log_in, log_in_as_admin, open_school, require_minutes, sign_up, with_server,
 }
 
 with scenarios
 
-// A customer is one client, with a student and a teacher of their own.
+fn with_school(scene: fn()) {
+  with_server(() => {
+    _ = open_school()
+    scene()
+  })
+}
+
+// A customer is one client. The admin, the teacher and the students serve all of them.
 fn set_up_customer(name: Str) -> Customer {
-  admin = log_in_as_admin()
+  (admin, tia, sue) = (log_in_as_admin(), log_in("tia"), log_in("sue"))
   require_minutes(admin, "foot", 600)
   expect admin.put("/treatments/feet", foot_treatment).status() == 200
-  add_mat(admin, "window")
-  student = add_student(admin, "{name}-student", "2027-04-01")
-  teacher = add_teacher(admin, "{name}-teacher", 2)
-  for person in [student, teacher] {
-    expect person.set_available("10:00", "18:00").status() == 200
-  }
-
-  (client, spare) = (sign_up(name).api, log_in(name).api)
+  expect sue.set_available("10:00", "18:00").status() == 200
+  (client, spare) = (sign_up(name), log_in(name).api)
+  expect client.book("10:00", "17:00").status() == 201
   Customer {
-    people: [client, student.api, teacher.api],
-    staff: [admin],
+    people: [client.api],
+    staff: [admin, tia.api, sue.api],
     staff_only: [
       "PUT /techniques/*",
       "PUT DELETE /treatments/*",
       "/mats/*",
-      "GET /members",
+      "/members/*",
       "PUT DELETE /students/:id",
       "PUT DELETE /teachers/:id",
     ],
@@ -39,9 +40,9 @@ fn set_up_customer(name: Str) -> Customer {
 
 test "each route keeps clients apart" {
   set_time_limit(5m)
-  access_test.run(with_server, set_up_customer)
+  access_test.run(with_school, set_up_customer)
 }
 
 test "no sequence of requests breaks a rule or gets a 500" (seed: request_search.Seed) {
-  request_search.run(with_server, seed, set_up_customer)
+  request_search.run(with_school, seed, set_up_customer)
 }

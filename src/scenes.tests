@@ -1,7 +1,8 @@
 // Helpers for the tests that run the real server on a simulated network, disk and clock. A scene
 // begins on Monday 2027-03-01, just after 09:00 UTC.
 import json
-import server/scenarios { Reply, TestClient, anonymous, as_user }
+import time
+import server/scenarios { Reply, TestClient, anonymous, as_user, wait }
 import ./main as server
 
 pub fn with_server(scene: fn()) {
@@ -54,4 +55,33 @@ pub fn periods(times: [(Str, Str)]) -> Text {
 
 pub fn Person.set_available(self, start: Str, end: Str) -> Reply {
   @api.put("/members/{@id}/availability", periods([(start, end)]))
+}
+
+// Waits until the middle of that minute.
+pub fn wait_until(clock: Str) {
+  wait((time.parse(at(clock)) else panic("that isn't a time")) + 30s - Clock.now())
+}
+
+pub data School { admin: TestClient, tia: Person, sam: Person, sue: Person }
+
+// Opens a school from 10:00 to 18:00, with two mats and a teacher who can take two students. Sam
+// and Sue each need two hours of "foot", and Sue graduates first.
+pub fn open_school() -> School {
+  admin = log_in_as_admin()
+  require_minutes(admin, "foot", 120)
+  expect admin.put("/treatments/feet", foot_treatment).status() == 200
+  for mat in ["door", "window"] { add_mat(admin, mat) }
+
+  tia = add_teacher(admin, "tia", 2)
+  (sam, sue) = (add_student(admin, "sam", "2027-04-01"), add_student(admin, "sue", "2027-03-11"))
+  for person in [tia, sam, sue] {
+    expect person.set_available("10:00", "18:00").status() == 200
+  }
+
+  School { admin, tia, sam, sue }
+}
+
+pub fn Person.book(self, earliest: Str, latest: Str, treatment: Str = "feet") -> Reply {
+  body = json.object().put("treatment", treatment).put("earliest_start", at(earliest))
+  @api.post("/sessions", body.put("latest_start", at(latest)).finish())
 }

@@ -7,9 +7,11 @@ pub type Minute = Int
 
 pub fn moment(minute: Minute) -> Moment { Moment.from_ms(minute * 60_000) }
 
+pub fn minute_of(given: Moment) -> Minute { given.ms().floor_div(60_000) }
+
 // Reads the time that a request gave in `field`, or refuses it with 400.
 pub fn minute_in(field: Str, given: Moment) -> Minute {
-  minute = given.ms() / 60_000
+  minute = minute_of(given)
   is_valid = 0 <= given.ms() <= time.max_millis and moment(minute) == given
   error.check_field(
     field,

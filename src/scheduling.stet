@@ -1,0 +1,86 @@
+// Books a session: gathers what the planner needs from the stored data, and saves what it chooses.
+import error
+import ./booking { Slot }
+import ./need { Standing }
+import ./planner { Candidate, School, Supervisor }
+import ./session { Session }
+import ./spans { Minute, Span }
+import ./state { State }
+import ./treatment { Treatment }
+
+// The client will take any start in `starts`.
+pub data Wish { client: Text, treatment: Text, starts: Span }
+
+pub fn book(edit state: State, id: Str, wish: Wish, now: Minute) -> Session {
+  offered = state.treatments.get(wish.treatment)
+    else fail error.bad_request("that treatment isn't on offer", code: "unknown_treatment")
+  slots = slots_for(offered, wish.starts)
+  booked =
+    state.booked_near(Span { start: wish.starts.start, end: wish.starts.end + offered.minutes() })
+  chosen = planner.plan(school_for(state, offered, now), booked, wish.client, slots)
+    else fail error.conflict("no session can start at those times", code: "no_opening")
+
+  new = Session {
+    booking: chosen.booking(wish.client),
+    treatment: wish.treatment,
+    portions: offered.portions,
+  }
+
+  state.sessions.insert(id, new)
+  new
+}
+
+fn slots_for(offered: Treatment, starts: Span) -> List<Slot> {
+  List.filled_by(starts.end - starts.start, offset => {
+    start = starts.start + offset
+    Slot { span: offered.span(start), observations: offered.observations(start) }
+  })
+}
+
+fn school_for(state: State, offered: Treatment, now: Minute) -> School {
+  teachers = state.teachers.all().map(row => {
+    Supervisor {
+      id: row.key(),
+      max_students: row.value().max_students,
+      available: state.available(row.key()),
+    }
+  })
+
+  School { students: candidates(state, offered, now), teachers, mats: state.mats.all().keys() }
+}
+
+// Those with less booked come first, so that students with equal needs take turns.
+fn candidates(state: State, offered: Treatment, now: Minute) -> List<Candidate> {
+  techniques = Set.of(offered.portions.map(portion => Text(portion.technique))).keys()
+  var found = List<(Int, Candidate)>()
+  for (id, student) in state.students.all().to_list() {
+    standings = standings_of(state, id, techniques, now)
+    urgency = need.of(standings, student.graduates_at - now) else continue
+    candidate = Candidate {
+      id,
+      need: urgency,
+      graduates_at: student.graduates_at,
+      available: state.available(id),
+    }
+
+    found.push((standings.sum(standing => standing.upcoming), candidate))
+  }
+
+  found.sort_by(((upcoming, _)) => upcoming)
+  found.map(((_, candidate)) => candidate)
+}
+
+fn standings_of(state: State, student: Str, techniques: [Text], now: Minute) -> List<Standing> {
+  theirs = state.upcoming_for(student, now)
+  techniques.map(technique => {
+    required =
+      state.techniques.get(technique)?.required_minutes else panic("techniques are never removed")
+    upcoming = theirs.sum(((_, found)) => if found.booking.student == student {
+      found.minutes_in(technique)
+    } else {
+      0
+    })
+
+    Standing { technique, required, signed_off: 0, upcoming }
+  })
+}

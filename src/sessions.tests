@@ -1,0 +1,83 @@
+import tasks
+import server/scenarios
+import ./scenes { add_student, at, open_school, sign_up, wait_until, with_server }
+
+with scenarios
+
+test "a booking gets a student, a mat and a teacher, and the next start is staggered" {
+  with_server(() => {
+    school = open_school()
+    first = sign_up("ann").book("10:00", "11:00")
+    expect first.status() == 201
+    expect first.text_at("start") == at("10:00") and first.text_at("end") == at("11:00")
+    expect first.text_at("student.id") == school.sue.id and first.text_at("teacher.name") == "tia"
+    expect first.text_at("observations.1.start") == at("10:50")
+
+    second = sign_up("bo").book("10:00", "10:30")
+    expect second.text_at("start") == at("10:10") and second.text_at("student.name") == "sam"
+    expect first.text_at("mat") == "door" and second.text_at("mat") == "window"
+
+    refused = sign_up("cy").book("10:00", "10:30")
+    expect refused.status() == 409 and refused.text_at("error") == "no_opening"
+  })
+}
+
+test "the neediest student keeps getting sessions until those would finish the requirement" {
+  with_server(() => {
+    _ = open_school()
+    ann = sign_up("ann")
+    students = ["10:00", "11:00", "12:00", "13:00"].map(
+      start => ann.book(start, start).text_at("student.name")
+    )
+    expect students == ["sue", "sue", "sam", "sam"]
+    expect ann.book("14:00", "14:00").status() == 409
+  })
+}
+
+test "students with equal needs take turns" {
+  with_server(() => {
+    school = open_school()
+    expect add_student(school.admin, "sid", "2027-03-11").set_available("10:00", "18:00").status()
+      == 200
+    ann = sign_up("ann")
+    students =
+      ["10:00", "11:00", "12:00"].map(start => ann.book(start, start).text_at("student.name"))
+    expect students == ["sue", "sid", "sue"]
+  })
+}
+
+test "a window that's backward, too long or past is refused, and one that has begun is cut" {
+  with_server(() => {
+    _ = open_school()
+    ann = sign_up("ann")
+    expect ann.book("11:00", "10:59").text_at("error") == "bad_window"
+    expect ann.book("10:00", "22:01").text_at("error") == "bad_window"
+
+    wait_until("10:15")
+    expect ann.book("10:00", "10:15").text_at("error") == "in_the_past"
+    expect ann.book("10:00", "22:00").text_at("start") == at("10:16")
+  })
+}
+
+test "without a latest start, a client waits up to half an hour" {
+  with_server(() => {
+    _ = open_school()
+    ann = sign_up("ann").api
+    body = json.object().put("treatment", "feet").put("earliest_start", at("09:30")).finish()
+    expect ann.post("/sessions", body.replace("09:30", "09:29")).status() == 409
+    expect ann.post("/sessions", body.replace("feet", "oil")).text_at("error")
+      == "unknown_treatment"
+    expect ann.post("/sessions", body).text_at("start") == at("10:00")
+  })
+}
+
+test "clients who book at the same moment get different starts" {
+  with_server(() => {
+    _ = open_school()
+    clients = [sign_up("ann"), sign_up("bo"), sign_up("cy")]
+    replies = simulate(only: [], () => tasks.map_index(3, i => clients[i].book("10:00", "10:30")))
+    starts = replies.filter(reply => reply.status() == 201).map(reply => reply.text_at("start"))
+    expect starts.sorted() == [at("10:00"), at("10:10")]
+    expect replies.count(reply => reply.status() == 409) == 1
+  })
+}
