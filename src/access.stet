@@ -2,6 +2,10 @@
 // test of the caller is here.
 import error
 import server/http { SignedIn }
+import server/store
+import ./session { Session }
+import ./spans { Minute }
+import ./state { State }
 
 pub const admin_role = 1
 
@@ -10,4 +14,37 @@ pub fn is_admin(role: Int) -> Bool { role >= admin_role }
 // Someone else's records get 404, as if they didn't exist.
 pub fn check_self_or_admin(caller: SignedIn<Text>, member_id: Str) {
   if caller.id != member_id and not is_admin(caller.role) { fail error.not_found() }
+}
+
+// A session that the caller has no part in gets 404, as if it didn't exist.
+pub fn session_for(state: State, user_id: Str, role: Int, id: Str) -> Session {
+  claim if succeeds {
+    role >= admin_role
+      or user_id == result.booking.client
+      or user_id == result.booking.student
+      or user_id == result.booking.teacher
+  }
+
+  found = error.found(state.sessions.get(id))
+  if not found.booking.involves(user_id) and not is_admin(role) { fail error.not_found() }
+  found
+}
+
+// A page of the sessions that the caller may see, in order of their starts.
+pub fn session_page(
+  state: State,
+  caller: SignedIn<Text>,
+  from: Minute,
+  cursor: Str,
+  limit: Int,
+) -> store.Page<(Text, Session)> {
+  if is_admin(caller.role) {
+    state.sessions
+      .all_by(it => it.timetable)
+      .from(from)
+      .page(cursor, limit, (id, found) => (id, found))
+  } else {
+    theirs = state.sessions.all_by(it => it.person).under(caller.id).from((caller.id, from))
+    theirs.page(cursor, limit, (id, found) => (id, found))
+  }
 }

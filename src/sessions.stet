@@ -3,13 +3,19 @@ import error
 import json { Json }
 import server/http { Request, Response, SignedIn }
 import server/verbs { Verbs }
+import ./access
 import ./name { Name }
+import ./paging { PageSize }
 import ./scheduling { Wish }
-import ./session_view
+import ./session_view { SessionView }
 import ./spans { Minute, Span }
 import ./state { database }
 
-pub fn add_routes(edit router: http.Router<Text>) { router.write("POST /sessions", book) }
+pub fn add_routes(edit router: http.Router<Text>) {
+  router.write("POST /sessions", book)
+  router.read("GET /sessions", list)
+  router.read("GET /sessions/:id", show)
+}
 
 data NewSession is Json { treatment: Name, earliest_start: Moment, latest_start: Moment? }
 
@@ -43,4 +49,26 @@ fn book(caller: SignedIn<Text>, request: Request, new: NewSession) -> Response {
     booked = scheduling.book(edit state, id, wish, now)
     http.json_of(201, session_view.of(tx.members, id, booked))
   })
+}
+
+data Wanted is http.Query { from: Moment?, cursor: Text = "", limit: PageSize = paging.usual_size }
+data SessionPage { sessions: List<SessionView>, next: Text? }
+SessionPage is Json { writes_null = true }
+
+fn list(caller: SignedIn<Text>, request: Request, wanted: Wanted) -> SessionPage {
+  from = if wanted.from is some(given) { spans.minute_in("from", given) } else { 0 }
+  page = database.read(
+    request,
+    state => access.session_page(state, caller, from, wanted.cursor, wanted.limit),
+  )
+  accounts = database.members()
+  SessionPage {
+    sessions: page.items.map(((id, found)) => session_view.of(accounts, id, found)),
+    next: page.next,
+  }
+}
+
+fn show(caller: SignedIn<Text>, id: Str) -> SessionView {
+  found = access.session_for(database.state(), caller.id, caller.role, id)
+  session_view.of(database.members(), id, found)
 }

@@ -1,6 +1,8 @@
 import tasks
-import server/scenarios
-import ./scenes { add_student, at, open_school, sign_up, wait_until, with_server }
+import server/scenarios { Reply }
+import ./scenes {
+  Person, add_student, add_teacher, at, open_school, sign_up, wait_until, with_server,
+}
 
 with scenarios
 
@@ -79,5 +81,62 @@ test "clients who book at the same moment get different starts" {
     starts = replies.filter(reply => reply.status() == 201).map(reply => reply.text_at("start"))
     expect starts.sorted() == [at("10:00"), at("10:10")]
     expect replies.count(reply => reply.status() == 409) == 1
+  })
+}
+
+test "only a session's three people and the admin see it" {
+  with_server(() => {
+    school = open_school()
+    (ann, bo, tom) = (sign_up("ann"), sign_up("bo"), add_teacher(school.admin, "tom", 2))
+    booked = ann.book("10:00", "10:00")
+    path = "/sessions/{booked.text_at("id")}"
+    for api in [ann.api, school.sue.api, school.tia.api, school.admin] {
+      expect api.get(path).body == booked.body
+      expect api.get("/sessions").json_at("sessions") == "[{booked.body}]"
+    }
+
+    for outsider in [bo, school.sam, tom] {
+      expect outsider.api.get(path).status() == 404
+      expect outsider.api.get("/sessions").int_at("sessions.size") == 0
+    }
+  })
+}
+
+test "sessions are listed in order of their starts, a page at a time" {
+  with_server(() => {
+    school = open_school()
+    ann = sign_up("ann")
+    for start in ["14:00", "10:00", "12:00"] { expect ann.book(start, start).status() == 201 }
+
+    for api in [ann.api, school.admin] {
+      path = "/sessions?from={at("12:00")}&limit=1"
+      first = api.get(path)
+      second = api.get("{path}&cursor={first.text_at("next")}")
+      expect first.text_at("sessions.0.start") == at("12:00")
+      expect second.text_at("sessions.0.start") == at("14:00") and second.json_at("next") == "null"
+    }
+  })
+}
+
+fn book_once(client: Person, key: Int) -> Reply {
+  Person { ..client, api: client.api.with_header("idempotency-key", "key-{key}") }.book(
+    "10:00",
+    "17:00",
+  )
+}
+
+test "whatever fails, a confirmed booking is kept and a retry doesn't book twice" {
+  with_server(() => {
+    _ = open_school()
+    ann = sign_up("ann")
+    replies = simulate(() => tasks.map_index(2, key => book_once(ann, key)))
+
+    saved = ann.api.get("/sessions")
+    for reply in replies {
+      if reply.end is :status(201) { expect saved.body.contains(reply.body) }
+    }
+
+    for key in 0..2 { expect book_once(ann, key).status() == 201 }
+    expect ann.api.get("/sessions").int_at("sessions.size") == 2
   })
 }
