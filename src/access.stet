@@ -39,12 +39,14 @@ pub fn session_page(
   limit: Int,
 ) -> store.Page<(Text, Session)> {
   if is_admin(caller.role) {
-    state.sessions
-      .all_by(it => it.timetable)
-      .from(from)
-      .page(cursor, limit, (id, found) => (id, found))
+    state.sessions.all_by(it => it.start).from(from).page(cursor, limit, (id, found) => (id, found))
   } else {
     theirs = state.sessions.all_by(it => it.person).under(caller.id).from((caller.id, from))
     theirs.page(cursor, limit, (id, found) => (id, found))
   }
+}
+
+// Once a session has begun, canceling it would cost the student their minutes.
+pub fn may_cancel(found: Session, user_id: Str, role: Int, now: Minute) -> Bool {
+  is_admin(role) or (found.booking.involves(user_id) and now < found.start())
 }

@@ -3,7 +3,7 @@ import server/access_test { Customer }
 import server/request_search
 import server/scenarios
 import ./scenes {
-  foot_treatment, log_in, log_in_as_admin, open_school, require_minutes, sign_up, with_server,
+  at, foot_treatment, log_in, log_in_as_admin, open_school, require_minutes, sign_up, with_server,
 }
 
 with scenarios
@@ -23,6 +23,7 @@ fn set_up_customer(name: Str) -> Customer {
   expect sue.set_available("10:00", "18:00").status() == 200
   (client, spare) = (sign_up(name), log_in(name).api)
   expect client.book("10:00", "17:00").status() == 201
+  expect client.api.get("/sessions?from={at("10:00")}").status() == 200
   Customer {
     people: [client.api],
     staff: [admin, tia.api, sue.api],

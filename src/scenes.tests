@@ -85,3 +85,7 @@ pub fn Person.book(self, earliest: Str, latest: Str, treatment: Str = "feet") ->
   body = json.object().put("treatment", treatment).put("earliest_start", at(earliest))
   @api.post("/sessions", body.put("latest_start", at(latest)).finish())
 }
+
+pub fn cancel_as(api: TestClient, booked: Reply) -> Reply {
+  api.post("/sessions/{booked.text_at("id")}/cancel", "")
+}

@@ -11,7 +11,18 @@ import ./treatment { Treatment }
 // The client will take any start in `starts`.
 pub data Wish { client: Text, treatment: Text, starts: Span }
 
+// Canceled sessions count toward this, since they're stored too.
+const max_future_bookings = 100
+
+fn check_quota(state: State, client: Str, now: Minute) {
+  future = state.sessions.all_by(it => it.person).under(client).after((client, now)).values()
+  if future.count(found => found.booking.client == client) >= max_future_bookings {
+    fail error.conflict("you have too many bookings ahead", code: "too_many_bookings")
+  }
+}
+
 pub fn book(edit state: State, id: Str, wish: Wish, now: Minute) -> Session {
+  check_quota(state, wish.client, now)
   offered = state.treatments.get(wish.treatment)
     else fail error.bad_request("that treatment isn't on offer", code: "unknown_treatment")
   slots = slots_for(offered, wish.starts)

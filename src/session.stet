@@ -4,27 +4,32 @@ import ./booking { Booking }
 import ./spans { Minute }
 import ./treatment { Portions }
 
+pub type Status = booked | canceled
+
 // `portions` is a copy of the treatment's, as they were when the session was booked.
-pub data Session { booking: Booking, treatment: Text, portions: Portions }
+pub data Session { booking: Booking, treatment: Text, portions: Portions, status: Status = :booked }
 
 pub fn Session.start(self) -> Minute { @booking.slot.span.start }
 
-// A session is upcoming until it has ended.
-pub fn Session.is_upcoming(self, now: Minute) -> Bool { now < @booking.slot.span.end }
+pub fn Session.has_ended(self, now: Minute) -> Bool { now >= @booking.slot.span.end }
+
+pub fn Session.is_upcoming(self, now: Minute) -> Bool { @status is :booked and not @has_ended(now) }
 
 pub fn Session.minutes_in(self, technique: Str) -> Size {
   @portions.sum(portion => if portion.technique == technique { portion.minutes } else { 0 })
 }
 
 pub data SessionIndexes {
-  timetable: store.Index<Minute>,       // by start
+  start: store.Index<Minute>,
+  timetable: store.Index<Minute>,       // by start, unless it was canceled
   person: store.Index<(Text, Minute)>,  // by each of its three people, and then by start
 }
 
 pub SessionIndexes is store.Indexes<Text, Session> {
   fn add_keys(edit self, _id: Text, session: Session) {
     start = session.start()
-    @timetable.add(start)
+    @start.add(start)
+    if session.status is not :canceled { @timetable.add(start) }
     @person.add((session.booking.client, start))
     @person.add((session.booking.student, start))
     @person.add((session.booking.teacher, start))

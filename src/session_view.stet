@@ -9,6 +9,7 @@ data PortionView { technique: Text, minutes: Int, assessed: Bool }
 
 pub type SessionView {
   id: Text,
+  status: Text,
   treatment: Text,
   start: Moment,
   end: Moment,
@@ -27,6 +28,7 @@ pub fn of(accounts: Members, id: Str, shown: Session) -> SessionView {
   booking = shown.booking
   SessionView {
     id,
+    status: shown.status.name,
     treatment: shown.treatment,
     start: spans.moment(booking.slot.span.start),
     end: spans.moment(booking.slot.span.end),

@@ -15,6 +15,7 @@ pub fn add_routes(edit router: http.Router<Text>) {
   router.write("POST /sessions", book)
   router.read("GET /sessions", list)
   router.read("GET /sessions/:id", show)
+  router.write("POST /sessions/:id/cancel", cancel)
 }
 
 data NewSession is Json { treatment: Name, earliest_start: Moment, latest_start: Moment? }
@@ -71,4 +72,21 @@ fn list(caller: SignedIn<Text>, request: Request, wanted: Wanted) -> SessionPage
 fn show(caller: SignedIn<Text>, id: Str) -> SessionView {
   found = access.session_for(database.state(), caller.id, caller.role, id)
   session_view.of(database.members(), id, found)
+}
+
+fn cancel(caller: SignedIn<Text>, request: Request, id: Str) -> Response {
+  database.write(request, caller, (state, tx) => {
+    var found = access.session_for(state, tx.user_id, tx.role, id)
+    if found.status is not :booked {
+      fail error.conflict("the session is {found.status}", code: "not_booked")
+    }
+
+    if not access.may_cancel(found, tx.user_id, tx.role, spans.minute_of(tx.now)) {
+      fail error.forbidden("only the admin can cancel a session that has begun", code: "has_begun")
+    }
+
+    found.status = :canceled
+    state.sessions.put(id, found)
+    http.json_of(200, session_view.of(tx.members, id, found))
+  })
 }

@@ -1,7 +1,7 @@
 import tasks
 import server/scenarios { Reply }
 import ./scenes {
-  Person, add_student, add_teacher, at, open_school, sign_up, wait_until, with_server,
+  Person, add_student, add_teacher, at, cancel_as, open_school, sign_up, wait_until, with_server,
 }
 
 with scenarios
@@ -138,5 +138,51 @@ test "whatever fails, a confirmed booking is kept and a retry doesn't book twice
 
     for key in 0..2 { expect book_once(ann, key).status() == 201 }
     expect ann.api.get("/sessions").int_at("sessions.size") == 2
+  })
+}
+
+test "any of a session's people can cancel it, which frees its place" {
+  with_server(() => {
+    school = open_school()
+    ann = sign_up("ann")
+    for api in [ann.api, school.sue.api, school.tia.api, school.admin] {
+      booked = ann.book("10:00", "10:00")
+      expect booked.text_at("student.name") == "sue"
+      expect cancel_as(school.sam.api, booked).status() == 404
+      expect cancel_as(api, booked).text_at("status") == "canceled"
+      expect cancel_as(api, booked).status() == 409
+    }
+
+    for api in [ann.api, school.admin] { expect api.get("/sessions").int_at("sessions.size") == 4 }
+  })
+}
+
+test "only the admin can cancel a session that has begun" {
+  with_server(() => {
+    school = open_school()
+    ann = sign_up("ann")
+    booked = ann.book("10:00", "10:00")
+    wait_until("10:00")
+    for person in [ann, school.sue, school.tia] {
+      expect cancel_as(person.api, booked).status() == 403
+    }
+
+    expect cancel_as(school.admin, booked).status() == 200
+  })
+}
+
+test "a client has at most 100 bookings ahead, canceled or not" {
+  with_server(() => {
+    _ = open_school()
+    ann = sign_up("ann")
+    for _ in 0..100 {
+      expect cancel_as(ann.api, ann.book("10:00", "10:00")).status() == 200
+    }
+
+    expect ann.book("12:00", "12:00").text_at("error") == "too_many_bookings"
+    expect sign_up("bo").book("14:00", "14:00").status() == 201
+
+    wait_until("10:00")
+    expect ann.book("12:00", "12:00").status() == 201
   })
 }

@@ -90,7 +90,24 @@ pub State is saved_state.Stored {
 
     tx.guard_rule("no mat or person is needed twice at once", no_clash)
 
-    is_as_booked = sessions.all_old_rows(before.sessions, _ => false)
-    tx.guard_rule("a session stays as it was booked", is_as_booked)
+    is_as_booked = sessions.all_changes(before.sessions, (_, old_row, new_row) => {
+      was = old_row else return new_row?.status == :booked
+      new_row is some(now)
+        and now == Session { ..was, status: now.status }
+        and was.status is :booked
+    })
+
+    tx.guard_rule("a session stays as it was booked, and ends only once", is_as_booked)
+
+    may_cancel = sessions.all_changes(before.sessions, (_, _, new_row) => {
+      canceled = new_row else return true
+      canceled.status is not :canceled
+        or access.may_cancel(canceled, tx.user_id, tx.role, spans.minute_of(tx.now))
+    })
+
+    tx.guard_rule(
+      "only its people cancel a session, and only the admin once it has begun",
+      may_cancel,
+    )
   }
 }

@@ -61,9 +61,9 @@ test "no mat or person is needed twice at once" {
 test "a session stays as it was booked" {
   before = with_one_session()
   expect broken_rule(before, "head", state => add_session(edit state, "a", 2000))
-    == "a session stays as it was booked"
+    == "a session stays as it was booked, and ends only once"
   expect broken_rule(before, "head", state => state.sessions.remove("a"))
-    == "a session stays as it was booked"
+    == "a session stays as it was booked, and ends only once"
 }
 
 test "the longest session is found until its last minute" {
@@ -78,4 +78,22 @@ test "the longest session is found until its last minute" {
   expect state.upcoming_for("tia", 479).size == 1
   expect state.upcoming_for("tia", 480).is_empty()
   expect state.upcoming_for("ti", 0).is_empty()
+}
+
+fn set_status(edit state: State, status: session.Status) {
+  expect state.sessions.update("a", found => { found.status = status })
+}
+
+test "a canceled session doesn't come back" {
+  var before = with_one_session()
+  set_status(edit before, :canceled)
+  expect broken_rule(before, "head", state => set_status(edit state, :booked))
+    == "a session stays as it was booked, and ends only once"
+}
+
+test "an outsider can't cancel a session" {
+  before = with_one_session()
+  expect broken_rule(before, each("tia", "head"), state => set_status(edit state, :canceled)) == ""
+  expect broken_rule(before, "ann", state => set_status(edit state, :canceled))
+    == "only its people cancel a session, and only the admin once it has begun"
 }
