@@ -50,3 +50,7 @@ pub fn session_page(
 pub fn may_cancel(found: Session, user_id: Str, role: Int, now: Minute) -> Bool {
   is_admin(role) or (found.booking.involves(user_id) and now < found.start())
 }
+
+pub fn may_sign_off(state: State, found: Session, user_id: Str) -> Bool {
+  user_id == found.booking.teacher and state.teachers.has(user_id)
+}

@@ -16,6 +16,7 @@ import ./mats
 import ./menu
 import ./people
 import ./sessions
+import ./sign_off
 import ./state { database }
 import ./techniques
 
@@ -27,6 +28,7 @@ fn add_routes(edit router: http.Router<Text>) {
   people.add_routes(edit router)
   availability.add_routes(edit router)
   sessions.add_routes(edit router)
+  sign_off.add_routes(edit router)
   router.health("/healthz", () => true)
 }
 

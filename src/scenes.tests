@@ -89,3 +89,10 @@ pub fn Person.book(self, earliest: Str, latest: Str, treatment: Str = "feet") ->
 pub fn cancel_as(api: TestClient, booked: Reply) -> Reply {
   api.post("/sessions/{booked.text_at("id")}/cancel", "")
 }
+
+pub fn sign_off_as(api: TestClient, booked: Reply, minutes: [Int]) -> Reply {
+  api.put(
+    "/sessions/{booked.text_at("id")}/sign-off",
+    json.object().put("minutes", minutes).finish(),
+  )
+}

@@ -92,6 +92,7 @@ fn standings_of(state: State, student: Str, techniques: [Text], now: Minute) -> 
       0
     })
 
-    Standing { technique, required, signed_off: 0, upcoming }
+    signed_off = state.credits.sum_by(it => it.total, (student, technique))
+    Standing { technique, required, signed_off, upcoming }
   })
 }

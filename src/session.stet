@@ -4,7 +4,7 @@ import ./booking { Booking }
 import ./spans { Minute }
 import ./treatment { Portions }
 
-pub type Status = booked | canceled
+pub type Status = booked | canceled | signed_off
 
 // `portions` is a copy of the treatment's, as they were when the session was booked.
 pub data Session { booking: Booking, treatment: Text, portions: Portions, status: Status = :booked }
@@ -33,5 +33,16 @@ pub SessionIndexes is store.Indexes<Text, Session> {
     @person.add((session.booking.client, start))
     @person.add((session.booking.student, start))
     @person.add((session.booking.teacher, start))
+  }
+}
+
+// The minutes that a teacher has signed off for one portion of a session.
+pub data Credit { student: Text, technique: Text, minutes: Size }
+
+pub data CreditIndexes { total: store.Index<(Text, Text)> }  // by student and technique
+
+pub CreditIndexes is store.Indexes<(Text, Int), Credit> {
+  fn add_keys(edit self, _key: (Text, Int), credit: Credit) {
+    @total.add_amount((credit.student, credit.technique), credit.minutes)
   }
 }

@@ -3,9 +3,11 @@ import json { Json }
 import server/members { Members }
 import ./session { Session }
 import ./spans { Period }
+import ./state { State }
+import ./treatment { Portion }
 
 data PersonView { id: Text, name: Text }
-data PortionView { technique: Text, minutes: Int, assessed: Bool }
+data PortionView { technique: Text, minutes: Int, assessed: Bool, signed_off_minutes: Int? }
 
 pub type SessionView {
   id: Text,
@@ -23,8 +25,8 @@ pub type SessionView {
 
 pub SessionView is Json
 
-// `accounts` has to have been read after the session was, so that it has all three people.
-pub fn of(accounts: Members, id: Str, shown: Session) -> SessionView {
+// `accounts` has to have been read after `state` was, so that it has all three people.
+pub fn of(state: State, accounts: Members, id: Str, shown: Session) -> SessionView {
   booking = shown.booking
   SessionView {
     id,
@@ -37,11 +39,13 @@ pub fn of(accounts: Members, id: Str, shown: Session) -> SessionView {
     student: person(accounts, booking.student),
     teacher: person(accounts, booking.teacher),
     observations: spans.join(booking.slot.observations).map(span => span.period()),
-    portions: shown.portions.map(portion => {
+    portions: List.filled_by(shown.portions.size, index => {
+      Portion { technique, minutes, assessed } = shown.portions[index]
       PortionView {
-        technique: portion.technique,
-        minutes: portion.minutes,
-        assessed: portion.assessed,
+        technique,
+        minutes,
+        assessed,
+        signed_off_minutes: state.credits.get((id, index))?.minutes,
       }
     }),
   }

@@ -48,7 +48,7 @@ fn book(caller: SignedIn<Text>, request: Request, new: NewSession) -> Response {
     (id, now) = (tx.new_id(), spans.minute_of(tx.now))
     wish = Wish { client: tx.user_id, treatment: new.treatment, starts: new.starts(now) }
     booked = scheduling.book(edit state, id, wish, now)
-    http.json_of(201, session_view.of(tx.members, id, booked))
+    http.json_of(201, session_view.of(state, tx.members, id, booked))
   })
 }
 
@@ -56,22 +56,21 @@ data Wanted is http.Query { from: Moment?, cursor: Text = "", limit: PageSize = 
 data SessionPage { sessions: List<SessionView>, next: Text? }
 SessionPage is Json { writes_null = true }
 
-fn list(caller: SignedIn<Text>, request: Request, wanted: Wanted) -> SessionPage {
+fn list(caller: SignedIn<Text>, wanted: Wanted) -> SessionPage {
   from = if wanted.from is some(given) { spans.minute_in("from", given) } else { 0 }
-  page = database.read(
-    request,
-    state => access.session_page(state, caller, from, wanted.cursor, wanted.limit),
-  )
+  state = database.state()
+  page = access.session_page(state, caller, from, wanted.cursor, wanted.limit)
   accounts = database.members()
   SessionPage {
-    sessions: page.items.map(((id, found)) => session_view.of(accounts, id, found)),
+    sessions: page.items.map(((id, found)) => session_view.of(state, accounts, id, found)),
     next: page.next,
   }
 }
 
 fn show(caller: SignedIn<Text>, id: Str) -> SessionView {
-  found = access.session_for(database.state(), caller.id, caller.role, id)
-  session_view.of(database.members(), id, found)
+  state = database.state()
+  found = access.session_for(state, caller.id, caller.role, id)
+  session_view.of(state, database.members(), id, found)
 }
 
 fn cancel(caller: SignedIn<Text>, request: Request, id: Str) -> Response {
@@ -87,6 +86,6 @@ fn cancel(caller: SignedIn<Text>, request: Request, id: Str) -> Response {
 
     found.status = :canceled
     state.sessions.put(id, found)
-    http.json_of(200, session_view.of(tx.members, id, found))
+    http.json_of(200, session_view.of(state, tx.members, id, found))
   })
 }

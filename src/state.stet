@@ -3,7 +3,7 @@ import server/saved_state { Tx }
 import server/store
 import ./access
 import ./booking { Booking }
-import ./session { Session, SessionIndexes }
+import ./session { Credit, CreditIndexes, Session, SessionIndexes }
 import ./spans { Minute, Span }
 import ./treatment { Treatment }
 
@@ -32,6 +32,9 @@ pub type State {
   pub teachers: store.Table<Text, Teacher> = store.Table(),           // by member
   pub availability: store.Table<Text, Availability> = store.Table(),  // by member
   pub sessions: store.Table<Text, Session, store.InMemory, SessionIndexes> = store.Table(),
+
+  // By session and portion, so no minute can be in two rows.
+  pub credits: store.Table<(Text, Int), Credit, store.InMemory, CreditIndexes> = store.Table(),
 }
 
 pub State is store.Tables
@@ -66,8 +69,9 @@ pub State is saved_state.Stored {
 
   fn rules(before: State, after: State, edit tx: Tx) {
     // A new table won't compile until it's listed here.
-    State { techniques, treatments, mats, students, teachers, availability, sessions } = after
-    is_admin = access.is_admin(tx.role)
+    State { techniques, treatments, mats, students, teachers, availability, sessions, credits } =
+      after
+    (is_admin, now) = (access.is_admin(tx.role), spans.minute_of(tx.now))
 
     is_same_school = techniques.all_changes(before.techniques, (_, _, _) => false)
       and treatments.all_changes(before.treatments, (_, _, _) => false)
@@ -92,22 +96,36 @@ pub State is saved_state.Stored {
 
     is_as_booked = sessions.all_changes(before.sessions, (_, old_row, new_row) => {
       was = old_row else return new_row?.status == :booked
-      new_row is some(now)
-        and now == Session { ..was, status: now.status }
+      new_row is some(new)
+        and new == Session { ..was, status: new.status }
         and was.status is :booked
     })
 
     tx.guard_rule("a session stays as it was booked, and ends only once", is_as_booked)
 
-    may_cancel = sessions.all_changes(before.sessions, (_, _, new_row) => {
-      canceled = new_row else return true
-      canceled.status is not :canceled
-        or access.may_cancel(canceled, tx.user_id, tx.role, spans.minute_of(tx.now))
+    may_end = sessions.all_changes(before.sessions, (_, _, new_row) => {
+      new = new_row else return true
+      match new.status {
+        :booked => true
+        :canceled => access.may_cancel(new, tx.user_id, tx.role, now)
+        :signed_off => access.may_sign_off(before, new, tx.user_id)
+      }
     })
 
-    tx.guard_rule(
-      "only its people cancel a session, and only the admin once it has begun",
-      may_cancel,
-    )
+    tx.guard_rule("a session is canceled or signed off only by those who may", may_end)
+
+    is_earned = credits.all_changes(before.credits, ((session_id, index), _, new_row) => {
+      credit = new_row else return false
+      signed = sessions.get(session_id) else return false
+      portion = signed.portions.get(index) else return false
+      signed.status is :signed_off
+        and signed.booking.teacher == tx.user_id
+        and signed.booking.slot.span.end <= now
+        and credit.student == signed.booking.student
+        and credit.technique == portion.technique
+        and credit.minutes <= portion.minutes
+    })
+
+    tx.guard_rule("minutes count only as the teacher signs off finished work", is_earned)
   }
 }

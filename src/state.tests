@@ -3,9 +3,9 @@
 import ./samples { hour_with, session_of }
 
 // Returns the name or the message of the rule that this edit breaks, or "" if it's allowed.
-fn broken_rule(before: State, user_id: Str, make_edit: fn(edit State)) -> Text {
+fn broken_rule(before: State, user_id: Str, now: Minute = 0, make_edit: fn(edit State)) -> Text {
   role = if user_id == "head" { access.admin_role } else { 0 }
-  var after = copy before, tx = saved_state.fake_tx(user_id, Moment.epoch(), role)
+  var after = copy before, tx = saved_state.fake_tx(user_id, spans.moment(now), role)
   make_edit(edit after)
   saved_state.run_rules(before, after, edit tx)
   if tx.broken_rule is some(broken) { "{broken.text()}" } else { "" }
@@ -40,6 +40,7 @@ test "people set only their own availability" {
 // Has Tia's session "a", for the hour from minute 1000.
 fn with_one_session() -> State {
   var state = State {}
+  state.teachers.put("tia", Teacher { max_students: 2 })
   add_session(edit state, "a", 1000)
   state
 }
@@ -95,5 +96,34 @@ test "an outsider can't cancel a session" {
   before = with_one_session()
   expect broken_rule(before, each("tia", "head"), state => set_status(edit state, :canceled)) == ""
   expect broken_rule(before, "ann", state => set_status(edit state, :canceled))
-    == "only its people cancel a session, and only the admin once it has begun"
+    == "a session is canceled or signed off only by those who may"
+}
+
+test "only its teacher signs off a session" {
+  before = with_one_session()
+  expect broken_rule(before, "tia", state => set_status(edit state, :signed_off)) == ""
+  expect broken_rule(
+    before,
+    each("student 1000", "head"),
+    state => set_status(edit state, :signed_off),
+  ) == "a session is canceled or signed off only by those who may"
+}
+
+fn allows_credit(before: State, user_id: Str, now: Minute, index: Int, credit: Credit) -> Bool {
+  broken_rule(before, user_id, now, state => state.credits.put(("a", index), credit)) == ""
+}
+
+test "minutes count only as the teacher signs off finished work" {
+  credit = Credit { student: "student 1000", technique: "foot", minutes: 60 }
+  var before = with_one_session()
+  expect not allows_credit(before, "tia", 1060, 0, credit)
+
+  set_status(edit before, :signed_off)
+  expect allows_credit(before, "tia", 1060, 0, credit)
+  expect not allows_credit(before, "head", 1060, 0, credit)
+  expect not allows_credit(before, "tia", 1059, 0, credit)
+  expect not allows_credit(before, "tia", 1060, 1, credit)
+  expect not allows_credit(before, "tia", 1060, 0, Credit { ..credit, student: "sam" })
+  expect not allows_credit(before, "tia", 1060, 0, Credit { ..credit, technique: "oil" })
+  expect not allows_credit(before, "tia", 1060, 0, Credit { ..credit, minutes: 61 })
 }
