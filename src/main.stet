@@ -15,6 +15,7 @@ import ./availability
 import ./mats
 import ./menu
 import ./people
+import ./progress
 import ./sessions
 import ./sign_off
 import ./state { database }
@@ -29,6 +30,7 @@ fn add_routes(edit router: http.Router<Text>) {
   availability.add_routes(edit router)
   sessions.add_routes(edit router)
   sign_off.add_routes(edit router)
+  progress.add_routes(edit router)
   router.health("/healthz", () => true)
 }
 

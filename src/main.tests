@@ -1,9 +1,11 @@
 // Tests of the whole server, which find each route by themselves.
+import time
 import server/access_test { Customer }
 import server/request_search
-import server/scenarios
+import server/scenarios { wait }
 import ./scenes {
-  at, foot_treatment, log_in, log_in_as_admin, open_school, require_minutes, sign_up, with_server,
+  at, foot_treatment, log_in, log_in_as_admin, open_school, require_minutes, sign_off_as, sign_up,
+  wait_until, with_server,
 }
 
 with scenarios
@@ -11,6 +13,7 @@ with scenarios
 fn with_school(scene: fn()) {
   with_server(() => {
     _ = open_school()
+    wait_until("10:00")
     scene()
   })
 }
@@ -22,7 +25,11 @@ fn set_up_customer(name: Str) -> Customer {
   expect admin.put("/treatments/feet", foot_treatment).status() == 200
   expect sue.set_available("10:00", "18:00").status() == 200
   (client, spare) = (sign_up(name), log_in(name).api)
-  expect client.book("10:00", "17:00").status() == 201
+  finished = client.book("10:00", "17:00")
+  wait((time.parse(finished.text_at("end")) else panic("that's a time")) + 1s - Clock.now())
+  expect sign_off_as(tia.api, finished, [60]).status() == 200
+  expect client.book("15:00", "17:00").status() == 201
+  expect sue.api.get("/students/{sue.id}/progress").status() == 200
   expect client.api.get("/sessions?from={at("10:00")}").status() == 200
   Customer {
     people: [client.api],
@@ -32,7 +39,8 @@ fn set_up_customer(name: Str) -> Customer {
       "PUT DELETE /treatments/*",
       "/mats/*",
       "/members/*",
-      "PUT DELETE /students/:id",
+      "/students/*",
+      "PUT /sessions/:id/sign-off",
       "PUT DELETE /teachers/:id",
     ],
     leavers: [(spare, spare.new_request("POST", "/logout", ""))],

@@ -1,7 +1,7 @@
 // Books a session: gathers what the planner needs from the stored data, and saves what it chooses.
 import error
 import ./booking { Slot }
-import ./need { Standing }
+import ./need
 import ./planner { Candidate, School, Supervisor }
 import ./session { Session }
 import ./spans { Minute, Span }
@@ -65,7 +65,7 @@ fn candidates(state: State, offered: Treatment, now: Minute) -> List<Candidate> 
   techniques = Set.of(offered.portions.map(portion => Text(portion.technique))).keys()
   var found = List<(Int, Candidate)>()
   for (id, student) in state.students.all().to_list() {
-    standings = standings_of(state, id, techniques, now)
+    standings = state.standings(id, techniques, now)
     urgency = need.of(standings, student.graduates_at - now) else continue
     candidate = Candidate {
       id,
@@ -79,20 +79,4 @@ fn candidates(state: State, offered: Treatment, now: Minute) -> List<Candidate> 
 
   found.sort_by(((upcoming, _)) => upcoming)
   found.map(((_, candidate)) => candidate)
-}
-
-fn standings_of(state: State, student: Str, techniques: [Text], now: Minute) -> List<Standing> {
-  theirs = state.upcoming_for(student, now)
-  techniques.map(technique => {
-    required =
-      state.techniques.get(technique)?.required_minutes else panic("techniques are never removed")
-    upcoming = theirs.sum(((_, found)) => if found.booking.student == student {
-      found.minutes_in(technique)
-    } else {
-      0
-    })
-
-    signed_off = state.credits.sum_by(it => it.total, (student, technique))
-    Standing { technique, required, signed_off, upcoming }
-  })
 }

@@ -3,6 +3,7 @@ import server/saved_state { Tx }
 import server/store
 import ./access
 import ./booking { Booking }
+import ./need { Standing }
 import ./session { Credit, CreditIndexes, Session, SessionIndexes }
 import ./spans { Minute, Span }
 import ./treatment { Treatment }
@@ -62,6 +63,22 @@ pub fn State.upcoming_for(self, person: Str, now: Minute) -> List<(Text, Session
   var found = theirs.after((person, now - treatment.max_minutes)).to_list()
   found.retain(((_, each_session)) => each_session.is_upcoming(now))
   found
+}
+
+// Leaves out the sessions that the student has booked as a client.
+pub fn State.upcoming_practice(self, student: Str, now: Minute) -> List<(Text, Session)> {
+  @upcoming_for(student, now).filter(((_, found)) => found.booking.student == student)
+}
+
+pub fn State.standings(self, student: Str, techniques: [Text], now: Minute) -> List<Standing> {
+  practice = @upcoming_practice(student, now)
+  techniques.map(technique => Standing {
+    technique,
+    required: @techniques.get(technique)?.required_minutes
+      else panic("techniques are never removed"),
+    signed_off: @credits.sum_by(it => it.total, (student, technique)),
+    upcoming: practice.sum(((_, found)) => found.minutes_in(technique)),
+  })
 }
 
 pub State is saved_state.Stored {
