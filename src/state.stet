@@ -3,6 +3,7 @@ import server/saved_state { Tx }
 import server/store
 import ./access
 import ./booking { Booking }
+import ./commitments
 import ./need { Standing }
 import ./session { Credit, CreditIndexes, Session, SessionIndexes }
 import ./spans { Minute, Span }
@@ -111,6 +112,13 @@ pub State is saved_state.Stored {
 
     tx.guard_rule("no mat or person is needed twice at once", no_clash)
 
+    is_supported = sessions.all_new_values(
+      before.sessions,
+      row => row.booking,
+      new => commitments.is_supported(after, new),
+    )
+    tx.guard_rule("a new session has a mat, a student and a teacher who can take it", is_supported)
+
     is_as_booked = sessions.all_changes(before.sessions, (_, old_row, new_row) => {
       was = old_row else return new_row?.status == :booked
       new_row is some(new)
@@ -144,5 +152,36 @@ pub State is saved_state.Stored {
     })
 
     tx.guard_rule("minutes count only as the teacher signs off finished work", is_earned)
+
+    // A request may break the rest, and gets 409 with the rule's message.
+    tx.guard_rule(
+      "an upcoming session keeps what it was booked with",
+      commitments.are_kept(before, after, now),
+      message: "An upcoming session relies on this. Cancel it first.",
+    )
+
+    has_signed_off = teachers.all_changes(before.teachers, (id, _, teacher) => {
+      teacher is not none or not commitments.has_unsigned_sessions(after, id)
+    })
+
+    tx.guard_rule(
+      "a teacher leaves no session unsigned",
+      has_signed_off,
+      message: "This teacher has sessions to sign off.",
+    )
+
+    has_one_role = students.all_changes(
+      before.students,
+      (id, _, _) => not (students.has(id) and teachers.has(id)),
+    )
+      and teachers.all_changes(
+        before.teachers,
+        (id, _, _) => not (students.has(id) and teachers.has(id)),
+      )
+    tx.guard_rule(
+      "nobody is both a student and a teacher",
+      has_one_role,
+      message: "A member can't be both a student and a teacher.",
+    )
   }
 }

@@ -41,22 +41,40 @@ test "people set only their own availability" {
 fn with_one_session() -> State {
   var state = State {}
   state.teachers.put("tia", Teacher { max_students: 2 })
+  state.availability.put("tia", all_day)
   add_session(edit state, "a", 1000)
   state
 }
 
+const all_day = Availability { spans: [Span { start: 0, end: 3000 }] }
+
+// Adds its student and its mat too.
 fn add_session(edit state: State, id: Str, start: Minute) {
-  state.sessions.put(id, session_of(hour_with("tia", start)))
+  new = hour_with("tia", start)
+  state.students.put(new.student, Student { graduates_at: 3000 })
+  state.availability.put(new.student, all_day)
+  state.mats.put(new.mat, Mat {})
+  state.sessions.put(id, session_of(new))
 }
 
 test "no mat or person is needed twice at once" {
   before = with_one_session()
-  expect broken_rule(before, "ann", state => add_session(edit state, "b", 1010)) == ""
+  expect broken_rule(before, "head", state => add_session(edit state, "b", 1010)) == ""
   expect broken_rule(
     before,
-    "ann",
+    "head",
     state => add_session(edit state, "b", each(945, 1000, 1009, 1059)),
   ) == "no mat or person is needed twice at once"
+}
+
+test "a new session has a mat, a student and a teacher who can take it" {
+  var before = with_one_session()
+  add_session(edit before, "b", 1010)
+  expect broken_rule(before, "head", state => add_session(edit state, "c", 1070)) == ""
+
+  // The first is over Tia's limit, and the second is past her day.
+  expect broken_rule(before, "head", state => add_session(edit state, "c", each(1020, 2941)))
+    == "a new session has a mat, a student and a teacher who can take it"
 }
 
 test "a session stays as it was booked" {

@@ -1,0 +1,68 @@
+// What a session relies on once it's booked, which later changes to the school mustn't take away.
+import ./booking { Booking }
+import ./spans { Minute }
+import ./state { State }
+import ./treatment
+
+// Whether the school has the booking's mat, and its student and teacher can both take it.
+pub fn is_supported(state: State, booked: Booking) -> Bool {
+  span = booked.slot.span
+  student = state.students.get(booked.student) else return false
+  teacher = state.teachers.get(booked.teacher) else return false
+  state.mats.has(booked.mat)
+    and span.end <= student.graduates_at
+    and state.available(booked.student).any(free => free.covers(span))
+    and state.available(booked.teacher).any(free => free.covers(span))
+    and not booking.load_exceeds(
+      teachers_bookings(state, booked),
+      booked.teacher,
+      span,
+      teacher.max_students,
+    )
+}
+
+// Has every booking of the same teacher that overlaps this one.
+fn teachers_bookings(state: State, booked: Booking) -> List<Booking> {
+  (teacher, span) = (booked.teacher, booked.slot.span)
+  state.sessions
+    .all_by(it => it.person)
+    .after((teacher, span.start - treatment.max_minutes))
+    .before((teacher, span.end))
+    .values()
+    .filter_map(found => if found.status is :canceled { none } else { some(found.booking) })
+}
+
+// Whether each upcoming session that this change touches is still supported.
+pub fn are_kept(before: State, after: State, now: Minute) -> Bool {
+  after.students.all_changes(before.students, (id, _, _) => are_kept_for(after, id, now))
+    and after.teachers.all_changes(before.teachers, (id, _, _) => are_kept_for(after, id, now))
+    and after.availability.all_changes(
+      before.availability,
+      (id, _, _) => are_kept_for(after, id, now),
+    )
+    and after.mats.all_changes(
+      before.mats,
+      (name, _, mat) => mat is not none or not is_mat_booked(after, name, now),
+    )
+}
+
+fn are_kept_for(state: State, person: Str, now: Minute) -> Bool {
+  state.upcoming_for(person, now).all(((_, found)) => is_supported(state, found.booking))
+}
+
+fn is_mat_booked(state: State, mat: Str, now: Minute) -> Bool {
+  for row in state.sessions.all_by(it => it.timetable).after(now - treatment.max_minutes) {
+    if row.value().booking.mat == mat and row.value().is_upcoming(now) { return true }
+  }
+
+  false
+}
+
+// Nobody else can sign these off, so their students would lose the minutes if the teacher left.
+pub fn has_unsigned_sessions(state: State, teacher: Str) -> Bool {
+  for row in state.sessions.all_by(it => it.person).under(teacher) {
+    if row.value().booking.teacher == teacher and row.value().status is :booked { return true }
+  }
+
+  false
+}

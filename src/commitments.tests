@@ -1,0 +1,85 @@
+import json
+import server/scenarios { Reply }
+import ./scenes {
+  School, at, cancel_as, open_school, sign_off_as, sign_up, wait_until, with_server,
+}
+
+with scenarios
+
+type Change =
+  | remove_mat
+  | remove_student
+  | graduate_early
+  | student_away
+  | teacher_away
+  | lower_limit
+
+// Each of these undercuts Sue's session at 10:10, which runs beside Sam's.
+fn make(school: School, change: Change) -> Reply {
+  School { admin, sue, tia, .. } = school
+  match change {
+    :remove_mat => admin.delete("/mats/door")
+    :remove_student => admin.delete("/students/{sue.id}")
+    :graduate_early =>
+      admin.put("/students/{sue.id}", json.object().put("graduates_at", at("11:09")).finish())
+    :student_away => sue.set_available("10:11", "18:00")
+    :teacher_away => tia.set_available("10:00", "11:09")
+    :lower_limit => admin.put("/teachers/{tia.id}", `{"max_students":1}`)
+  }
+}
+
+test "a change that would undercut a session is refused until it's canceled or over" {
+  (change, is_canceled) = (each(Change.all), each(true, false))
+  with_server(() => {
+    school = open_school()
+    sues = sign_up("ann").book("10:10", "10:10")
+    expect sign_up("bo").book("10:00", "10:00").status() == 201
+    wait_until("11:09")
+    refused = make(school, change)
+    expect refused.status() == 409 and refused.contains("Cancel")
+
+    if is_canceled {
+      expect cancel_as(school.admin, sues).status() == 200
+    } else {
+      wait_until("11:10")
+    }
+
+    expect make(school, change).status()
+      == if change is :remove_mat | :remove_student { 204 } else { 200 }
+  })
+}
+
+test "a change that leaves room for the sessions goes through" {
+  with_server(() => {
+    school = open_school()
+    expect sign_up("ann").book("10:00", "10:00").status() == 201
+    expect school.admin.delete("/mats/window").status() == 204
+    expect school.admin.put("/teachers/{school.tia.id}", `{"max_students":1}`).status() == 200
+    for person in [school.sue, school.tia] {
+      expect person.set_available("10:00", "11:00").status() == 200
+    }
+  })
+}
+
+test "a teacher leaves only after signing off, and then can't change the minutes" {
+  with_server(() => {
+    school = open_school()
+    booked = sign_up("ann").book("10:00", "10:00")
+    wait_until("12:00")
+    expect school.admin.delete("/teachers/{school.tia.id}").status() == 409
+    expect sign_off_as(school.tia.api, booked, [60]).status() == 200
+    expect school.admin.delete("/teachers/{school.tia.id}").status() == 204
+    expect sign_off_as(school.tia.api, booked, [0]).status() == 403
+  })
+}
+
+test "nobody is both a student and a teacher" {
+  with_server(() => {
+    School { admin, sue, tia, .. } = open_school()
+    expect admin.put("/teachers/{sue.id}", `{"max_students":1}`).status() == 409
+    expect admin.put("/students/{tia.id}", `{"graduates_at":"2027-04-01T00:00:00Z"}`).status()
+      == 409
+    expect admin.delete("/students/{sue.id}").status() == 204
+    expect admin.put("/teachers/{sue.id}", `{"max_students":1}`).status() == 200
+  })
+}
