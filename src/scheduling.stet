@@ -22,6 +22,19 @@ fn check_quota(state: State, client: Str, now: Minute) {
 }
 
 pub fn book(edit state: State, id: Str, wish: Wish, now: Minute) -> Session {
+  claim if succeeds and (old state).has_no_clash() { state.has_no_clash() }
+
+  // The session starts when the client asked, with its teacher there whenever the treatment needs
+  // them.
+  claim if succeeds {
+    wish.starts.has(result.start())
+      and state.treatments.row(wish.treatment) is some(offered)
+      and every minute: Minute {
+        result.booking.slot.observations.any(span => span.has(minute))
+          == offered.needs_teacher(minute - result.start())
+      }
+  }
+
   check_quota(state, wish.client, now)
   offered = state.treatments.get(wish.treatment)
     else fail error.bad_request("that treatment isn't on offer", code: "unknown_treatment")

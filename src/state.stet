@@ -53,6 +53,10 @@ pub fn State.available(self, member_id: Str) -> List<Span> {
 
 // Has every booking that overlaps the span, and may have some that ended shortly before it.
 pub fn State.booked_near(self, span: Span) -> List<Booking> {
+  claim every id: Text {
+    if @booking_at(id) is some(booked) and booked.slot.span.overlaps(span) { result.has(booked) }
+  }
+
   near =
     @sessions.all_by(it => it.timetable).after(span.start - treatment.max_minutes).before(span.end)
   near.values().map(found => found.booking)
@@ -81,6 +85,24 @@ pub fn State.standings(self, student: Str, techniques: [Text], now: Minute) -> L
     upcoming: practice.sum(((_, found)) => found.minutes_in(technique)),
   })
 }
+
+// The session's place in the timetable, unless it was canceled.
+pub spec fn State.booking_at(self, id: Text) -> Booking? {
+  found = try @sessions.row(id)
+  if found.status is :canceled { none } else { found.booking }
+}
+
+pub spec fn State.has_no_clash(self) -> Bool {
+  every a: Text {
+    every b: Text {
+      if a != b and @booking_at(a) is some(first) and @booking_at(b) is some(second) {
+        not first.clashes_with(second)
+      }
+    }
+  }
+}
+
+pub proof fn new_school_has_no_clash() { claim State {}.has_no_clash() }
 
 pub State is saved_state.Stored {
   keeps_members = true
@@ -112,6 +134,11 @@ pub State is saved_state.Stored {
 
     tx.guard_rule("no mat or person is needed twice at once", no_clash)
 
+    // The tests that break a rule on purpose skip this.
+    if not tx.skips_proof {
+      proved require if before.has_no_clash() { after.has_no_clash() }
+    }
+
     is_supported = sessions.all_new_values(
       before.sessions,
       row => row.booking,
@@ -126,7 +153,9 @@ pub State is saved_state.Stored {
         and was.status is :booked
     })
 
-    tx.guard_rule("a session stays as it was booked, and ends only once", is_as_booked)
+    kept_as_booked =
+      tx.keeps_rule("a session stays as it was booked, and ends only once", is_as_booked)
+    proved require kept_as_booked
 
     may_end = sessions.all_changes(before.sessions, (_, _, new_row) => {
       new = new_row else return true
@@ -137,7 +166,9 @@ pub State is saved_state.Stored {
       }
     })
 
-    tx.guard_rule("a session is canceled or signed off only by those who may", may_end)
+    kept_may_end =
+      tx.keeps_rule("a session is canceled or signed off only by those who may", may_end)
+    proved require kept_may_end
 
     is_earned = credits.all_changes(before.credits, ((session_id, index), _, new_row) => {
       credit = new_row else return false
@@ -151,7 +182,9 @@ pub State is saved_state.Stored {
         and credit.minutes <= portion.minutes
     })
 
-    tx.guard_rule("minutes count only as the teacher signs off finished work", is_earned)
+    kept_earned =
+      tx.keeps_rule("minutes count only as the teacher signs off finished work", is_earned)
+    proved require kept_earned
 
     // A request may break the rest, and gets 409 with the rule's message.
     tx.guard_rule(
