@@ -39,9 +39,9 @@ pub fn book(edit state: State, id: Str, wish: Wish, now: Minute) -> Session {
   offered = state.treatments.get(wish.treatment)
     else fail error.bad_request("that treatment isn't on offer", code: "unknown_treatment")
   slots = slots_for(offered, wish.starts)
-  booked =
-    state.booked_near(Span { start: wish.starts.start, end: wish.starts.end + offered.minutes() })
-  chosen = planner.plan(school_for(state, offered, now), booked, wish.client, slots)
+  reach = Span { start: wish.starts.start, end: wish.starts.end + offered.minutes() }
+  school = school_for(state, offered, reach, now)
+  chosen = planner.plan(school, state.booked_near(reach), wish.client, slots)
     else fail error.conflict("no session can start at those times", code: "no_opening")
 
   new = Session {
@@ -61,20 +61,29 @@ fn slots_for(offered: Treatment, starts: Span) -> List<Slot> {
   })
 }
 
-fn school_for(state: State, offered: Treatment, now: Minute) -> School {
+// The planner looks through these for each start, so it's given just the ones that could matter.
+fn available_during(state: State, person: Str, reach: Span) -> List<Span> {
+  state.available(person).filter(free => free.overlaps(reach))
+}
+
+fn school_for(state: State, offered: Treatment, reach: Span, now: Minute) -> School {
   teachers = state.teachers.all().map(row => {
     Supervisor {
       id: row.key(),
       max_students: row.value().max_students,
-      available: state.available(row.key()),
+      available: available_during(state, row.key(), reach),
     }
   })
 
-  School { students: candidates(state, offered, now), teachers, mats: state.mats.all().keys() }
+  School {
+    students: candidates(state, offered, reach, now),
+    teachers,
+    mats: state.mats.all().keys(),
+  }
 }
 
 // Those with less booked come first, so that students with equal needs take turns.
-fn candidates(state: State, offered: Treatment, now: Minute) -> List<Candidate> {
+fn candidates(state: State, offered: Treatment, reach: Span, now: Minute) -> List<Candidate> {
   techniques = Set.of(offered.portions.map(portion => Text(portion.technique))).keys()
   var found = List<(Int, Candidate)>()
   for (id, student) in state.students.all().to_list() {
@@ -84,7 +93,7 @@ fn candidates(state: State, offered: Treatment, now: Minute) -> List<Candidate> 
       id,
       need: urgency,
       graduates_at: student.graduates_at,
-      available: state.available(id),
+      available: available_during(state, id, reach),
     }
 
     found.push((standings.sum(standing => standing.upcoming), candidate))
