@@ -24,16 +24,22 @@ fn check_quota(state: State, client: Str, now: Minute) {
 pub fn book(edit state: State, id: Str, wish: Wish, now: Minute) -> Session {
   claim if succeeds and (old state).has_no_clash() { state.has_no_clash() }
 
-  // The session starts when the client asked, with its teacher there whenever the treatment needs
-  // them.
+  // The session is the treatment and the time that the client asked for, and its teacher is there
+  // whenever the treatment needs them.
   claim if succeeds {
     wish.starts.has(result.start())
       and state.treatments.row(wish.treatment) is some(offered)
+      and result.portions == offered.portions
+      and result.booking.slot.span.end
+        == result.start() + offered.portions.sum(portion => portion.minutes)
       and every minute: Minute {
         result.booking.slot.observations.any(span => span.has(minute))
           == offered.needs_teacher(minute - result.start())
       }
   }
+
+  // What's returned is what was saved.
+  claim if succeeds { state.sessions.row(id) == result }
 
   check_quota(state, wish.client, now)
   offered = state.treatments.get(wish.treatment)

@@ -171,8 +171,8 @@ fn compare(steps: [Step]) -> List<Held> {
         reply = people[Int(client)].book(clock(starts[0]), clock(starts[patience]), offer.name)
         expect reply.status() == if places.is_empty() { 409 } else { 201 }
         if places.is_empty() { continue }
-        place = places.first_where(one => is_shown(reply, one))
-          else panic("{reply.body} isn't in {places}")
+        expect places.any(one => is_shown(reply, one))
+        place = places.first_where(one => is_shown(reply, one)) else panic("one is shown")
         held.push(Held { client, offer, place })
         replies.push(reply)
       }
