@@ -23,3 +23,31 @@
    requirement.
 6. A booking that was confirmed keeps its time, mat, student and teacher unless someone cancels it.
 7. Nobody sees a session but its client, its student, its teacher and the admin.
+
+## Other rules
+- A student is eligible if they're available and free for the whole session, it ends by their
+  graduation, and they still need one of its techniques beyond what they have upcoming.
+- Between equal needs, the earlier start wins, and then the student with fewer upcoming minutes in the
+  treatment's techniques. The teacher is the first free one to have joined, and the mat is the first
+  free one by name.
+- A teacher has to be available for the whole session, and their limit includes the student whom
+  they're observing. Any teacher can supervise any technique.
+- Sessions and observations may be back to back. No time is left for walking or changing a mat.
+- A session may start on any whole minute that's still ahead. `latest_start` is at most 12 hours after
+  `earliest_start`, and 30 minutes after it if it's left out.
+- Any member may book as a client, but is never that session's student or teacher, and can't be in two
+  sessions at once. Nobody is both a student and a teacher.
+- A session's client, student or teacher may cancel it until it starts, and the admin until it's signed
+  off. It stays in their lists as canceled, and nobody is sent a message.
+- A session is upcoming until it ends. After that it counts for nothing until it's signed off.
+- A teacher may sign off fewer minutes than a portion had, or 0 for a client who didn't come. Signing
+  off again replaces the minutes, for as long as they're a teacher.
+- Every student has the same requirements, and a change to one applies to all of them at once. Minutes
+  past a requirement count toward no other. Remaining hours are rounded up to two places.
+- A change to a treatment only affects later bookings.
+- A change to a mat, a graduation, a teacher's limit or someone's availability gets 409 if it would
+  undercut an upcoming session. So does removing its student, or a teacher who has sessions unsigned.
+- Accounts, techniques and sessions are never removed. To retire a technique, require 0 minutes of it.
+- A treatment has at most 20 portions and 8 hours, a person at most 500 periods of availability, and a
+  client at most 100 bookings that haven't started, including canceled ones.
+- A technique's, a treatment's or a mat's name has 1 to 60 lower-case letters, digits or hyphens.
