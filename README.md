@@ -67,7 +67,8 @@ Proved, taking the store's word for what it saves and finds:
   the scheduler. Its teacher is booked for exactly its opening, its close and its assessed portions.
 - Of the students, teachers and mats that the planner is given, it finds a way to hold the session
   whenever there is one, keeps the teacher within their limit, and picks a student with the greatest
-  need per day. Booked minutes don't lower that need. Gathering those inputs is only tested.
+  need per day. Booked minutes don't lower that need. It's only tested that those inputs are gathered
+  correctly, and that the test for a clash rules out nothing workable.
 - Minutes are recorded only by a session's own teacher, after it ends, for its student, toward the
   portion's own technique and for no more than the portion's length. Adding them up is only tested.
 - No route can move a session, change its people or its mat, remove it, or undo its cancellation.

@@ -56,6 +56,10 @@ pub proof fn nothing_is_needed_twice(
 
 // How many sessions the teacher is supervising during this minute.
 pub fn load(booked: [Booking], teacher: Str, minute: Minute) -> Size {
+  claim result == booked.count(
+    one => one.teacher == teacher and one.slot.span.start <= minute < one.slot.span.end
+  )
+
   booked.count(booking => booking.teacher == teacher and booking.slot.span.has(minute))
 }
 

@@ -20,6 +20,7 @@ pub fn Plan.booking(self, client: Str) -> Booking {
 // Whether the school could hold the session this way, beside those that are booked.
 pub spec fn Plan.is_possible(self, school: School, booked: [Booking], client: Str) -> Bool {
   span = @slot.span
+  new = Booking { client, student: @student.id, teacher: @teacher.id, mat: @mat, slot: @slot }
   school.students.has(@student)
     and school.teachers.has(@teacher)
     and school.mats.has(@mat)
@@ -28,7 +29,7 @@ pub spec fn Plan.is_possible(self, school: School, booked: [Booking], client: St
     and span.end <= @student.graduates_at
     and @student.available.any(free => free.covers(span))
     and @teacher.available.any(free => free.covers(span))
-    and booked.all(other => not @booking(client).clashes_with(other))
+    and booked.all(other => not new.clashes_with(other))
     and every minute in span.start..span.end {
       booking.load(booked, @teacher.id, minute) < @teacher.max_students
     }

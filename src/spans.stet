@@ -25,7 +25,11 @@ pub data Span { start: Minute, end: Minute } where start < end
 
 pub fn Span.has(self, minute: Minute) -> Bool { @start <= minute < @end }
 
-pub fn Span.covers(self, other: Span) -> Bool { @start <= other.start and other.end <= @end }
+pub fn Span.covers(self, other: Span) -> Bool {
+  claim result == every minute in other.start..other.end { @start <= minute < @end }
+
+  @start <= other.start and other.end <= @end
+}
 
 pub fn Span.overlaps(self, other: Span) -> Bool { @start < other.end and other.start < @end }
 
