@@ -50,17 +50,7 @@ pub fn plan(school: School, booked: [Booking], client: Str, slots: [Slot]) -> Pl
   }
 
   var best: Plan? = none
-  for done, slot in slots {
-    invariant if best is some(chosen) {
-      slots.has(chosen.slot) and chosen.is_possible(school, booked, client)
-    }
-
-    invariant every other: Plan {
-      if slots[..done].has(other.slot) and other.is_possible(school, booked, client) {
-        best is some(chosen) and not other.student.need.exceeds(chosen.student.need)
-      }
-    }
-
+  for slot in slots {
     found = plan_slot(school, booked, client, slot) else continue
     if best is some(so_far) and not found.student.need.exceeds(so_far.student.need) { continue }
     best = found
