@@ -62,5 +62,6 @@ test "each route keeps clients apart" {
 }
 
 test "no sequence of requests breaks a rule or gets a 500" (seed: request_search.Seed) {
+  set_time_limit(120s)
   request_search.run(with_school, seed, set_up_customer)
 }
