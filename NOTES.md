@@ -27,9 +27,9 @@
 ## Other rules
 - A student is eligible if they're available and free for the whole session, it ends by their
   graduation, and they still need one of its techniques beyond what they have upcoming.
-- Between equal needs, the earlier start wins, and then the student with fewer upcoming minutes in the
-  treatment's techniques. The teacher is the first free one to have joined, and the mat is the first
-  free one by name.
+- Between equal needs, the earlier start wins, then the student with fewer upcoming minutes in the
+  treatment's techniques, and then the one who joined first. The teacher is the first free one to have
+  joined, and the mat is the first free one by name.
 - A teacher has to be available for the whole session, and their limit includes the student whom
   they're observing. Any teacher can supervise any technique.
 - Sessions and observations may be back to back. No time is left for walking or changing a mat.

@@ -3,8 +3,8 @@
 import random
 import server/scenarios { Reply, kill, start }
 import ./scenes {
-  Person, add_mat, add_student, add_teacher, at, cancel_as, log_in_as_admin, require_minutes,
-  sign_off_as, sign_up, wait_until, with_server,
+  Person, add_mat, at, cancel_as, log_in_as_admin, require_minutes, sign_off_as, sign_up,
+  wait_until, with_server,
 }
 
 with scenarios
@@ -22,15 +22,19 @@ const offer_bodies = [
 ]
 
 const requirements: List<(u8, Int)> = [('b', 40), ('f', 150)]
-const mat_names = ["door", "hall", "window", "yard"]
 
-// `limit` is a teacher's, and `days` is a student's days to graduation. Clients have neither.
+// The admin adds them in this order, which mustn't be the one that settles a tie.
+const mat_names = ["window", "door", "yard", "hall"]
+
+// `limit` is a teacher's, and `days` is a student's days to graduation. Clients have neither. They
+// join in this order, which isn't that of their names, and get their roles in the opposite one.
 table Who | limit: Int | days: Int | from: Int | until: Int {
-  tia     | 3          | 0         | 0         | 600
   tom     | 1          | 0         | 30        | 200
+  tia     | 3          | 0         | 0         | 600
+  ty      | 2          | 0         | 10        | 100
+  sol     | 0          | 4         | 20        | 600
   sam     | 0          | 3         | 0         | 600
   sid     | 0          | 4         | 0         | 600
-  sol     | 0          | 4         | 20        | 600
   sue     | 0          | 2         | 45        | 300
   ann     | 0          | 0         | 0         | 0
   bo      | 0          | 0         | 0         | 0
@@ -83,45 +87,46 @@ fn remaining(held: [Held], student: Who, technique: u8, required: Int) -> Int {
   max(left, 0)
 }
 
-// The student's need over twelve days, which all of their days divide, or none if they aren't
-// eligible.
-fn urgency(held: [Held], student: Who, offer: Offer, now: Int) -> Int? {
+// The student's need over twelve days, which all of their days divide, and their upcoming minutes
+// in the same techniques. It's none if they aren't eligible.
+fn urgency(held: [Held], student: Who, offer: Offer, now: Int) -> (Int, Int)? {
   ahead =
     held.filter(one => one.place.student == student and not one.is_canceled and one.end() > now)
-  var total = 0, is_eligible = false
+  var total = 0, total_booked = 0, is_eligible = false
   for (technique, required) in requirements {
     if not offer.minutes.lower_ascii().has(technique) { continue }
     left = remaining(held, student, technique, required)
-    total += left
     booked =
       ahead.sum(one => one.offer.minutes.bytes.count(letter => letter.lower_ascii() == technique))
+    total += left
+    total_booked += booked
     if booked < left { is_eligible = true }
   }
 
-  if is_eligible { total * 12 / student.days } else { none }
+  if is_eligible { (total * 12 / student.days, total_booked) } else { none }
 }
 
-// Every way to hold the session with a neediest student, at the first start that has one.
-fn best_places(held: [Held], client: Who, offer: Offer, starts: [Int], now: Int) -> List<Place> {
-  var found = List<((Int, Int), Place)>()
+// Tries every way to hold the session, and returns the one that NOTES.md ranks first.
+fn best_place(held: [Held], client: Who, offer: Offer, starts: [Int], now: Int) -> Place? {
+  var best: ((Int, Int, Int, Int, Int, Text), Place)? = none
   for first in starts {
     end = first + offer.minutes.size
     near = held.filter(one => one.place.start < end and first < one.end())
     present = Who.all.filter(who => who.from <= first and end <= who.until)
     for student in present.filter(who => who.days > 0) {
-      rank = (urgency(held, student, offer, now) else continue, -first)
-      if found.any(((better, _)) => better > rank) { continue }
+      (need, booked) = urgency(held, student, offer, now) else continue
       for teacher in present.filter(who => who.limit > 0) {
         for mat in mat_names {
+          rank = (-need, first, booked, Int(student), Int(teacher), Text(mat))
+          if best is some((better, _)) and better < rank { continue }
           place = Place { start: first, student, teacher, mat }
-          if has_room(near, Held { client, offer, place }) { found.push((rank, place)) }
+          if has_room(near, Held { client, offer, place }) { best = (rank, place) }
         }
       }
     }
   }
 
-  best = found.map(((rank, _)) => rank).max()
-  found.filter(((rank, _)) => rank == best).map(((_, place)) => place)
+  best.map(((_, place)) => place)
 }
 
 fn clock(minute: Int) -> Text { "{10 + minute / 60}:{(minute % 60).zero_pad(2)}" }
@@ -135,17 +140,24 @@ fn open_modeled_school() -> List<Person> {
   }
 
   for mat in mat_names { add_mat(admin, mat) }
-  Who.all.map(who => {
-    if who.limit + who.days == 0 { return sign_up(who.name) }
-    person = if who.limit > 0 {
-      add_teacher(admin, who.name, who.limit)
+  people = Who.all.map(who => sign_up(who.name))
+  for who in Who.all.reversed() {
+    if who.limit + who.days == 0 { continue }
+    person = people[Int(who)]
+    enrolled = if who.limit > 0 {
+      admin.put("/teachers/{person.id}", "\{\"max_students\":{who.limit}}")
     } else {
-      add_student(admin, who.name, "2027-03-0{2 + who.days}")
+      admin.put(
+        "/students/{person.id}",
+        "\{\"graduates_at\":\"2027-03-0{2 + who.days}T00:00:00Z\"}",
+      )
     }
 
+    expect enrolled.status() == 200
     expect person.set_available(clock(who.from), clock(who.until)).status() == 200
-    person
-  })
+  }
+
+  people
 }
 
 type Small = Int where 0 <= it <= 20
@@ -167,12 +179,11 @@ fn compare(steps: [Step]) -> List<Held> {
     match step {
       :book(client, offer, ahead, patience) => {
         starts = List.filled_by(patience + 1, late => now + 1 + 2 * ahead + late)
-        places = best_places(held, client, offer, starts, now)
+        best = best_place(held, client, offer, starts, now)
         reply = people[Int(client)].book(clock(starts[0]), clock(starts[patience]), offer.name)
-        expect reply.status() == if places.is_empty() { 409 } else { 201 }
-        if places.is_empty() { continue }
-        expect places.any(one => is_shown(reply, one))
-        place = places.first_where(one => is_shown(reply, one)) else panic("one is shown")
+        expect reply.status() == if best is none { 409 } else { 201 }
+        place = best else continue
+        expect_shown(reply, place)
         held.push(Held { client, offer, place })
         replies.push(reply)
       }
@@ -214,11 +225,11 @@ fn compare(steps: [Step]) -> List<Held> {
   held
 }
 
-fn is_shown(reply: Reply, place: Place) -> Bool {
-  reply.text_at("start") == at(clock(place.start))
-    and reply.text_at("student.name") == place.student.name
-    and reply.text_at("teacher.name") == place.teacher.name
-    and reply.text_at("mat") == place.mat
+fn expect_shown(reply: Reply, place: Place) {
+  expect reply.text_at("start") == at(clock(place.start))
+  expect reply.text_at("student.name") == place.student.name
+  expect reply.text_at("teacher.name") == place.teacher.name
+  expect reply.text_at("mat") == place.mat
 }
 
 test "the server agrees with the model" (steps: Steps) {
@@ -232,7 +243,12 @@ test "the server agrees with the model through a busy day" {
   for _ in 0..30 {
     for _ in 0..6 {
       steps.push(
-        :book(Who.all[rng.below(9)], Offer.all[rng.below(2)], rng.below(21), rng.below(21))
+        :book(
+          Who.all[rng.below(Who.all.size)],
+          Offer.all[rng.below(2)],
+          rng.below(21),
+          rng.below(21),
+        )
       )
     }
 
@@ -244,5 +260,16 @@ test "the server agrees with the model through a busy day" {
   with_server(() => {
     held = compare(steps)
     expect held.size >= 20 and held.count(one => one.signed is not none) >= 5
+  })
+}
+
+test "ties go to the student and the teacher who joined first, and to the first mat by name" {
+  with_server(() => {
+    held = compare([:book(:ann, :feet, 20, 0), :book(:bo, :feet, 20, 0), :book(:cy, :feet, 20, 0)])
+    expect held.map(one => one.place) == [
+      Place { start: 41, student: :sam, teacher: :tom, mat: "door" },
+      Place { start: 41, student: :sol, teacher: :tia, mat: "hall" },
+      Place { start: 41, student: :sid, teacher: :ty, mat: "window" },
+    ]
   })
 }
