@@ -1,275 +1,329 @@
-// Compares the whole server with a slow model that's written from SPEC.md and NOTES.md, and calls
-// none of the server's code. The model's times are minutes after 10:00 on the scene's second day.
+// Takes the same steps on the whole server and on the model in model.tests, and compares them.
+import json
 import random
-import server/scenarios { Reply, kill, start }
+import time
+import server/scenarios { Reply, TestClient, kill, start }
+import ./model { Change, Held, Mat, Model, Offer, Place, Recipe, Technique, Who }
 import ./scenes {
-  Person, add_mat, at, cancel_as, log_in_as_admin, require_minutes, sign_off_as, sign_up,
-  wait_until, with_server,
+  Person, at, cancel_as, log_in_as_admin, sign_off_as, sign_up, wait_until, with_server,
 }
 
 with scenarios
 
-// Each treatment is spelled out a minute at a time: its technique's first letter, which is a
-// capital while the teacher has to watch.
-table Offer | minutes: Str                                    | portions: [Int] {
-  feet      | "FFFFFffffffffffffffffffffFFFFF"                | [30]
-  mixed     | "BBBbbbbbbbbbbbbFFFFFFFFFFffffffffffffffffffFF" | [15, 10, 20]
-}
-
-const offer_bodies = [
-  `{"opening_minutes":5,"closing_minutes":5,"portions":[{"technique":"foot","minutes":30}]}`,
-  `{"opening_minutes":3,"closing_minutes":2,"portions":[{"technique":"back","minutes":15},{"technique":"foot","minutes":10,"assessed":true},{"technique":"foot","minutes":20}]}`,
-]
-
-const requirements: List<(u8, Int)> = [('b', 40), ('f', 150)]
-
-// The admin adds them in this order, which mustn't be the one that settles a tie.
-const mat_names = ["window", "door", "yard", "hall"]
-
-// `limit` is a teacher's, and `days` is a student's days to graduation. Clients have neither. They
-// join in this order, which isn't that of their names, and get their roles in the opposite one.
-table Who | limit: Int | days: Int | from: Int | until: Int {
-  tom     | 1          | 0         | 30        | 200
-  tia     | 3          | 0         | 0         | 600
-  ty      | 2          | 0         | 10        | 100
-  sol     | 0          | 4         | 20        | 600
-  sam     | 0          | 3         | 0         | 600
-  sid     | 0          | 4         | 0         | 600
-  sue     | 0          | 2         | 45        | 300
-  ann     | 0          | 0         | 0         | 0
-  bo      | 0          | 0         | 0         | 0
-  cy      | 0          | 0         | 0         | 0
-}
-
-data Place { start: Int, student: Who, teacher: Who, mat: Text }
-
-data Held {
-  client: Who,
-  offer: Offer,
-  place: Place,
-  is_canceled: Bool = false,
-  signed: List<Int>? = none,
-}
-
-fn Held.letter(self, minute: Int) -> u8? {
-  if @is_canceled { none } else { @offer.minutes.get(minute - @place.start) }
-}
-
-fn Held.end(self) -> Int { @place.start + @offer.minutes.size }
-
-// Whether one more session leaves every minute workable.
-fn has_room(held: [Held], new: Held) -> Bool {
-  for minute in new.place.start..new.end() {
-    running = (held + [new]).filter(one => one.letter(minute) is not none)
-    if running.count(one => one.place.mat == new.place.mat) > 1 { return false }
-    for who in Who.all {
-      on_mats =
-        running.count(one => one.client == who) + running.count(one => one.place.student == who)
-      taught = running.filter(one => one.place.teacher == who)
-      if on_mats + min(taught.size, 1) > 1 or taught.size > who.limit { return false }
-      if taught.count(one => one.letter(minute) is some('A'..='Z')) > 1 { return false }
-    }
-  }
-
-  true
-}
-
-fn remaining(held: [Held], student: Who, technique: u8, required: Int) -> Int {
-  var left = required
-  for one in held.filter(each_one => each_one.place.student == student) {
-    var offset = 0
-    for index, minutes in one.signed else [] {
-      if one.offer.minutes[offset].lower_ascii() == technique { left -= minutes }
-      offset += one.offer.portions[index]
-    }
-  }
-
-  max(left, 0)
-}
-
-// The student's need over twelve days, which all of their days divide, and their upcoming minutes
-// in the same techniques. It's none if they aren't eligible.
-fn urgency(held: [Held], student: Who, offer: Offer, now: Int) -> (Int, Int)? {
-  ahead =
-    held.filter(one => one.place.student == student and not one.is_canceled and one.end() > now)
-  var total = 0, total_booked = 0, is_eligible = false
-  for (technique, required) in requirements {
-    if not offer.minutes.lower_ascii().has(technique) { continue }
-    left = remaining(held, student, technique, required)
-    booked =
-      ahead.sum(one => one.offer.minutes.bytes.count(letter => letter.lower_ascii() == technique))
-    total += left
-    total_booked += booked
-    if booked < left { is_eligible = true }
-  }
-
-  if is_eligible { (total * 12 / student.days, total_booked) } else { none }
-}
-
-// Tries every way to hold the session, and returns the one that NOTES.md ranks first.
-fn best_place(held: [Held], client: Who, offer: Offer, starts: [Int], now: Int) -> Place? {
-  var best: ((Int, Int, Int, Int, Int, Text), Place)? = none
-  for first in starts {
-    end = first + offer.minutes.size
-    near = held.filter(one => one.place.start < end and first < one.end())
-    present = Who.all.filter(who => who.from <= first and end <= who.until)
-    for student in present.filter(who => who.days > 0) {
-      (need, booked) = urgency(held, student, offer, now) else continue
-      for teacher in present.filter(who => who.limit > 0) {
-        for mat in mat_names {
-          rank = (-need, first, booked, Int(student), Int(teacher), Text(mat))
-          if best is some((better, _)) and better < rank { continue }
-          place = Place { start: first, student, teacher, mat }
-          if has_room(near, Held { client, offer, place }) { best = (rank, place) }
-        }
-      }
-    }
-  }
-
-  best.map(((_, place)) => place)
-}
+const day = 24 * 60
 
 fn clock(minute: Int) -> Text { "{10 + minute / 60}:{(minute % 60).zero_pad(2)}" }
 
-fn open_modeled_school() -> List<Person> {
-  admin = log_in_as_admin()
-  require_minutes(admin, "back", 40)
-  require_minutes(admin, "foot", 150)
-  for offer in Offer.all {
-    expect admin.put("/treatments/{offer.name}", offer_bodies[Int(offer)]).status() == 200
+fn moment(minute: Int) -> Moment {
+  (time.parse(at("10:00")) else panic("that's a time")) + 1m * minute
+}
+
+table body_of(recipe: Recipe) -> Str {
+  :feet  => `{"opening_minutes":5,"closing_minutes":5,"portions":[{"technique":"foot","minutes":30}]}`
+  :mixed => `{"opening_minutes":3,"closing_minutes":2,"portions":[{"technique":"back","minutes":15},{"technique":"foot","minutes":10,"assessed":true},{"technique":"foot","minutes":20}]}`
+  :spine => `{"opening_minutes":1,"closing_minutes":4,"portions":[{"technique":"back","minutes":20}]}`
+}
+
+// People get their roles in the opposite order to the one they joined in. Students graduate at
+// midnight, so nobody's days left go down until a step moves a graduation.
+const opening: List<Change> = [
+  :require_minutes(:back, 40),
+  :require_minutes(:foot, 150),
+  :offer(:short, :feet),
+  :offer(:long, :mixed),
+  :add_mat(:window),
+  :add_mat(:door),
+  :add_mat(:yard),
+  :add_mat(:hall),
+  :enroll(:sue, 2 * day - 600),
+  :enroll(:sid, 4 * day - 600),
+  :enroll(:sam, 3 * day - 600),
+  :enroll(:sol, 4 * day - 600),
+  :hire(:ty, 2),
+  :hire(:tia, 3),
+  :hire(:tom, 1),
+  :set_available(:tom, [(30, 200)]),
+  :set_available(:tia, [(0, 600)]),
+  :set_available(:ty, [(10, 100)]),
+  :set_available(:sol, [(20, 600)]),
+  :set_available(:sam, [(0, 600)]),
+  :set_available(:sid, [(0, 600)]),
+  :set_available(:sue, [(45, 300)]),
+]
+
+// `booked` has the reply for each of the model's sessions, and `statuses` those to the changes.
+data Run {
+  admin: TestClient,
+  people: List<Person>,
+  model: Model = Model {},
+  booked: List<Reply> = [],
+  statuses: List<Int> = [],
+}
+
+fn Run.person(self, who: Who) -> Person { @people[Int(who)] }
+
+fn Run.send(self, change: Change) -> Reply {
+  match change {
+    :require_minutes(technique, minutes) =>
+      @admin.put("/techniques/{technique}", json.object().put("required_minutes", minutes).finish())
+    :offer(offer, recipe) => @admin.put("/treatments/{offer}", body_of(recipe))
+    :withdraw(offer) => @admin.delete("/treatments/{offer}")
+    :add_mat(mat) => @admin.put("/mats/{mat}", "")
+    :remove_mat(mat) => @admin.delete("/mats/{mat}")
+    :enroll(who, graduation) => {
+      body = json.object().put("graduates_at", moment(graduation)).finish()
+      @admin.put("/students/{@person(who).id}", body)
+    }
+    :remove_student(who) => @admin.delete("/students/{@person(who).id}")
+    :hire(who, limit) =>
+      @admin.put("/teachers/{@person(who).id}", json.object().put("max_students", limit).finish())
+    :remove_teacher(who) => @admin.delete("/teachers/{@person(who).id}")
+    :set_available(who, periods) => {
+      items = periods.map(((from, until)) => {
+        json.object().put("start", moment(from)).put("end", moment(until)).finish()
+      })
+
+      body = "\{\"periods\":[{items.join(",")}]}"
+      @person(who).api.put("/members/{@person(who).id}/availability", body)
+    }
+  }
+}
+
+fn Run.change(edit self, change: Change) {
+  status = @send(change).status()
+  expected = @model.change(change)
+  expect status == expected
+  @statuses.push(status)
+}
+
+fn Run.book(edit self, client: Who, offer: Offer, earliest: Int, patience: Int) {
+  reply = @person(client).book(clock(earliest), clock(earliest + patience), offer.name)
+  recipe = @model.menu.get(offer) else {
+    expect reply.text_at("error") == "unknown_treatment"
+    return
   }
 
-  for mat in mat_names { add_mat(admin, mat) }
-  people = Who.all.map(who => sign_up(who.name))
-  for who in Who.all.reversed() {
-    if who.limit + who.days == 0 { continue }
-    person = people[Int(who)]
-    enrolled = if who.limit > 0 {
-      admin.put("/teachers/{person.id}", "\{\"max_students\":{who.limit}}")
+  best = @model.best_place(client, recipe, List.filled_by(patience + 1, late => earliest + late))
+  expect reply.status() == if best is none { 409 } else { 201 }
+  new = Held { client, recipe, place: best else return }
+  expect_shown(reply, "", new)
+  @model.held.push(new)
+  @booked.push(reply)
+}
+
+fn expect_shown(reply: Reply, path: Str, one: Held) {
+  expect reply.text_at("{path}start") == at(clock(one.place.start))
+  expect reply.text_at("{path}end") == at(clock(one.end()))
+  expect reply.text_at("{path}client.name") == one.client.name
+  expect reply.text_at("{path}student.name") == one.place.student.name
+  expect reply.text_at("{path}teacher.name") == one.place.teacher.name
+  expect reply.text_at("{path}mat") == one.place.mat.name
+  expect reply.text_at("{path}status")
+    == if one.is_canceled {
+      "canceled"
+    } else if one.signed is none {
+      "booked"
     } else {
-      admin.put(
-        "/students/{person.id}",
-        "\{\"graduates_at\":\"2027-03-0{2 + who.days}T00:00:00Z\"}",
-      )
+      "signed_off"
     }
 
-    expect enrolled.status() == 200
-    expect person.set_available(clock(who.from), clock(who.until)).status() == 200
+  for index, minutes in one.signed else [] {
+    expect reply.int_at("{path}portions.{index}.signed_off_minutes") == minutes
   }
+}
 
-  people
+fn Run.cancel(edit self, index: Int) {
+  one = @model.held.get(index) else return
+  status = cancel_as(@person(one.client).api, @booked[index]).status()
+  is_over = one.is_canceled or one.signed is not none
+  expect status == if is_over { 409 } else if one.place.start <= @model.now { 403 } else { 200 }
+  if status == 200 { @model.held[index].is_canceled = true }
+}
+
+// Each portion gets a different share, so that minutes under the wrong one would show.
+fn Run.sign_off(edit self, index: Int, share: Small) {
+  one = @model.held.get(index) else return
+  lengths = one.recipe.portions
+  minutes = List.filled_by(lengths.size, i => lengths[i] * ((share + 7 * i) % 21) / 20)
+  status = sign_off_as(@person(one.place.teacher).api, @booked[index], minutes).status()
+  is_early = one.is_canceled or @model.now < one.end()
+  expect status
+    == if not @model.limits.has(one.place.teacher) { 403 } else if is_early { 409 } else { 200 }
+  if status == 200 { @model.held[index].signed = minutes }
+}
+
+fn expect_listed(reply: Reply, list: Str, held: [Held]) {
+  expect reply.int_at("{list}.size") == held.size
+  for index, one in held.sorted_by(each_one => each_one.place.start) {
+    expect_shown(reply, "{list}.{index}.", one)
+  }
+}
+
+fn Run.expect_same_records(self, who: Who) {
+  (person, held) = (@person(who), @model.held)
+  theirs = held.filter(one => [one.client, one.place.student, one.place.teacher].has(who))
+  expect_listed(person.api.get("/sessions?limit=200"), "sessions", theirs)
+
+  progress = person.api.get("/students/{person.id}/progress")
+  expect progress.status() == if @model.graduations.has(who) { 200 } else { 404 }
+  if progress.status() == 404 { return }
+  ahead = held.filter(one => one.place.student == who and @model.is_upcoming(one))
+  expect_listed(progress, "upcoming_sessions", ahead)
+  for index, technique in Technique.all {
+    path = "requirements.{index}"
+    expect progress.int_at("{path}.remaining_minutes") == @model.remaining(who, technique)
+    expect progress.int_at("{path}.upcoming_minutes") == @model.upcoming(who, technique)
+  }
 }
 
 type Small = Int where 0 <= it <= 20
+type Few = Int where 0 <= it <= 4
 
+// Times count from now, and sessions count back from the latest that was booked.
 type Step =
-  | book(Who, Offer, Small, Small)
-  | cancel(Small)
-  | sign_off(Small, Small)
-  | pass(Small)
+  | book(Who, Offer, ahead: Small, patience: Small)
+  | cancel(back: Small)
+  | sign_off(back: Small, share: Small)
+  | pass(minutes: Small)
   | crash
+  | require_minutes(Technique, Small)
+  | offer(Offer, Recipe?)
+  | set_mat(Mat, is_there: Bool)
+  | graduate(Who, days: Few, ahead: Small)
+  | remove_student(Who)
+  | set_limit(Who, Few)
+  | take_break(Who, ahead: Small, length: Small)
+
+fn Run.take_step(edit self, step: Step) {
+  (now, latest) = (@model.now, @model.held.size - 1)
+  match step {
+    :book(client, offer, ahead, patience) => @book(client, offer, now + 1 + 2 * ahead, patience)
+    :cancel(back) => @cancel(latest - back)
+    :sign_off(back, share) => @sign_off(latest - back, share)
+    :pass(minutes) => if minutes > 0 {
+      @model.now += minutes
+      wait_until(clock(@model.now))
+    }
+    :crash => {
+      kill()
+      start([])
+    }
+    :require_minutes(technique, amount) => @change(:require_minutes(technique, 15 * amount))
+    :offer(offer, some(recipe)) => @change(:offer(offer, recipe))
+    :offer(offer, none) => @change(:withdraw(offer))
+    :set_mat(mat, is_there) => @change(if is_there { :add_mat(mat) } else { :remove_mat(mat) })
+
+    // The student's days left go down within the next 100 minutes.
+    :graduate(who, days, ahead) => @change(:enroll(who, now + days * day + 5 * ahead))
+    :remove_student(who) => @change(:remove_student(who))
+    :set_limit(who, limit) =>
+      @change(if limit == 0 { :remove_teacher(who) } else { :hire(who, limit) })
+
+    // A break of no length leaves two periods that touch.
+    :take_break(who, ahead, length) => {
+      from = now + 1 + 4 * ahead
+      @change(:set_available(who, [(from + length, 700 + from), (0, from)]))
+    }
+  }
+}
+
+fn compare(steps: [Step]) -> Run {
+  var run = Run { admin: log_in_as_admin(), people: Who.all.map(who => sign_up(who.name)) }
+  for change in opening { run.change(change) }
+  expect run.statuses.all(status => status == 200)
+  run.statuses.clear()
+
+  wait_until("10:00")
+  for step in steps { run.take_step(step) }
+  for who in Who.all { run.expect_same_records(who) }
+  expect_listed(run.admin.get("/sessions?limit=200"), "sessions", run.model.held)
+  run
+}
 
 type Steps = List<Step> where it.size <= 30
 
-fn compare(steps: [Step]) -> List<Held> {
-  people = open_modeled_school()
-  wait_until("10:00")
-  var held = List<Held>(), replies = List<Reply>(), now = 0
-  for step in steps {
-    match step {
-      :book(client, offer, ahead, patience) => {
-        starts = List.filled_by(patience + 1, late => now + 1 + 2 * ahead + late)
-        best = best_place(held, client, offer, starts, now)
-        reply = people[Int(client)].book(clock(starts[0]), clock(starts[patience]), offer.name)
-        expect reply.status() == if best is none { 409 } else { 201 }
-        place = best else continue
-        expect_shown(reply, place)
-        held.push(Held { client, offer, place })
-        replies.push(reply)
-      }
-      :cancel(back) => if edit held.get(held.size - 1 - back) is some(one) {
-        status = cancel_as(people[Int(one.client)].api, replies[replies.size - 1 - back]).status()
-        is_over = one.is_canceled or one.signed is not none
-        expect status == if is_over { 409 } else if one.place.start <= now { 403 } else { 200 }
-        if status == 200 { one.is_canceled = true }
-      }
-      :sign_off(back, share) => if edit held.get(held.size - 1 - back) is some(one) {
-        minutes = one.offer.portions.map(length => length * share / 20)
-        status = sign_off_as(
-          people[Int(one.place.teacher)].api,
-          replies[replies.size - 1 - back],
-          minutes,
-        ).status()
-        expect status == if one.is_canceled or now < one.end() { 409 } else { 200 }
-        if status == 200 { one.signed = minutes }
-      }
-      :pass(minutes) => {
-        now += minutes
-        if minutes > 0 { wait_until(clock(now)) }
-      }
-      :crash => {
-        kill()
-        start([])
-      }
-    }
-  }
-
-  for who in Who.all.filter(each_one => each_one.days > 0) {
-    shown = people[Int(who)].api.get("/students/{people[Int(who)].id}/progress")
-    for index, (technique, required) in requirements {
-      expect shown.int_at("requirements.{index}.remaining_minutes")
-        == remaining(held, who, technique, required)
-    }
-  }
-
-  held
-}
-
-fn expect_shown(reply: Reply, place: Place) {
-  expect reply.text_at("start") == at(clock(place.start))
-  expect reply.text_at("student.name") == place.student.name
-  expect reply.text_at("teacher.name") == place.teacher.name
-  expect reply.text_at("mat") == place.mat
-}
-
 test "the server agrees with the model" (steps: Steps) {
   with_server(() => { _ = compare(steps) })
+}
+
+fn pick<T: Copy>(edit rng: random.Rng, choices: [T]) -> T { choices[rng.below(choices.size)] }
+
+fn busy_round(edit rng: random.Rng) -> List<Step> {
+  var steps = List<Step>()
+  for _ in 0..6 {
+    (client, offer) = (pick(edit rng, Who.all), pick(edit rng, Offer.all))
+    steps.push(:book(client, offer, rng.below(21), rng.below(21)))
+  }
+
+  steps.push(:cancel(rng.below(8)))
+  for back in 4..10 { steps.push(:sign_off(back, rng.below(21))) }
+  steps + [:pass(rng.below(21))]
 }
 
 // Generated steps seldom fill the school or finish a requirement.
 test "the server agrees with the model through a busy day" {
   set_time_limit(120s)
   var rng = random.new(each(1..=4)), steps = List<Step>()
-  for _ in 0..30 {
-    for _ in 0..6 {
-      steps.push(
-        :book(
-          Who.all[rng.below(Who.all.size)],
-          Offer.all[rng.below(2)],
-          rng.below(21),
-          rng.below(21),
-        )
-      )
-    }
-
-    steps.push(:cancel(rng.below(8)))
-    for back in 4..10 { steps.push(:sign_off(back, rng.below(21))) }
-    steps.push(:pass(rng.below(21)))
-  }
-
+  for _ in 0..30 { steps += busy_round(edit rng) }
   with_server(() => {
-    held = compare(steps)
+    held = compare(steps).model.held
     expect held.size >= 20 and held.count(one => one.signed is not none) >= 5
   })
 }
 
+// Most of these keep people in their roles, or the school would soon have nobody to book.
+fn some_change(edit rng: random.Rng) -> Step {
+  (student, teacher) = (pick<Who>(edit rng, [:sol, :sam, :sid, :sue]), Who.all[rng.below(3)])
+  (anyone, small, few) = (pick(edit rng, Who.all), rng.below(21), rng.below(5))
+  match rng.below(12) {
+    0 => :require_minutes(pick(edit rng, Technique.all), small)
+    1 => :offer(pick(edit rng, Offer.all), Recipe.all.get(rng.below(4)))
+    2 | 3 => :set_mat(pick(edit rng, Mat.all), rng.below(2) == 0)
+    4 | 5 => :graduate(student, few, small)
+    6 | 7 => :set_limit(teacher, few)
+    8 | 9 => :take_break(anyone, small, rng.below(3) * rng.below(11))
+    10 => :remove_student(anyone)
+    else => if small < 10 { :graduate(anyone, few, small) } else { :set_limit(anyone, few) }
+  }
+}
+
+test "the server agrees with the model through a busy day on which the school keeps changing" {
+  set_time_limit(120s)
+  var rng = random.new(each(1..=8)), steps = List<Step>()
+  for _ in 0..30 {
+    steps += busy_round(edit rng)
+    for _ in 0..4 { steps.push(some_change(edit rng)) }
+  }
+
+  with_server(() => {
+    run = compare(steps)
+    expect run.model.held.size >= 20
+    for status in [200, 204, 404, 409] { expect run.statuses.has(status) }
+  })
+}
+
+fn places(steps: [Step]) -> List<Place> { compare(steps).model.held.map(one => one.place) }
+
 test "ties go to the student and the teacher who joined first, and to the first mat by name" {
   with_server(() => {
-    held = compare([:book(:ann, :feet, 20, 0), :book(:bo, :feet, 20, 0), :book(:cy, :feet, 20, 0)])
-    expect held.map(one => one.place) == [
-      Place { start: 41, student: :sam, teacher: :tom, mat: "door" },
-      Place { start: 41, student: :sol, teacher: :tia, mat: "hall" },
-      Place { start: 41, student: :sid, teacher: :ty, mat: "window" },
-    ]
+    expect places([
+      :book(:ann, :short, 20, 0),
+      :book(:bo, :short, 20, 0),
+      :book(:cy, :short, 20, 0),
+    ])
+      == [
+        Place { start: 41, student: :sam, teacher: :tom, mat: :door },
+        Place { start: 41, student: :sol, teacher: :tia, mat: :hall },
+        Place { start: 41, student: :sid, teacher: :ty, mat: :window },
+      ]
+  })
+}
+
+// Sam has three days left. Sid has three until minute 5, and loses the tie, but then has two.
+test "a student's days left go down in the very minute that a whole number of days remain" {
+  (minutes, neediest) = each((4, Who.sam), (5, Who.sid))
+  with_server(() => {
+    booked = places([:graduate(:sid, 2, 1), :pass(minutes), :book(:ann, :short, 0, 0)])
+    expect booked.map(place => place.student) == [neediest]
   })
 }

@@ -1,0 +1,188 @@
+// A slow model of the school, which is written from SPEC.md and NOTES.md and calls none of the
+// server's code. scheduling.tests compares the server with it. Its times are minutes after 10:00 on
+// the scene's second day.
+
+// Each recipe is spelled out a minute at a time: its technique's first letter, which is a capital
+// while the teacher has to watch.
+pub table Recipe | minutes: Str                                    | portions: [Int] {
+  feet           | "FFFFFffffffffffffffffffffFFFFF"                | [30]
+  mixed          | "BBBbbbbbbbbbbbbFFFFFFFFFFffffffffffffffffffFF" | [15, 10, 20]
+  spine          | "BbbbbbbbbbbbbbbbBBBB"                          | [20]
+}
+
+pub type Technique = back | foot
+
+fn Technique.is_spelled(self, letter: u8) -> Bool { letter.lower_ascii() == @name[0] }
+
+fn Recipe.minutes_in(self, technique: Technique) -> Int {
+  @minutes.bytes.count(letter => technique.is_spelled(letter))
+}
+
+// A name on the menu, under which the admin may put any recipe.
+pub type Offer = short | long
+
+// The admin adds them in this order, which mustn't be the one that settles a tie.
+pub type Mat = window | door | yard | hall
+
+// They join in this order, which isn't that of their names.
+pub type Who = tom | tia | ty | sol | sam | sid | sue | ann | bo | cy
+
+pub type Change =
+  | require_minutes(Technique, minutes: Int)
+  | offer(Offer, Recipe)
+  | withdraw(Offer)
+  | add_mat(Mat)
+  | remove_mat(Mat)
+  | enroll(Who, graduation: Int)
+  | remove_student(Who)
+  | hire(Who, limit: Int)
+  | remove_teacher(Who)
+  | set_available(Who, periods: List<(Int, Int)>)
+
+pub data Place { start: Int, student: Who, teacher: Who, mat: Mat }
+
+pub data Held {
+  client: Who,
+  recipe: Recipe,
+  place: Place,
+  is_canceled: Bool = false,
+  signed: List<Int>? = none,
+}
+
+fn Held.letter(self, minute: Int) -> u8? {
+  if @is_canceled { none } else { @recipe.minutes.get(minute - @place.start) }
+}
+
+pub fn Held.end(self) -> Int { @place.start + @recipe.minutes.size }
+
+pub data Model {
+  now: Int = 0,
+  required: Map<Technique, Int> = Map(),
+  menu: Map<Offer, Recipe> = Map(),
+  mats: Set<Mat> = Set(),
+  graduations: Map<Who, Int> = Map(),
+  limits: Map<Who, Int> = Map(),
+  periods: Map<Who, List<(Int, Int)>> = Map(),
+  held: List<Held> = [],
+}
+
+fn Model.is_present(self, who: Who, minute: Int) -> Bool {
+  @periods.get(who) is some(periods) and periods.any(((from, until)) => from <= minute < until)
+}
+
+// Whether every minute of this session is workable. `near` has it, and all that overlap it.
+fn Model.is_workable(self, session: Held, near: [Held]) -> Bool {
+  Place { start, student, teacher, mat } = session.place
+  graduation = @graduations.get(student) else return false
+  limit = @limits.get(teacher) else return false
+  if not @mats.has(mat) or session.end() > graduation { return false }
+  for minute in start..session.end() {
+    if not @is_present(student, minute) or not @is_present(teacher, minute) { return false }
+    running = near.filter(one => one.letter(minute) is not none)
+    if running.count(one => one.place.mat == mat) > 1 { return false }
+    if running.count(one => one.place.teacher == teacher) > limit { return false }
+    for who in [session.client, student, teacher] {
+      on_mats =
+        running.count(one => one.client == who) + running.count(one => one.place.student == who)
+      taught = running.filter(one => one.place.teacher == who)
+      if on_mats + min(taught.size, 1) > 1 { return false }
+      if taught.count(one => one.letter(minute) is some('A'..='Z')) > 1 { return false }
+    }
+  }
+
+  true
+}
+
+// Returns the status that the server should give.
+pub fn Model.change(edit self, change: Change) -> Int {
+  var next = copy self
+  status = next.apply(change)
+  undercuts = @held.any(one => @is_upcoming(one) and not next.is_workable(one, @held))
+  abandons = @held.any(one => {
+    not one.is_canceled and one.signed is none and not next.limits.has(one.place.teacher)
+  })
+
+  if undercuts or abandons or next.limits.any((who, _) => next.graduations.has(who)) { return 409 }
+  self = next
+  status
+}
+
+fn Model.apply(edit self, change: Change) -> Int {
+  match change {
+    :require_minutes(technique, minutes) => @required[technique] = minutes
+    :offer(offer, recipe) => @menu[offer] = recipe
+    :withdraw(offer) => return removal_status(@menu.swap_remove(offer) is not none)
+    :add_mat(mat) => @mats.add(mat)
+    :remove_mat(mat) => return removal_status(@mats.swap_remove(mat))
+    :enroll(who, graduation) => @graduations[who] = graduation
+    :remove_student(who) => return removal_status(@graduations.swap_remove(who) is not none)
+    :hire(who, limit) => @limits[who] = limit
+    :remove_teacher(who) => return removal_status(@limits.swap_remove(who) is not none)
+    :set_available(who, periods) => {
+      if not @graduations.has(who) and not @limits.has(who) { return 404 }
+      @periods[who] = periods
+    }
+  }
+
+  200
+}
+
+fn removal_status(was_there: Bool) -> Int {
+  if was_there { 204 } else { 404 }
+}
+
+pub fn Model.is_upcoming(self, one: Held) -> Bool { not one.is_canceled and one.end() > @now }
+
+pub fn Model.upcoming(self, student: Who, technique: Technique) -> Int {
+  ahead = @held.filter(one => one.place.student == student and @is_upcoming(one))
+  ahead.sum(one => one.recipe.minutes_in(technique))
+}
+
+pub fn Model.remaining(self, student: Who, technique: Technique) -> Int {
+  var left = @required[technique]
+  for one in @held.filter(each_one => each_one.place.student == student) {
+    var offset = 0
+    for index, minutes in one.signed else [] {
+      if technique.is_spelled(one.recipe.minutes[offset]) { left -= minutes }
+      offset += one.recipe.portions[index]
+    }
+  }
+
+  max(left, 0)
+}
+
+// The student's need over sixty days, which all of their days divide, and their upcoming minutes in
+// the same techniques. It's none if they aren't eligible.
+fn Model.urgency(self, student: Who, recipe: Recipe) -> (Int, Int)? {
+  graduation = try @graduations.get(student)
+  var days = 0
+  while @now + days * 24 * 60 < graduation { days += 1 }
+  practiced = Technique.all.filter(technique => recipe.minutes_in(technique) > 0)
+  has_need = practiced.any(one => @upcoming(student, one) < @remaining(student, one))
+  if days == 0 or not has_need { return none }
+  if 60 % days != 0 { panic("the model counts at most six days") }
+  need = practiced.sum(technique => @remaining(student, technique)) * 60 / days
+  (need, practiced.sum(technique => @upcoming(student, technique)))
+}
+
+// Tries every way to hold the session, and returns the one that NOTES.md ranks first.
+pub fn Model.best_place(self, client: Who, recipe: Recipe, starts: [Int]) -> Place? {
+  var best: ((Int, Int, Int, Int, Int, Text), Place)? = none
+  for student in Who.all {
+    (need, booked) = @urgency(student, recipe) else continue
+    for start in starts {
+      near =
+        @held.filter(one => one.place.start < start + recipe.minutes.size and start < one.end())
+      for teacher, _ in @limits {
+        for mat in @mats {
+          rank = (-need, start, booked, Int(student), Int(teacher), Text(mat.name))
+          if best is some((better, _)) and better < rank { continue }
+          new = Held { client, recipe, place: Place { start, student, teacher, mat } }
+          if @is_workable(new, near + [new]) { best = (rank, new.place) }
+        }
+      }
+    }
+  }
+
+  best.map(((_, place)) => place)
+}
