@@ -1,0 +1,122 @@
+// Each test plays a scene in two worlds that differ only in other people's sessions, and fails if
+// an outsider is sent anything different, in a reply, a cursor or a refusal.
+import server/scenarios { Reply, TestClient, anonymous }
+import server/two_worlds
+import ./scenes {
+  Person, School, add_teacher, at, cancel_as, foot_treatment, open_school, periods, require_minutes,
+  sign_off_as, sign_up, wait_until, with_server,
+}
+
+with scenarios
+
+// Bo, Sam and Tom have sessions of their own at 08:00, 09:00 and 19:00, when Sue and Tia are away.
+// So their lists have pages on both sides of the hidden sessions.
+data Outsiders { bo: Person, sam: Person, tom: Person }
+
+fn add_outsiders(school: School) -> Outsiders {
+  (bo, sam, tom) = (sign_up("bo"), school.sam, add_teacher(school.admin, "tom", 2))
+  require_minutes(school.admin, "foot", 600)
+  times = periods([("08:00", "10:00"), ("19:00", "20:00")])
+  for person in [sam, tom] {
+    expect person.api.put("/members/{person.id}/availability", times).status() == 200
+  }
+
+  for start in ["08:00", "09:00", "19:00"] { expect bo.book(start, start).status() == 201 }
+  Outsiders { bo, sam, tom }
+}
+
+fn Outsiders.clients(self) -> List<TestClient> { [@bo.api, @sam.api, @tom.api, anonymous()] }
+
+// The worlds compare the replies to all of these.
+fn Outsiders.pry(self, school: School, hidden: Reply) {
+  for person in [@bo, @sam, @tom] {
+    var page = person.api.get("/sessions?limit=1")
+    for _ in 0..2 {
+      page = person.api.get("/sessions?limit=1&cursor={page.text_at("next")}")
+    }
+
+    expect page.text_at("sessions.0.start") == at("19:00") and page.json_at("next") == "null"
+    expect person.api.get("/sessions?from={at("10:00")}").int_at("sessions.size") == 1
+
+    expect person.api.get("/sessions/{hidden.text_at("id")}").status() == 404
+    expect cancel_as(person.api, hidden).status() == 404
+    for minutes in [60, 61] {
+      expect sign_off_as(person.api, hidden, [minutes]).status() == 404
+    }
+
+    expect person.api.get("/students/{school.sue.id}/progress").status() == 404
+
+    // The admin would be told whether these two have sessions.
+    expect person.api.delete("/students/{school.sue.id}").status() == 403
+    expect person.api.delete("/teachers/{school.tia.id}").status() == 403
+  }
+}
+
+test "an outsider can't tell that a session was booked, except by asking for its time" {
+  set_time_limit(120s)
+  two_worlds.run(
+    with_server,
+    worlds => {
+      school = open_school()
+      (others, ann) = (add_outsiders(school), sign_up("ann"))
+      hidden = worlds.secretly(ann.api, others.clients(), () => ann.book("10:00", "10:00"))
+      others.pry(school, hidden)
+
+      // Not even the id of a session that's booked next tells.
+      expect others.bo.book("12:00", "12:00").status() == 201
+    },
+    except: ["POST /sessions"],
+  )
+}
+
+test "asking for a time that's taken doesn't tell who took it, or for which treatment" {
+  set_time_limit(120s)
+  two_worlds.run(with_server, worlds => {
+    school = open_school()
+    (others, ann, cy) = (add_outsiders(school), sign_up("ann"), sign_up("cy"))
+    expect school.admin.put("/treatments/soles", foot_treatment).status() == 200
+    hidden = worlds.secretly_either(
+      school.admin,
+      others.clients(),
+      () => ann.book("10:00", "10:00", "feet"),
+      () => cy.book("10:00", "10:00", "soles"),
+    )
+
+    others.pry(school, hidden)
+    expect others.bo.book("10:00", "10:59").text_at("error") == "no_opening"
+    expect others.bo.book("10:00", "12:00").status() == 201
+  })
+}
+
+test "an outsider can't tell whether a session was canceled or signed off" {
+  set_time_limit(120s)
+  two_worlds.run(with_server, worlds => {
+    school = open_school()
+    (others, ann) = (add_outsiders(school), sign_up("ann"))
+    hidden = ann.book("10:00", "10:00")
+    wait_until("11:00")
+    _ = worlds.secretly_either(
+      ann.api,
+      others.clients(),
+      () => cancel_as(school.admin, hidden),
+      () => sign_off_as(school.tia.api, hidden, [45]),
+    )
+
+    others.pry(school, hidden)
+  })
+}
+
+// A cursor isn't signed, so anyone can send one that was made for someone else's list.
+test "someone else's cursor shows only the caller's own sessions" {
+  with_server(() => {
+    school = open_school()
+    (others, ann) = (add_outsiders(school), sign_up("ann"))
+    for start in ["10:00", "11:00"] { expect ann.book(start, start).status() == 201 }
+    for api in [ann.api, school.sue.api, school.tia.api, school.admin] {
+      cursor = api.get("/sessions?limit=1").text_at("next")
+      for outsider in [others.bo.api, others.sam.api, others.tom.api] {
+        expect outsider.get("/sessions?cursor={cursor}").body == outsider.get("/sessions").body
+      }
+    }
+  })
+}
