@@ -61,6 +61,6 @@ fn show(caller: SignedIn<Text>, id: Str) -> Progress {
     remaining_hours: hours(remaining_minutes),
     requirements: standings.map(view),
     upcoming_sessions: state.upcoming_practice(id, now)
-      .map(((session_id, found)) => { session_view.of(state, accounts, session_id, found) }),
+      .map((session_id, found) => session_view.of(state, accounts, session_id, found)),
   }
 }

@@ -13,7 +13,18 @@ pub fn Session.start(self) -> Minute { @booking.slot.span.start }
 
 pub fn Session.has_ended(self, now: Minute) -> Bool { now >= @booking.slot.span.end }
 
-pub fn Session.is_upcoming(self, now: Minute) -> Bool { @status is :booked and not @has_ended(now) }
+pub fn Session.is_upcoming(self, now: Minute) -> Bool {
+  claim result == (@status is :booked and now < @booking.slot.span.end)
+
+  @status is :booked and not @has_ended(now)
+}
+
+// How many students this session gives the teacher during this minute.
+pub spec fn Session.load_on(self, teacher: Text, minute: Minute) -> Int {
+  is_running =
+    @status is not :canceled and @booking.slot.span.start <= minute < @booking.slot.span.end
+  if is_running and @booking.teacher == teacher { 1 } else { 0 }
+}
 
 pub fn Session.minutes_in(self, technique: Str) -> Size {
   @portions.sum(portion => if portion.technique == technique { portion.minutes } else { 0 })
@@ -23,16 +34,25 @@ pub data SessionIndexes {
   start: store.Index<Minute>,
   timetable: store.Index<Minute>,       // by start, unless it was canceled
   person: store.Index<(Text, Minute)>,  // by each of its three people, and then by start
+
+  // By student or teacher, and then by start, unless it was canceled. A proof can follow a range in
+  // these, but not in `person`, which has several keys for a row.
+  practice: store.Index<(Text, Minute)>,
+  teaching: store.Index<(Text, Minute)>,
 }
 
 pub SessionIndexes is store.Indexes<Text, Session> {
   fn add_keys(edit self, _id: Text, session: Session) {
     start = session.start()
     @start.add(start)
-    if session.status is not :canceled { @timetable.add(start) }
     @person.add((session.booking.client, start))
     @person.add((session.booking.student, start))
     @person.add((session.booking.teacher, start))
+    if session.status is not :canceled {
+      @timetable.add(start)
+      @practice.add((session.booking.student, start))
+      @teaching.add((session.booking.teacher, start))
+    }
   }
 }
 

@@ -7,6 +7,7 @@ import ./commitments
 import ./need { Standing }
 import ./session { Credit, CreditIndexes, Session, SessionIndexes }
 import ./spans { Minute, Span }
+import ./totals
 import ./treatment { Treatment }
 
 pub type RequiredMinutes = Int where 0 <= it <= 1_000_000
@@ -62,27 +63,54 @@ pub fn State.booked_near(self, span: Span) -> List<Booking> {
   near.values().map(found => found.booking)
 }
 
-// The sessions in which this person has any part, in order of their starts.
-pub fn State.upcoming_for(self, person: Str, now: Minute) -> List<(Text, Session)> {
-  theirs = @sessions.all_by(it => it.person).under(person)
-  var found = theirs.after((person, now - treatment.max_minutes)).to_list()
-  found.retain(((_, each_session)) => each_session.is_upcoming(now))
+// The upcoming sessions that this student gives, in order of their starts.
+pub fn State.upcoming_practice(self, student: Str, now: Minute) -> Map<Text, Session> {
+  claim every id, found in result {
+    @sessions.row(id) == found and found.is_upcoming(now) and found.booking.student == student
+  }
+
+  claim every id: Text {
+    if @sessions.row(id) is some(found)
+        and found.is_upcoming(now)
+        and found.booking.student == student {
+      result.has(id)
+    }
+  }
+
+  recent = @sessions.all_by(it => it.practice).after((student, now - treatment.max_minutes))
+  var found = recent.under(student).to_map()
+  found.retain((_, one) => one.booking.student == student and one.is_upcoming(now))
   found
 }
 
-// Leaves out the sessions that the student has booked as a client.
-pub fn State.upcoming_practice(self, student: Str, now: Minute) -> List<(Text, Session)> {
-  @upcoming_for(student, now).filter(((_, found)) => found.booking.student == student)
+// The upcoming sessions that this teacher supervises.
+pub fn State.upcoming_teaching(self, teacher: Str, now: Minute) -> Map<Text, Session> {
+  claim every id, found in result {
+    @sessions.row(id) == found and found.is_upcoming(now) and found.booking.teacher == teacher
+  }
+
+  claim every id: Text {
+    if @sessions.row(id) is some(found)
+        and found.is_upcoming(now)
+        and found.booking.teacher == teacher {
+      result.has(id)
+    }
+  }
+
+  recent = @sessions.all_by(it => it.teaching).after((teacher, now - treatment.max_minutes))
+  var found = recent.under(teacher).to_map()
+  found.retain((_, one) => one.booking.teacher == teacher and one.is_upcoming(now))
+  found
 }
 
 pub fn State.standings(self, student: Str, techniques: [Text], now: Minute) -> List<Standing> {
-  practice = @upcoming_practice(student, now)
+  practice = @upcoming_practice(student, now).values()
   techniques.map(technique => Standing {
     technique,
     required: @techniques.get(technique)?.required_minutes
       else panic("techniques are never removed"),
     signed_off: @credits.sum_by(it => it.total, (student, technique)),
-    upcoming: practice.sum(((_, found)) => found.minutes_in(technique)),
+    upcoming: practice.sum(found => found.minutes_in(technique)),
   })
 }
 
@@ -90,6 +118,30 @@ pub fn State.standings(self, student: Str, techniques: [Text], now: Minute) -> L
 pub spec fn State.booking_at(self, id: Text) -> Booking? {
   found = try @sessions.row(id)
   if found.status is :canceled { none } else { found.booking }
+}
+
+// How many students the teacher has during this minute, by all of the stored sessions.
+pub spec fn State.load(self, teacher: Text, minute: Minute) -> Int {
+  totals.total(@sessions.contents(), found => found.load_on(teacher, minute))
+}
+
+pub spec fn State.is_available(self, person: Text, span: Span) -> Bool {
+  @availability.row(person) is some(times) and times.spans.any(free => free.covers(span))
+}
+
+// Whether the school has the booking's mat, its student and its teacher for all of its time, and
+// the teacher would stay within their limit with this many more students.
+pub spec fn State.supports(self, booked: Booking, more_students: Int) -> Bool {
+  span = booked.slot.span
+  @mats.row(booked.mat) is not none
+    and @students.row(booked.student) is some(student)
+    and span.end <= student.graduates_at
+    and @is_available(booked.student, span)
+    and @is_available(booked.teacher, span)
+    and @teachers.row(booked.teacher) is some(teacher)
+    and every minute in span.start..span.end {
+      @load(booked.teacher, minute) + more_students <= teacher.max_students
+    }
 }
 
 pub spec fn State.has_no_clash(self) -> Bool {

@@ -94,9 +94,12 @@ test "the longest session is found until its last minute" {
 
   state.sessions.put("a", session_of(long))
   expect state.booked_near(Span { start: 479, end: 500 }) == [long]
-  expect state.upcoming_for("tia", 479).size == 1
-  expect state.upcoming_for("tia", 480).is_empty()
-  expect state.upcoming_for("ti", 0).is_empty()
+  expect state.upcoming_teaching("tia", 479).size == 1
+  expect state.upcoming_teaching("tia", 480).is_empty()
+  expect state.upcoming_teaching("ti", 0).is_empty()
+  expect state.upcoming_practice("student 0", 479).size == 1
+  expect state.upcoming_practice("student 0", 480).is_empty()
+  expect state.upcoming_practice("student", 0).is_empty()
 }
 
 fn set_status(edit state: State, status: session.Status) {
