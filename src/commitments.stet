@@ -1,4 +1,5 @@
 // What a session relies on once it's booked, which later changes to the school mustn't take away.
+import server/store
 import ./booking { Booking }
 import ./spans { Minute }
 import ./state { State }
@@ -61,18 +62,113 @@ fn teachers_bookings(state: State, booked: Booking) -> List<Booking> {
   near.values().filter(found => found.status is not :canceled).map(found => found.booking)
 }
 
+pub spec fn all_are_supported(state: State, now: Minute) -> Bool {
+  every id: Text {
+    if state.sessions.row(id) is some(found) and found.is_upcoming(now) {
+      state.supports(found.booking, 0)
+    }
+  }
+}
+
+pub proof fn new_school_supports_all(now: Minute) { claim all_are_supported(State {}, now) }
+
+pub proof fn time_undercuts_nothing(state: State, now: Minute, later: Minute) {
+  claim if all_are_supported(state, now) and now <= later { all_are_supported(state, later) }
+}
+
+// Each session is supported, or else was there before and hasn't come back from a cancellation.
+pub spec fn adds_only_supported(before: State, after: State) -> Bool {
+  every id: Text {
+    if after.sessions.row(id) is some(found) {
+      after.supports(found.booking, 0)
+        or (before.sessions.row(id) is some(was)
+          and was.booking == found.booking
+          and (was.status is :booked or was.status == found.status))
+    }
+  }
+}
+
+// Whether each session that this change adds is supported.
+pub fn are_new_ones_supported(before: State, after: State) -> Bool {
+  claim if after.comes_from(before) { result == adds_only_supported(before, after) }
+
+  changed_keys(before.sessions, after.sessions).all(id => {
+    found = after.sessions.get(id) else return true
+    is_old = before.sessions.get(id) is some(was)
+      and was.booking == found.booking
+      and (was.status is :booked or was.status == found.status)
+    is_old or is_supported(after, found.booking)
+  })
+}
+
 // Whether each upcoming session that this change touches is still supported.
 pub fn are_kept(before: State, after: State, now: Minute) -> Bool {
-  after.students.all_changes(before.students, (id, _, _) => are_kept_for(after, id, now))
-    and after.teachers.all_changes(before.teachers, (id, _, _) => are_kept_for(after, id, now))
-    and after.availability.all_changes(
-      before.availability,
-      (id, _, _) => are_kept_for(after, id, now),
-    )
-    and after.mats.all_changes(
-      before.mats,
-      (name, _, mat) => mat is not none or not is_mat_booked(after, name, now),
-    )
+  // It's enough to look at those, and it refuses no change that leaves every session supported.
+  claim if after.comes_from(before)
+      and all_are_supported(before, now)
+      and adds_only_supported(before, after) {
+    result == all_are_supported(after, now)
+  }
+
+  people = changed_keys(before.students, after.students)
+    + changed_keys(before.teachers, after.teachers)
+    + changed_keys(before.availability, after.availability)
+  mats = changed_keys(before.mats, after.mats)
+  prove if adds_only_supported(before, after) {
+    every teacher: Text {
+      every minute: Minute { is_lower_or_allowed(before, after, teacher, minute) }
+    }
+  } by {
+    load_rises_only_within_limit(before, after)
+  }
+
+  people.all(id => are_kept_for(after, id, now))
+    and mats.all(name => after.mats.has(name) or not is_mat_booked(after, name, now))
+}
+
+// A proof can't use what `all_changes` found if its closure walks a table, so this lists the keys.
+fn changed_keys<V: Copy + Owned + Equal, By: store.Indexes<Text, V>>(
+  before: store.Table<Text, V, store.InMemory, By>,
+  after: store.Table<Text, V, store.InMemory, By>,
+) -> List<Text> {
+  claim if after.has_same_origin(before) {
+    every key: Text { result.has(key) or after.row(key) == before.row(key) }
+  }
+
+  var keys = Set<Text>()
+  _ = after.all_changes(before, (key, _, _) => {
+    keys.add(key)
+    true
+  })
+
+  // Nor can it follow a closure that edits, so it relies on this second look.
+  if not after.all_changes(before, (key, _, _) => keys.has(key)) { panic("a key was missed") }
+  keys.keys()
+}
+
+spec fn is_lower_or_allowed(before: State, after: State, teacher: Text, minute: Minute) -> Bool {
+  load = after.load(teacher, minute)
+  load <= before.load(teacher, minute)
+    or (after.teachers.row(teacher) is some(row) and load <= row.max_students)
+}
+
+proof fn load_rises_only_within_limit(before: State, after: State) {
+  require adds_only_supported(before, after)
+  claim every teacher: Text {
+    every minute: Minute { is_lower_or_allowed(before, after, teacher, minute) }
+  } by {
+    if not any id: Text {
+      after.sessions.row(id) is some(found)
+        and found.load_on(teacher, minute) > 0
+        and after.supports(found.booking, 0)
+    } {
+      totals.at_most(
+        after.sessions.contents(),
+        before.sessions.contents(),
+        found => found.load_on(teacher, minute),
+      )
+    }
+  }
 }
 
 fn are_kept_for(state: State, person: Str, now: Minute) -> Bool {

@@ -38,8 +38,13 @@ pub fn book(edit state: State, id: Str, wish: Wish, now: Minute) -> Session {
       }
   }
 
-  // What's returned is what was saved.
-  claim if succeeds { state.sessions.row(id) == result }
+  // What's returned is what was saved, and nothing else changes.
+  claim if succeeds {
+    state.sessions.row(id) == result
+      and (old state).sessions.row(id) is none
+      and state.sessions.differs_only_at((old state).sessions, id)
+      and identical(state, State { ..old state, sessions: state.sessions })
+  }
 
   check_quota(state, wish.client, now)
   offered = state.treatments.get(wish.treatment)

@@ -156,10 +156,27 @@ pub spec fn State.has_no_clash(self) -> Bool {
 
 pub proof fn new_school_has_no_clash() { claim State {}.has_no_clash() }
 
+// Whether this is what one change has made of `before`, as it is whenever the store runs the rules.
+pub spec fn State.comes_from(self, before: State) -> Bool {
+  @mats.has_same_origin(before.mats)
+    and @students.has_same_origin(before.students)
+    and @teachers.has_same_origin(before.teachers)
+    and @availability.has_same_origin(before.availability)
+    and @sessions.has_same_origin(before.sessions)
+}
+
 pub State is saved_state.Stored {
   keeps_members = true
 
   fn rules(before: State, after: State, edit tx: Tx) {
+    // A change that these rules let through leaves every upcoming session its mat, its student and
+    // its teacher, and the teacher within their limit.
+    claim if tx.broken_rule is none
+        and after.comes_from(before)
+        and commitments.all_are_supported(before, spans.minute_of(tx.now)) {
+      commitments.all_are_supported(after, spans.minute_of(tx.now))
+    }
+
     // A new table won't compile until it's listed here.
     State { techniques, treatments, mats, students, teachers, availability, sessions, credits } =
       after
@@ -189,13 +206,10 @@ pub State is saved_state.Stored {
     // The tests that break a rule on purpose skip this.
     if not tx.skips_proof {
       proved require if before.has_no_clash() { after.has_no_clash() }
+      proved require after.comes_from(before)  // so the claim above covers every route
     }
 
-    is_supported = sessions.all_new_values(
-      before.sessions,
-      row => row.booking,
-      new => commitments.is_supported(after, new),
-    )
+    is_supported = commitments.are_new_ones_supported(before, after)
     tx.guard_rule("a new session has a mat, a student and a teacher who can take it", is_supported)
 
     is_as_booked = sessions.all_changes(before.sessions, (_, old_row, new_row) => {
