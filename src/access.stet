@@ -16,14 +16,17 @@ pub fn check_self_or_admin(caller: SignedIn<Text>, member_id: Str) {
   if caller.id != member_id and not is_admin(caller.role) { fail error.not_found() }
 }
 
+pub spec fn may_see(user_id: Text, role: Int, found: Session) -> Bool {
+  role >= admin_role
+    or user_id == found.booking.client
+    or user_id == found.booking.student
+    or user_id == found.booking.teacher
+}
+
 // A session that the caller has no part in gets 404, as if it didn't exist.
 pub fn session_for(state: State, user_id: Str, role: Int, id: Str) -> Session {
-  claim if succeeds {
-    role >= admin_role
-      or user_id == result.booking.client
-      or user_id == result.booking.student
-      or user_id == result.booking.teacher
-  }
+  claim if succeeds { state.sessions.row(id) == result }
+  claim succeeds == (state.sessions.row(id) is some(stored) and may_see(user_id, role, stored))
 
   found = error.found(state.sessions.get(id))
   if not found.booking.involves(user_id) and not is_admin(role) { fail error.not_found() }

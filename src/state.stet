@@ -156,6 +156,26 @@ pub spec fn State.has_no_clash(self) -> Bool {
 
 pub proof fn new_school_has_no_clash() { claim State {}.has_no_clash() }
 
+// The credits are just the portions of the signed-off sessions, with one row for each.
+pub spec fn State.credits_match_sessions(self) -> Bool {
+  every id: Text {
+    every index: Int {
+      if @sessions.row(id) is some(found)
+          and found.status is :signed_off
+          and found.portions.get(index) is some(portion) {
+        @credits.row((id, index)) is some(credit)
+          and credit.student == found.booking.student
+          and credit.technique == portion.technique
+          and credit.minutes <= portion.minutes
+      } else {
+        @credits.row((id, index)) is none
+      }
+    }
+  }
+}
+
+pub proof fn new_school_has_no_credits() { claim State {}.credits_match_sessions() }
+
 // Whether this is what one change has made of `before`, as it is whenever the store runs the rules.
 pub spec fn State.comes_from(self, before: State) -> Bool {
   @mats.has_same_origin(before.mats)
@@ -206,6 +226,7 @@ pub State is saved_state.Stored {
     // The tests that break a rule on purpose skip this.
     if not tx.skips_proof {
       proved require if before.has_no_clash() { after.has_no_clash() }
+      proved require if before.credits_match_sessions() { after.credits_match_sessions() }
       proved require after.comes_from(before)  // so the claim above covers every route
     }
 
