@@ -2,12 +2,13 @@
 import error
 import json { Json }
 import server/http { SignedIn }
+import server/members { Members }
 import server/verbs { Verbs }
 import ./access
 import ./need { Standing }
 import ./session_view { SessionView }
-import ./spans
-import ./state { database }
+import ./spans { Minute }
+import ./state { State, database }
 
 pub fn add_routes(edit router: http.Router<Text>) {
   router.read("GET /students/:id/progress", show)
@@ -16,7 +17,11 @@ pub fn add_routes(edit router: http.Router<Text>) {
 type Hours = Decimal(2)
 
 // Rounds up, so that nobody is told they need less than they do.
-fn hours(minutes: Int) -> Hours { Hours.units((minutes * 100).ceil_div(60)) }
+fn hours(minutes: Int) -> Hours {
+  claim (result.units - 1) * 60 < minutes * 100 <= result.units * 60
+
+  Hours.units((minutes * 100).ceil_div(60))
+}
 
 expect [0, 1, 90].map(minutes => hours(minutes).text()) == ["0.00", "0.02", "1.50"]
 
@@ -50,11 +55,30 @@ data Progress is Json {
 
 fn show(caller: SignedIn<Text>, id: Str) -> Progress {
   access.check_self_or_admin(caller, id)
-  (state, now) = (database.state(), spans.minute_of(Clock.now()))
+  state = database.state()
+  progress_of(state, database.members(), id, spans.minute_of(Clock.now()))
+}
+
+fn progress_of(state: State, accounts: Members, id: Str, now: Minute) -> Progress {
+  claim succeeds == (state.students.row(id) is not none)
+
+  // Each technique's remaining minutes are its requirement less the student's credits in it.
+  claim if succeeds and state.has_true_totals() {
+    course = state.techniques.entries()
+    result.requirements.size == course.size
+      and result.remaining_minutes == course.sum(((name, _)) => state.remaining(id, name))
+      and result.remaining_hours == hours(result.remaining_minutes)
+      and every index, shown in result.requirements {
+        shown.technique == course[index].0
+          and shown.signed_off_minutes == state.signed_off(id, shown.technique)
+          and shown.remaining_minutes == state.remaining(id, shown.technique)
+          and shown.remaining_hours == hours(shown.remaining_minutes)
+      }
+  }
+
   student = error.found(state.students.get(id))
   standings = state.standings(id, state.techniques.all().keys(), now)
   remaining_minutes = standings.sum(standing => standing.remaining())
-  accounts = database.members()
   Progress {
     graduates_at: spans.moment(student.graduates_at),
     remaining_minutes,

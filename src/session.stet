@@ -27,7 +27,18 @@ pub spec fn Session.load_on(self, teacher: Text, minute: Minute) -> Int {
 }
 
 pub fn Session.minutes_in(self, technique: Str) -> Size {
+  claim result
+    == @portions.filter(portion => portion.technique == technique).sum(portion => portion.minutes)
+
   @portions.sum(portion => if portion.technique == technique { portion.minutes } else { 0 })
+}
+
+// The minutes of this technique that the session has in store for this student.
+pub spec fn Session.practice_ahead(self, student: Text, technique: Text, now: Minute) -> Int {
+  claim result >= 0
+
+  if @booking.student != student or not @is_upcoming(now) { return 0 }
+  @portions.filter(portion => portion.technique == technique).sum(portion => portion.minutes)
 }
 
 pub data SessionIndexes {
@@ -63,6 +74,12 @@ pub data CreditIndexes { total: store.Index<(Text, Text)> }  // by student and t
 
 pub CreditIndexes is store.Indexes<(Text, Int), Credit> {
   fn add_keys(edit self, _key: (Text, Int), credit: Credit) {
+    // Each credit counts once, in full, toward its own student's total in its own technique.
+    claim store.Index.add_amount.calls.size == 1
+    claim before store.Index<(Text, Text)>.add_amount(_, key, amount) {
+      key == (credit.student, credit.technique) and amount == credit.minutes
+    }
+
     @total.add_amount((credit.student, credit.technique), credit.minutes)
   }
 }

@@ -104,7 +104,30 @@ pub fn State.upcoming_teaching(self, teacher: Str, now: Minute) -> Map<Text, Ses
 }
 
 pub fn State.standings(self, student: Str, techniques: [Text], now: Minute) -> List<Standing> {
-  practice = @upcoming_practice(student, now).values()
+  claim result.size == techniques.size
+  claim if @has_true_totals() {
+    every index, standing in result {
+      standing.technique == techniques[index] and @is_standing(student, standing, now)
+    }
+  }
+
+  by_id = @upcoming_practice(student, now)
+  practice = by_id.values()
+  prove every technique: Text {
+    practice.sum(found => found.minutes_in(technique)) == @upcoming(student, technique, now)
+  } by {
+    totals.misses_nothing(
+      by_id,
+      @sessions.contents(),
+      found => found.practice_ahead(student, technique, now),
+    )
+    prove practice.sum(found => found.practice_ahead(student, technique, now))
+      == @upcoming(student, technique, now)
+    prove every found in practice {
+      found.minutes_in(technique) == found.practice_ahead(student, technique, now)
+    }
+  }
+
   techniques.map(technique => Standing {
     technique,
     required: @techniques.get(technique)?.required_minutes
@@ -112,6 +135,42 @@ pub fn State.standings(self, student: Str, techniques: [Text], now: Minute) -> L
     signed_off: @credits.sum_by(it => it.total, (student, technique)),
     upcoming: practice.sum(found => found.minutes_in(technique)),
   })
+}
+
+pub spec fn State.required(self, technique: Text) -> Int {
+  @techniques.row(technique)?.required_minutes else 0
+}
+
+pub spec fn State.signed_off(self, student: Text, technique: Text) -> Int {
+  @credits.sum(credit => if credit.student == student and credit.technique == technique {
+    credit.minutes
+  } else {
+    0
+  })
+}
+
+pub spec fn State.remaining(self, student: Text, technique: Text) -> Int {
+  max(@required(technique) - @signed_off(student, technique), 0)
+}
+
+pub spec fn State.upcoming(self, student: Text, technique: Text, now: Minute) -> Int {
+  totals.total(@sessions.contents(), found => found.practice_ahead(student, technique, now))
+}
+
+pub spec fn State.is_standing(self, student: Text, standing: Standing, now: Minute) -> Bool {
+  standing.required == @required(standing.technique)
+    and standing.signed_off == @signed_off(student, standing.technique)
+    and standing.upcoming == @upcoming(student, standing.technique, now)
+}
+
+// The store keeps a running total of the amounts that `CreditIndexes` gives it, but a proof can't
+// see that total. So claims take it as a condition, and state.tests checks it.
+pub spec fn State.has_true_totals(self) -> Bool {
+  every student: Text {
+    every technique: Text {
+      @credits.sum_by(it => it.total, (student, technique)) == @signed_off(student, technique)
+    }
+  }
 }
 
 // The session's place in the timetable, unless it was canceled.

@@ -148,3 +148,26 @@ test "minutes count only as the teacher signs off finished work" {
   expect not allows_credit(before, "tia", 1060, 0, Credit { ..credit, technique: "oil" })
   expect not allows_credit(before, "tia", 1060, 0, Credit { ..credit, minutes: 61 })
 }
+
+type Pupil = sam | samantha
+type Skill = foot | back
+type Few = Int where 0 <= it <= 3
+
+// The proofs take this as given, as `has_true_totals`.
+test "the store's totals are the sums of the credits, however those are replaced" (
+  puts: List<(Few, Few, Pupil, Skill, treatment.Length)>,
+) {
+  var state = State {}
+  for (session_number, index, student, technique, minutes) in puts {
+    credit = Credit { student: student.name, technique: technique.name, minutes }
+    state.credits.put(("{session_number}", index), credit)
+    for pupil in Pupil.all {
+      for skill in Skill.all {
+        rows = state.credits.all().values()
+        theirs = rows.filter(row => row.student == pupil.name and row.technique == skill.name)
+        expect state.credits.sum_by(it => it.total, (pupil.name, skill.name))
+          == theirs.sum(row => row.minutes)
+      }
+    }
+  }
+}
