@@ -1,11 +1,13 @@
-// Books a session: gathers what the planner needs from the stored data, and saves what it chooses.
+// Books a session: gives the planner what it needs from the stored data, and saves what it chooses.
 import error
-import ./booking { Slot }
-import ./need
-import ./planner { Candidate, School, Supervisor }
+import ./booking { Booking, Slot }
+import ./eligibility
+import ./planner { Plan, School }
+import ./roster
 import ./session { Session }
 import ./spans { Minute, Span }
 import ./state { State }
+import ./totals
 import ./treatment { Treatment }
 
 // The client will take any start in `starts`.
@@ -14,9 +16,25 @@ pub data Wish { client: Text, treatment: Text, starts: Span }
 // Canceled sessions count toward this, since they're stored too.
 const max_future_bookings = 100
 
+spec fn counts_toward_quota(found: Session, client: Text, now: Minute) -> Int {
+  if found.booking.client == client and found.booking.slot.span.start > now { 1 } else { 0 }
+}
+
+spec fn future_bookings(state: State, client: Text, now: Minute) -> Int {
+  totals.total(state.sessions.contents(), found => counts_toward_quota(found, client, now))
+}
+
 fn check_quota(state: State, client: Str, now: Minute) {
-  future = state.sessions.all_by(it => it.person).under(client).after((client, now)).values()
-  if future.count(found => found.booking.client == client) >= max_future_bookings {
+  claim if future_bookings(state, client, now) < 100 { succeeds }
+
+  future = state.sessions.all_by(it => it.person).under(client).after((client, now)).to_map()
+  proof totals.at_most(
+    SpecMap.of(future),
+    state.sessions.contents(),
+    found => counts_toward_quota(found, client, now),
+  )
+  if future.values().count(found => found.booking.client == client and found.start() > now)
+      >= max_future_bookings {
     fail error.conflict("you have too many bookings ahead", code: "too_many_bookings")
   }
 }
@@ -28,6 +46,7 @@ pub fn book(edit state: State, id: Str, wish: Wish, now: Minute) -> Session {
   // whenever the treatment needs them.
   claim if succeeds {
     wish.starts.has(result.start())
+      and result.booking.client == wish.client
       and state.treatments.row(wish.treatment) is some(offered)
       and result.portions == offered.portions
       and result.booking.slot.span.end
@@ -46,70 +65,140 @@ pub fn book(edit state: State, id: Str, wish: Wish, now: Minute) -> Session {
       and identical(state, State { ..old state, sessions: state.sessions })
   }
 
+  // It goes to an eligible student.
+  claim if succeeds and (old state).has_true_totals() {
+    state.treatments.row(wish.treatment) is some(offered)
+      and eligibility.is_eligible(old state, result.booking, offered, now)
+  }
+
+  // If the stored school has any way to hold it, it's booked, and no way has a needier student.
+  claim every other: Booking {
+    if (old state).has_true_totals()
+        and future_bookings(old state, wish.client, now) < 100
+        and (old state).treatments.row(wish.treatment) is some(offered)
+        and other.client == wish.client
+        and wish.starts.has(other.slot.span.start)
+        and other.slot == slot_at(offered, other.slot.span.start)
+        and eligibility.is_eligible(old state, other, offered, now) {
+      succeeds
+        and not eligibility.is_needier(
+          old state,
+          other.student,
+          result.booking.student,
+          offered,
+          now,
+        )
+    }
+  }
+
   check_quota(state, wish.client, now)
   offered = state.treatments.get(wish.treatment)
     else fail error.bad_request("that treatment isn't on offer", code: "unknown_treatment")
-  slots = slots_for(offered, wish.starts)
-  reach = Span { start: wish.starts.start, end: wish.starts.end + offered.minutes() }
-  school = school_for(state, offered, reach, now)
-  chosen = planner.plan(school, state.booked_near(reach), wish.client, slots)
+  chosen = choose(state, offered, wish, now)
     else fail error.conflict("no session can start at those times", code: "no_opening")
 
-  new = Session {
-    booking: chosen.booking(wish.client),
-    treatment: wish.treatment,
-    portions: offered.portions,
-  }
-
+  new = Session { booking: chosen, treatment: wish.treatment, portions: offered.portions }
   state.sessions.insert(id, new)
   new
 }
 
-fn slots_for(offered: Treatment, starts: Span) -> List<Slot> {
-  List.filled_by(starts.end - starts.start, offset => {
-    start = starts.start + offset
-    Slot { span: offered.span(start), observations: offered.observations(start) }
-  })
-}
+fn choose(state: State, offered: Treatment, wish: Wish, now: Minute) -> Booking? {
+  claim if result is some(chosen) {
+    chosen.client == wish.client
+      and wish.starts.has(chosen.slot.span.start)
+      and is_slot_for(offered, chosen.slot)
+      and eligibility.has_room(state, chosen)
+      and (eligibility.needs_practice(state, chosen.student, offered, now)
+        or not state.has_true_totals())
+  }
 
-// The planner looks through these for each start, so it's given just the ones that could matter.
-fn available_during(state: State, person: Str, reach: Span) -> List<Span> {
-  state.available(person).filter(free => free.overlaps(reach))
-}
-
-fn school_for(state: State, offered: Treatment, reach: Span, now: Minute) -> School {
-  teachers = state.teachers.all().map(row => {
-    Supervisor {
-      id: row.key(),
-      max_students: row.value().max_students,
-      available: available_during(state, row.key(), reach),
+  claim every other: Booking {
+    if state.has_true_totals()
+        and other.client == wish.client
+        and wish.starts.has(other.slot.span.start)
+        and other.slot == slot_at(offered, other.slot.span.start)
+        and eligibility.is_eligible(state, other, offered, now) {
+      result is some(chosen)
+        and not eligibility.is_needier(state, other.student, chosen.student, offered, now)
     }
-  })
+  }
 
-  School {
-    students: candidates(state, offered, reach, now),
-    teachers,
+  slots = slots_for(offered, wish.starts)
+  reach = Span { start: wish.starts.start, end: wish.starts.end + offered.minutes() }
+  school = School {
+    students: roster.candidates(state, offered, reach, now),
+    teachers: roster.supervisors(state, reach),
     mats: state.mats.all().keys(),
   }
-}
 
-// Those with less booked come first, so that students with equal needs take turns.
-fn candidates(state: State, offered: Treatment, reach: Span, now: Minute) -> List<Candidate> {
-  techniques = Set.of(offered.portions.map(portion => Text(portion.technique))).keys()
-  var found = List<(Int, Candidate)>()
-  for (id, student) in state.students.all().to_list() {
-    standings = state.standings(id, techniques, now)
-    urgency = need.of(standings, student.graduates_at - now) else continue
-    candidate = Candidate {
-      id,
-      need: urgency,
-      graduates_at: student.graduates_at,
-      available: available_during(state, id, reach),
-    }
-
-    found.push((standings.sum(standing => standing.upcoming), candidate))
+  booked = state.booked_near(reach)
+  best = planner.plan(school, booked, wish.client, slots)
+  prove every slot in slots { reach.covers(slot.span) }
+  prove every name: Text { school.mats.has(name) == (state.mats.row(name) is not none) }
+  prove if best is some(plan) { eligibility.has_room(state, plan.booking(wish.client)) } by {
+    if best is some(plan) { same_room(state, school, booked, reach, wish.client, plan) }
   }
 
-  found.sort_by(((upcoming, _)) => upcoming)
-  found.map(((_, candidate)) => candidate)
+  prove every other: Booking {
+    if state.has_true_totals()
+        and other.client == wish.client
+        and slots.has(other.slot)
+        and eligibility.is_eligible(state, other, offered, now) {
+      best is some(plan)
+        and not eligibility.is_needier(state, other.student, plan.student.id, offered, now)
+    }
+  } by {
+    if school.students.first_where(one => one.id == other.student) is some(student)
+        and school.teachers.first_where(one => one.id == other.teacher) is some(teacher) {
+      way = Plan { slot: other.slot, student, teacher, mat: other.mat }
+      same_room(state, school, booked, reach, wish.client, way)
+      prove way.is_possible(school, booked, wish.client)
+    }
+  }
+
+  (try best).booking(wish.client)
+}
+
+// What the planner is given tells it just what the stored rows would.
+proof fn same_room(
+  state: State,
+  school: School,
+  booked: [Booking],
+  reach: Span,
+  client: Text,
+  plan: Plan,
+) {
+  require school.students.has(plan.student), roster.is_stored_student(state, reach, plan.student)
+  require school.teachers.has(plan.teacher), roster.is_stored_teacher(state, reach, plan.teacher)
+  require school.mats.has(plan.mat), state.mats.row(plan.mat) is not none
+  require reach.covers(plan.slot.span), state.are_bookings_near(booked, reach)
+
+  claim plan.is_possible(school, booked, client) == eligibility.has_room(state, Booking {
+    client,
+    student: plan.student.id,
+    teacher: plan.teacher.id,
+    mat: plan.mat,
+    slot: plan.slot,
+  })
+}
+
+spec fn is_slot_for(offered: Treatment, slot: Slot) -> Bool {
+  start = slot.span.start
+  slot.span.end == start + offered.portions.sum(portion => portion.minutes)
+    and every minute: Minute {
+      slot.observations.any(span => span.has(minute)) == offered.needs_teacher(minute - start)
+    }
+}
+
+fn slot_at(offered: Treatment, start: Minute) -> Slot {
+  claim result.span.start == start and is_slot_for(offered, result)
+
+  Slot { span: offered.span(start), observations: offered.observations(start) }
+}
+
+fn slots_for(offered: Treatment, starts: Span) -> List<Slot> {
+  claim every slot in result { starts.has(slot.span.start) and is_slot_for(offered, slot) }
+  claim every start in starts.start..starts.end { result.has(slot_at(offered, start)) }
+
+  List.filled_by(starts.end - starts.start, offset => slot_at(offered, starts.start + offset))
 }

@@ -54,13 +54,40 @@ pub fn State.available(self, member_id: Str) -> List<Span> {
 
 // Has every booking that overlaps the span, and may have some that ended shortly before it.
 pub fn State.booked_near(self, span: Span) -> List<Booking> {
-  claim every id: Text {
-    if @booking_at(id) is some(booked) and booked.slot.span.overlaps(span) { result.has(booked) }
+  claim @are_bookings_near(result, span)
+
+  recent = @sessions.all_by(it => it.timetable).after(span.start - treatment.max_minutes)
+  near = recent.before(span.end).to_map()
+  prove every id, found in near { @booking_at(id) == found.booking }
+  prove every id: Text {
+    if @booking_at(id) is some(booked) and booked.slot.span.overlaps(span) { near.has(id) }
   }
 
-  near =
-    @sessions.all_by(it => it.timetable).after(span.start - treatment.max_minutes).before(span.end)
+  prove every teacher: Text {
+    every minute in span.start..span.end {
+      near.entry_list().sum(entry => entry.value.load_on(teacher, minute)) == @load(teacher, minute)
+    }
+  } by {
+    totals.misses_nothing(near, @sessions.contents(), found => found.load_on(teacher, minute))
+  }
+
   near.values().map(found => found.booking)
+}
+
+// They're stored bookings, and include each one that overlaps the span, just once.
+pub spec fn State.are_bookings_near(self, near: [Booking], span: Span) -> Bool {
+  every booked in near {
+    any id: Text { @booking_at(id) == booked }
+  }
+    and every id: Text {
+      if @booking_at(id) is some(booked) and booked.slot.span.overlaps(span) { near.has(booked) }
+    }
+    and every teacher: Text {
+      every minute in span.start..span.end {
+        near.count(one => one.teacher == teacher and one.slot.span.has(minute))
+          == @load(teacher, minute)
+      }
+    }
 }
 
 // The upcoming sessions that this student gives, in order of their starts.
@@ -168,7 +195,9 @@ pub spec fn State.is_standing(self, student: Text, standing: Standing, now: Minu
 pub spec fn State.has_true_totals(self) -> Bool {
   every student: Text {
     every technique: Text {
-      @credits.sum_by(it => it.total, (student, technique)) == @signed_off(student, technique)
+      if @credits.sum_by(it => it.total, (student, technique)) returns total {
+        total == @signed_off(student, technique)
+      }
     }
   }
 }

@@ -1,0 +1,53 @@
+// What SPEC.md and NOTES.md say about who gets a session, in terms of the stored rows. Only claims
+// use this, and the code that books a session is in scheduling.stet and planner.stet.
+import ./booking { Booking }
+import ./spans { Minute }
+import ./state { State }
+import ./treatment { Treatment }
+
+// Whether the school could add this booking to all that it has.
+pub spec fn has_room(state: State, new: Booking) -> Bool {
+  state.supports(new, 1)
+    and new.student != new.client
+    and new.teacher != new.client
+    and every id: Text {
+      if state.booking_at(id) is some(other) { not new.clashes_with(other) }
+    }
+}
+
+// Whether they still need one of the treatment's techniques, beyond what they have upcoming.
+pub spec fn needs_practice(state: State, student: Text, offered: Treatment, now: Minute) -> Bool {
+  days_left(state, student, now) > 0 and any portion in offered.portions {
+    state.techniques.row(portion.technique) is not none
+      and state.upcoming(student, portion.technique, now)
+        < state.remaining(student, portion.technique)
+  }
+}
+
+pub spec fn is_eligible(state: State, new: Booking, offered: Treatment, now: Minute) -> Bool {
+  has_room(state, new) and needs_practice(state, new.student, offered, now)
+}
+
+// A technique counts once, however many of the portions are in it.
+pub spec fn minutes_needed(state: State, student: Text, offered: Treatment) -> Int {
+  state.techniques.entries()
+    .filter(((name, _)) => offered.portions.any(portion => portion.technique == name))
+    .sum(((name, _)) => state.remaining(student, name))
+}
+
+pub spec fn days_left(state: State, student: Text, now: Minute) -> Int {
+  enrolled = state.students.row(student) else return 0
+  (enrolled.graduates_at - now).ceil_div(24 * 60)
+}
+
+// Whether the first student needs more minutes a day than the second.
+pub spec fn is_needier(
+  state: State,
+  first: Text,
+  second: Text,
+  offered: Treatment,
+  now: Minute,
+) -> Bool {
+  minutes_needed(state, first, offered) * days_left(state, second, now)
+    > minutes_needed(state, second, offered) * days_left(state, first, now)
+}

@@ -1,0 +1,149 @@
+// Reads the stored students and teachers into the lists that the planner chooses from.
+import ./eligibility
+import ./need
+import ./planner { Candidate, Supervisor }
+import ./spans { Minute, Span }
+import ./state { State }
+import ./treatment { Treatment }
+
+// The planner looks through these for each start, so it's given just the ones that could matter.
+fn available_during(state: State, person: Str, reach: Span) -> List<Span> {
+  claim has_their_times(state, person, reach, result)
+
+  state.available(person).filter(free => free.overlaps(reach))
+}
+
+spec fn has_their_times(state: State, person: Text, reach: Span, times: [Span]) -> Bool {
+  every span: Span {
+    if reach.covers(span) {
+      times.any(free => free.covers(span)) == state.is_available(person, span)
+    }
+  }
+}
+
+pub spec fn is_stored_teacher(state: State, reach: Span, teacher: Supervisor) -> Bool {
+  state.teachers.row(teacher.id) is some(row)
+    and teacher.max_students == row.max_students
+    and has_their_times(state, teacher.id, reach, teacher.available)
+}
+
+pub fn supervisors(state: State, reach: Span) -> List<Supervisor> {
+  claim every teacher in result { is_stored_teacher(state, reach, teacher) }
+  claim every id: Text {
+    if state.teachers.row(id) is not none { result.any(teacher => teacher.id == id) }
+  }
+
+  state.teachers.all().to_list().map(((id, teacher)) => Supervisor {
+    id,
+    max_students: teacher.max_students,
+    available: available_during(state, id, reach),
+  })
+}
+
+pub spec fn is_stored_student(state: State, reach: Span, student: Candidate) -> Bool {
+  state.students.row(student.id) is some(row)
+    and student.graduates_at == row.graduates_at
+    and has_their_times(state, student.id, reach, student.available)
+}
+
+pub spec fn has_true_need(
+  state: State,
+  offered: Treatment,
+  now: Minute,
+  student: Candidate,
+) -> Bool {
+  eligibility.needs_practice(state, student.id, offered, now)
+    and student.need.minutes == eligibility.minutes_needed(state, student.id, offered)
+    and student.need.days_left == eligibility.days_left(state, student.id, now)
+}
+
+// Those with less booked come first, so that students with equal needs take turns.
+pub fn candidates(state: State, offered: Treatment, reach: Span, now: Minute) -> List<Candidate> {
+  claim every student in result { is_stored_student(state, reach, student) }
+  claim if state.has_true_totals() {
+    every student in result { has_true_need(state, offered, now, student) }
+  }
+
+  claim if state.has_true_totals() {
+    every id: Text {
+      if eligibility.needs_practice(state, id, offered, now) {
+        result.any(student => student.id == id)
+      }
+    }
+  }
+
+  techniques = techniques_of(state, offered)
+  var found = List<(Int, Candidate)>()
+  enrolled = state.students.all().to_list()
+  for done, (id, student) in enrolled {
+    invariant every (_, one) in found { is_stored_student(state, reach, one) }
+    invariant if state.has_true_totals() {
+      every (_, one) in found { has_true_need(state, offered, now, one) }
+    }
+
+    invariant if state.has_true_totals() {
+      every i in 0..done {
+        if eligibility.needs_practice(state, enrolled[i].0, offered, now) {
+          found.any(((_, one)) => one.id == enrolled[i].0)
+        }
+      }
+    }
+
+    standings = state.standings(id, techniques, now)
+    urgency = need.of(standings, student.graduates_at - now)
+    prove if state.has_true_totals() {
+      (urgency is not none) == eligibility.needs_practice(state, id, offered, now)
+    }
+
+    prove if state.has_true_totals() {
+      standings.map(one => max(one.required - one.signed_off, 0))
+        == techniques.map(name => state.remaining(id, name))
+    }
+
+    prove if state.has_true_totals() and urgency is some(found_need) {
+      found_need.minutes == techniques.sum(name => state.remaining(id, name))
+    }
+
+    prove if urgency is some(found_need) {
+      found_need.days_left == eligibility.days_left(state, id, now)
+    }
+
+    candidate = Candidate {
+      id,
+      need: urgency else continue,
+      graduates_at: student.graduates_at,
+      available: available_during(state, id, reach),
+    }
+
+    found.push((standings.sum(standing => standing.upcoming), candidate))
+  }
+
+  prove if state.has_true_totals() {
+    every id: Text {
+      if eligibility.needs_practice(state, id, offered, now) {
+        found.any(((_, one)) => one.id == id)
+      }
+    }
+  }
+
+  found.sort_by(((upcoming, _)) => upcoming)
+  found.map(((_, candidate)) => candidate)
+}
+
+fn techniques_of(state: State, offered: Treatment) -> List<Text> {
+  claim every name: Text {
+    result.has(name)
+      == (state.techniques.row(name) is not none
+        and offered.portions.any(portion => portion.technique == name))
+  }
+
+  claim every student: Text {
+    result.sum(name => state.remaining(student, name))
+      == eligibility.minutes_needed(state, student, offered)
+  }
+
+  state.techniques.all()
+    .to_list()
+    .filter(((name, _)) => offered.portions.any(portion => portion.technique == name))
+    .map(((name, _)) => name)
+}
