@@ -2,6 +2,7 @@
 // test of the caller is here.
 import error
 import server/http { SignedIn }
+import server/saved_state { Tx }
 import server/store
 import ./session { Session }
 import ./spans { Minute }
@@ -11,41 +12,67 @@ pub const admin_role = 1
 
 pub fn is_admin(role: Int) -> Bool { role >= admin_role }
 
+// Who is asking. Only the two functions below make one, so a handler can't make up another person.
+pub type Viewer { pub readonly id: Text, pub readonly role: Int }
+
+pub fn viewer_for(caller: SignedIn<Text>) -> Viewer {
+  claim result.id == caller.id and result.role == caller.role
+
+  Viewer { id: caller.id, role: caller.role }
+}
+
+pub fn writer_for(tx: Tx) -> Viewer {
+  claim result.id == tx.user_id and result.role == tx.role
+
+  Viewer { id: tx.user_id, role: tx.role }
+}
+
+// `session_view.of` requires this, so it's proved for every route that shows a session.
+pub spec fn Viewer.may_see(self, found: Session) -> Bool {
+  @role >= admin_role
+    or @id == found.booking.client
+    or @id == found.booking.student
+    or @id == found.booking.teacher
+}
+
 // Someone else's records get 404, as if they didn't exist.
-pub fn check_self_or_admin(caller: SignedIn<Text>, member_id: Str) {
-  if caller.id != member_id and not is_admin(caller.role) { fail error.not_found() }
+pub fn check_self_or_admin(viewer: Viewer, member_id: Str) {
+  if viewer.id != member_id and not is_admin(viewer.role) { fail error.not_found() }
 }
 
-pub spec fn may_see(user_id: Text, role: Int, found: Session) -> Bool {
-  role >= admin_role
-    or user_id == found.booking.client
-    or user_id == found.booking.student
-    or user_id == found.booking.teacher
-}
-
-// A session that the caller has no part in gets 404, as if it didn't exist.
-pub fn session_for(state: State, user_id: Str, role: Int, id: Str) -> Session {
+// A session that the viewer has no part in gets 404, as if it didn't exist.
+pub fn session_for(state: State, viewer: Viewer, id: Str) -> Session {
   claim if succeeds { state.sessions.row(id) == result }
-  claim succeeds == (state.sessions.row(id) is some(stored) and may_see(user_id, role, stored))
+  claim succeeds == (state.sessions.row(id) is some(stored) and viewer.may_see(stored))
+  claim if fails refusal { identical(refusal, error.not_found()) }
 
   found = error.found(state.sessions.get(id))
-  if not found.booking.involves(user_id) and not is_admin(role) { fail error.not_found() }
+  if not found.booking.involves(viewer.id) and not is_admin(viewer.role) { fail error.not_found() }
   found
 }
 
-// A page of the sessions that the caller may see, in order of their starts.
+// A page of the sessions that the viewer may see, in order of their starts.
 pub fn session_page(
   state: State,
-  caller: SignedIn<Text>,
+  viewer: Viewer,
   from: Minute,
   cursor: Str,
   limit: Int,
 ) -> store.Page<(Text, Session)> {
-  if is_admin(caller.role) {
+  claim every (id, found) in result.items {
+    state.sessions.row(id) == found and viewer.may_see(found)
+  }
+
+  if is_admin(viewer.role) {
     state.sessions.all_by(it => it.start).from(from).page(cursor, limit, (id, found) => (id, found))
   } else {
-    theirs = state.sessions.all_by(it => it.person).under(caller.id).from((caller.id, from))
-    theirs.page(cursor, limit, (id, found) => (id, found))
+    // The index only finds the viewer's sessions, but the proof needs each one tested.
+    theirs = state.sessions.all_by(it => it.person).under(viewer.id).from((viewer.id, from))
+    theirs.page(cursor, limit, (id, found) => if found.booking.involves(viewer.id) {
+      some((id, found))
+    } else {
+      none
+    })
   }
 }
 

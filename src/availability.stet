@@ -17,7 +17,7 @@ data AvailabilityBody is Json { periods: Periods }
 data AvailabilityView is Json { periods: List<Period> }
 
 fn show(caller: SignedIn<Text>, request: Request, id: Str) -> AvailabilityView {
-  access.check_self_or_admin(caller, id)
+  access.check_self_or_admin(access.viewer_for(caller), id)
   database.read(request, state => {
     if not state.gives_sessions(id) { fail error.not_found() }
     AvailabilityView { periods: state.available(id).map(span => span.period()) }
@@ -25,7 +25,7 @@ fn show(caller: SignedIn<Text>, request: Request, id: Str) -> AvailabilityView {
 }
 
 fn put(caller: SignedIn<Text>, request: Request, id: Str, body: AvailabilityBody) -> Response {
-  access.check_self_or_admin(caller, id)
+  access.check_self_or_admin(access.viewer_for(caller), id)
 
   // A session has to fit in one span, so periods that touch are joined.
   joined = spans.join(body.periods.map(period => period.span()))

@@ -4,7 +4,7 @@ import json { Json }
 import server/http { SignedIn }
 import server/members { Members }
 import server/verbs { Verbs }
-import ./access
+import ./access { Viewer }
 import ./need { Standing }
 import ./session_view { SessionView }
 import ./spans { Minute }
@@ -54,13 +54,31 @@ data Progress is Json {
 }
 
 fn show(caller: SignedIn<Text>, id: Str) -> Progress {
-  access.check_self_or_admin(caller, id)
   state = database.state()
-  progress_of(state, database.members(), id, spans.minute_of(Clock.now()))
+  progress_of(
+    state,
+    database.members(),
+    access.viewer_for(caller),
+    id,
+    spans.minute_of(Clock.now()),
+  )
 }
 
-fn progress_of(state: State, accounts: Members, id: Str, now: Minute) -> Progress {
-  claim succeeds == (state.students.row(id) is not none)
+fn progress_of(state: State, accounts: Members, viewer: Viewer, id: Str, now: Minute) -> Progress {
+  claim succeeds
+    == ((viewer.id == id or viewer.role >= access.admin_role)
+      and state.students.row(id) is not none)
+  claim if fails refusal { identical(refusal, error.not_found()) }
+
+  // It lists just the upcoming sessions that the student gives.
+  claim if succeeds {
+    every session_id: Text {
+      result.upcoming_sessions.any(shown => shown.id == session_id)
+        == (state.sessions.row(session_id) is some(found)
+          and found.is_upcoming(now)
+          and found.booking.student == id)
+    }
+  }
 
   // Each technique's remaining minutes are its requirement less the student's credits in it.
   claim if succeeds and state.has_true_totals() {
@@ -76,6 +94,7 @@ fn progress_of(state: State, accounts: Members, id: Str, now: Minute) -> Progres
       }
   }
 
+  access.check_self_or_admin(viewer, id)
   student = error.found(state.students.get(id))
   standings = state.standings(id, state.techniques.all().keys(), now)
   remaining_minutes = standings.sum(standing => standing.remaining())
@@ -85,6 +104,6 @@ fn progress_of(state: State, accounts: Members, id: Str, now: Minute) -> Progres
     remaining_hours: hours(remaining_minutes),
     requirements: standings.map(view),
     upcoming_sessions: state.upcoming_practice(id, now)
-      .map((session_id, found) => session_view.of(state, accounts, session_id, found)),
+      .map((session_id, found) => session_view.of(state, accounts, viewer, session_id, found)),
   }
 }

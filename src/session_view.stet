@@ -1,6 +1,7 @@
 // A session as it's sent to those who may see it.
 import json { Json }
 import server/members { Members }
+import ./access { Viewer }
 import ./session { Session }
 import ./spans { Period }
 import ./state { State }
@@ -10,7 +11,7 @@ data PersonView { id: Text, name: Text }
 data PortionView { technique: Text, minutes: Int, assessed: Bool, signed_off_minutes: Int? }
 
 pub type SessionView {
-  id: Text,
+  pub readonly id: Text,
   status: Text,
   treatment: Text,
   start: Moment,
@@ -26,7 +27,10 @@ pub type SessionView {
 pub SessionView is Json
 
 // `accounts` has to have been read after `state` was, so that it has all three people.
-pub fn of(state: State, accounts: Members, id: Str, shown: Session) -> SessionView {
+pub fn of(state: State, accounts: Members, viewer: Viewer, id: Str, shown: Session) -> SessionView {
+  proved require state.sessions.row(id) == shown and viewer.may_see(shown)
+  claim result.id == id
+
   booking = shown.booking
   SessionView {
     id,

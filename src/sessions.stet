@@ -47,8 +47,9 @@ fn book(caller: SignedIn<Text>, request: Request, new: NewSession) -> Response {
   database.write(request, caller, (state, tx) => {
     (id, now) = (tx.new_id(), spans.minute_of(tx.now))
     wish = Wish { client: tx.user_id, treatment: new.treatment, starts: new.starts(now) }
+    viewer = access.writer_for(tx)
     booked = scheduling.book(edit state, id, wish, now)
-    http.json_of(201, session_view.of(state, tx.members, id, booked))
+    http.json_of(201, session_view.of(state, tx.members, viewer, id, booked))
   })
 }
 
@@ -58,24 +59,25 @@ SessionPage is Json { writes_null = true }
 
 fn list(caller: SignedIn<Text>, wanted: Wanted) -> SessionPage {
   from = if wanted.from is some(given) { spans.minute_in("from", given) } else { 0 }
-  state = database.state()
-  page = access.session_page(state, caller, from, wanted.cursor, wanted.limit)
+  (state, viewer) = (database.state(), access.viewer_for(caller))
+  page = access.session_page(state, viewer, from, wanted.cursor, wanted.limit)
   accounts = database.members()
   SessionPage {
-    sessions: page.items.map(((id, found)) => session_view.of(state, accounts, id, found)),
+    sessions: page.items.map(((id, found)) => session_view.of(state, accounts, viewer, id, found)),
     next: page.next,
   }
 }
 
 fn show(caller: SignedIn<Text>, id: Str) -> SessionView {
-  state = database.state()
-  found = access.session_for(state, caller.id, caller.role, id)
-  session_view.of(state, database.members(), id, found)
+  (state, viewer) = (database.state(), access.viewer_for(caller))
+  found = access.session_for(state, viewer, id)
+  session_view.of(state, database.members(), viewer, id, found)
 }
 
 fn cancel(caller: SignedIn<Text>, request: Request, id: Str) -> Response {
   database.write(request, caller, (state, tx) => {
-    var found = access.session_for(state, tx.user_id, tx.role, id)
+    viewer = access.writer_for(tx)
+    var found = access.session_for(state, viewer, id)
     if found.status is not :booked {
       fail error.conflict("the session is {found.status}", code: "not_booked")
     }
@@ -86,6 +88,6 @@ fn cancel(caller: SignedIn<Text>, request: Request, id: Str) -> Response {
 
     found.status = :canceled
     state.sessions.put(id, found)
-    http.json_of(200, session_view.of(state, tx.members, id, found))
+    http.json_of(200, session_view.of(state, tx.members, viewer, id, found))
   })
 }

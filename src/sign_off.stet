@@ -3,7 +3,7 @@ import error
 import json { Json }
 import server/http { Request, Response, SignedIn }
 import server/verbs { Verbs }
-import ./access
+import ./access { Viewer }
 import ./session { Credit, Session }
 import ./session_view
 import ./spans { Minute }
@@ -17,21 +17,19 @@ pub fn add_routes(edit router: http.Router<Text>) {
 data SignOff is Json { minutes: List<Size> }
 
 fn sign_off(caller: SignedIn<Text>, request: Request, id: Str, body: SignOff) -> Response {
-  claim before record(_, _, _, signed_id, minutes, _) {
-    signed_id == id and minutes == body.minutes
-  }
+  claim before record(_, _, signed_id, minutes, _) { signed_id == id and minutes == body.minutes }
 
   database.write(request, caller, (state, tx) => {
-    signed = record(edit state, tx.user_id, tx.role, id, body.minutes, spans.minute_of(tx.now))
-    http.json_of(200, session_view.of(state, tx.members, id, signed))
+    viewer = access.writer_for(tx)
+    signed = record(edit state, viewer, id, body.minutes, spans.minute_of(tx.now))
+    http.json_of(200, session_view.of(state, tx.members, viewer, id, signed))
   })
 }
 
 // Signing off again corrects the minutes, and doesn't add to them.
 inline fn record(
   edit state: State,
-  user_id: Str,
-  role: Int,
+  viewer: Viewer,
   id: Str,
   minutes: [Size],
   now: Minute,
@@ -39,8 +37,8 @@ inline fn record(
   // It's accepted from just the session's teacher, after the end, with minutes that fit.
   claim succeeds
     == ((old state).sessions.row(id) is some(was)
-      and was.booking.teacher == user_id
-      and (old state).teachers.row(user_id) is not none
+      and was.booking.teacher == viewer.id
+      and (old state).teachers.row(viewer.id) is not none
       and was.status is not :canceled
       and was.booking.slot.span.end <= now
       and minutes.size == was.portions.size
@@ -50,6 +48,7 @@ inline fn record(
   claim if succeeds {
     state.sessions.row(id) == result
       and result.status is :signed_off
+      and result.booking.teacher == viewer.id
       and every index, portion in result.portions {
         state.credits.row((id, index)) == Credit {
           student: result.booking.student,
@@ -63,8 +62,8 @@ inline fn record(
     key.0 == id or state.credits.row(key) == (old state).credits.row(key)
   }
 
-  var found = access.session_for(state, user_id, role, id)
-  if not access.may_sign_off(state, found, user_id) {
+  var found = access.session_for(state, viewer, id)
+  if not access.may_sign_off(state, found, viewer.id) {
     fail error.forbidden("only the session's teacher can sign it off", code: "not_its_teacher")
   }
 
