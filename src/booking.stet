@@ -40,6 +40,19 @@ pub spec fn Booking.takes(self, mat: Text, minute: Minute) -> Bool {
   mat == @mat and @slot.span.start <= minute < @slot.span.end
 }
 
+// Why two sessions can't both run during this minute, whatever the teacher's limit is.
+spec fn Booking.competes_with(self, other: Booking, minute: Minute) -> Bool {
+  is_running = @takes(@mat, minute) and other.takes(other.mat, minute)
+  is_needed_twice = [@client, @student, @teacher].any(
+    person => @requires(person, minute) and other.requires(person, minute)
+  )
+  teaches_from_a_mat = @teacher == other.client
+    or @teacher == other.student
+    or other.teacher == @client
+    or other.teacher == @student
+  is_running and (@mat == other.mat or is_needed_twice or teaches_from_a_mat)
+}
+
 // What `clashes_with` is meant to prevent.
 pub proof fn nothing_is_needed_twice(
   a: Booking,
@@ -52,6 +65,22 @@ pub proof fn nothing_is_needed_twice(
 
   claim not (a.requires(person, minute) and b.requires(person, minute))
   claim not (a.takes(mat, minute) and b.takes(mat, minute))
+  claim not a.competes_with(b, minute)
+}
+
+// And it rules out nothing that would work.
+pub proof fn a_clash_has_a_reason(a: Booking, b: Booking) {
+  require a.clashes_with(b)
+
+  claim any minute: Minute { a.competes_with(b, minute) }
+
+  if not a.competes_with(b, max(a.slot.span.start, b.slot.span.start)) {
+    prove every mine in a.slot.observations {
+      every theirs in b.slot.observations {
+        if mine.overlaps(theirs) { a.competes_with(b, max(mine.start, theirs.start)) }
+      }
+    }
+  }
 }
 
 // How many sessions the teacher is supervising during this minute.

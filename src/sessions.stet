@@ -26,6 +26,14 @@ const usual_wait = 30
 
 // The starts that the client would take, without those that have passed.
 fn NewSession.starts(self, now: Minute) -> Span {
+  claim if succeeds {
+    first = @earliest_start.ms().floor_div(60_000)
+    last = if @latest_start is some(given) { given.ms().floor_div(60_000) } else { first + 30 }
+    every minute: Minute {
+      result.has(minute) == (first <= minute <= last and minute > now)
+    }
+  }
+
   earliest = spans.minute_in("earliest_start", @earliest_start)
   latest = if @latest_start is some(given) {
     spans.minute_in("latest_start", given)
@@ -44,6 +52,10 @@ fn NewSession.starts(self, now: Minute) -> Span {
 }
 
 fn book(caller: SignedIn<Text>, request: Request, new: NewSession) -> Response {
+  claim before scheduling.book(_, _, wish, now) {
+    wish.treatment == new.treatment and new.starts(now) returns starts and wish.starts == starts
+  }
+
   database.write(request, caller, (state, tx) => {
     (id, now) = (tx.new_id(), spans.minute_of(tx.now))
     wish = Wish { client: tx.user_id, treatment: new.treatment, starts: new.starts(now) }

@@ -7,7 +7,11 @@ pub type Minute = Int
 
 pub fn moment(minute: Minute) -> Moment { Moment.from_ms(minute * 60_000) }
 
-pub fn minute_of(given: Moment) -> Minute { given.ms().floor_div(60_000) }
+pub fn minute_of(given: Moment) -> Minute {
+  claim result * 60_000 <= given.ms() < (result + 1) * 60_000
+
+  given.ms().floor_div(60_000)
+}
 
 // Reads the time that a request gave in `field`, or refuses it with 400.
 pub fn minute_in(field: Str, given: Moment) -> Minute {
@@ -35,8 +39,24 @@ pub fn Span.overlaps(self, other: Span) -> Bool { @start < other.end and other.s
 
 // Returns the same minutes in order, in as few spans as possible.
 pub fn join(spans: [Span]) -> List<Span> {
+  claim every minute: Minute {
+    result.any(span => span.has(minute)) == spans.any(span => span.has(minute))
+  }
+
+  claim every i in 1..result.size { result[i - 1].end < result[i].start }
+
   var joined = List<Span>()
-  for span in spans.sorted_by(each_span => each_span.start) {
+  in_order = spans.sorted_by(each_span => each_span.start)
+  for done, span in in_order {
+    invariant every minute: Minute {
+      joined.any(one => one.has(minute)) == in_order[..done].any(one => one.has(minute))
+    }
+
+    invariant every i in 1..joined.size { joined[i - 1].end < joined[i].start }
+    invariant if joined.last() is some(last) {
+      every i in done..in_order.size { last.start <= in_order[i].start }
+    }
+
     if joined.last() is some(last) and span.start <= last.end {
       joined[joined.size - 1] = Span { start: last.start, end: max(last.end, span.end) }
     } else {
