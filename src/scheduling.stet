@@ -1,6 +1,7 @@
 // Books a session: gives the planner what it needs from the stored data, and saves what it chooses.
 import error
 import ./booking { Booking, Slot }
+import ./commitments
 import ./eligibility
 import ./planner { Plan, School }
 import ./roster
@@ -41,6 +42,7 @@ fn check_quota(state: State, client: Str, now: Minute) {
 
 pub fn book(edit state: State, id: Str, wish: Wish, now: Minute) -> Session {
   claim if succeeds and (old state).has_no_clash() { state.has_no_clash() }
+  claim if succeeds { commitments.adds_only_supported(old state, state) }
 
   // The session is the treatment and the time that the client asked for, and its teacher is there
   // whenever the treatment needs them.
@@ -98,7 +100,21 @@ pub fn book(edit state: State, id: Str, wish: Wish, now: Minute) -> Session {
     else fail error.conflict("no session can start at those times", code: "no_opening")
 
   new = Session { booking: chosen, treatment: wish.treatment, portions: offered.portions }
+  spec before = state
   state.sessions.insert(id, new)
+  spec teacher = new.booking.teacher
+  prove every minute: Minute {
+    state.load(teacher, minute) <= before.load(teacher, minute) + 1
+  } by {
+    totals.at_most(
+      state.sessions.contents().without(id),
+      before.sessions.contents(),
+      found => found.load_on(teacher, minute),
+    )
+  }
+
+  prove state.supports(new.booking, 0)
+
   new
 }
 

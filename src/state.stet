@@ -319,7 +319,11 @@ pub State is saved_state.Stored {
     }
 
     is_supported = commitments.are_new_ones_supported(before, after)
-    tx.guard_rule("a new session has a mat, a student and a teacher who can take it", is_supported)
+    kept_supported = tx.keeps_rule(
+      "a new session has a mat, a student and a teacher who can take it",
+      is_supported,
+    )
+    proved require kept_supported
 
     is_as_booked = sessions.all_changes(before.sessions, (_, old_row, new_row) => {
       was = old_row else return new_row?.status == :booked
