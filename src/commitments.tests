@@ -1,4 +1,5 @@
 import json
+import tasks
 import server/scenarios { Reply }
 import ./scenes {
   School, at, cancel_as, open_school, sign_off_as, sign_up, wait_until, with_server,
@@ -46,6 +47,29 @@ test "a change that would undercut a session is refused until it's canceled or o
 
     expect make(school, change).status()
       == if change is :remove_mat | :remove_student { 204 } else { 200 }
+  })
+}
+
+test "of a booking and a change that would undercut it, sent at once, just one goes through" {
+  change = each(Change.all)
+  with_server(() => {
+    school = open_school()
+    expect school.sam.set_available("10:00", "11:00").status() == 200
+    expect school.admin.put("/mats/alcove", "").status() == 200
+    expect school.admin.delete("/mats/window").status() == 204
+    (ann, bo) = (sign_up("ann"), sign_up("bo"))
+
+    // Sam gives Bo's session, which leaves only Sue and the mat by the door for Ann's.
+    expect school.sue.set_available("10:10", "18:00").status() == 200
+    expect bo.book("10:00", "10:00").text_at("student.name") == "sam"
+    replies = simulate(only: [], () => tasks.map_index(2, i => {
+      if i == 0 { ann.book("10:10", "10:10") } else { make(school, change) }
+    }))
+
+    expect replies.count(reply => reply.status() == 409) == 1
+    expect replies.count(reply => reply.status() < 300) == 1
+    expect ann.api.get("/sessions").int_at("sessions.size")
+      == if replies[0].status() == 201 { 1 } else { 0 }
   })
 }
 
