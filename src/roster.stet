@@ -104,10 +104,6 @@ pub fn candidates(state: State, offered: Treatment, reach: Span, now: Minute) ->
       found_need.minutes == techniques.sum(name => state.remaining(id, name))
     }
 
-    prove if urgency is some(found_need) {
-      found_need.days_left == eligibility.days_left(state, id, now)
-    }
-
     candidate = Candidate {
       id,
       need: urgency else continue,

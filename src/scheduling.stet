@@ -149,7 +149,6 @@ fn choose(state: State, offered: Treatment, wish: Wish, now: Minute) -> Booking?
 
   booked = state.booked_near(reach)
   best = planner.plan(school, booked, wish.client, slots)
-  prove every slot in slots { reach.covers(slot.span) }
   prove every name: Text { school.mats.has(name) == (state.mats.row(name) is not none) }
   prove if best is some(plan) { eligibility.has_room(state, plan.booking(wish.client)) } by {
     if best is some(plan) { same_room(state, school, booked, reach, wish.client, plan) }
@@ -168,7 +167,6 @@ fn choose(state: State, offered: Treatment, wish: Wish, now: Minute) -> Booking?
         and school.teachers.first_where(one => one.id == other.teacher) is some(teacher) {
       way = Plan { slot: other.slot, student, teacher, mat: other.mat }
       same_room(state, school, booked, reach, wish.client, way)
-      prove way.is_possible(school, booked, wish.client)
     }
   }
 

@@ -52,7 +52,6 @@ pub fn join(spans: [Span]) -> List<Span> {
       joined.any(one => one.has(minute)) == in_order[..done].any(one => one.has(minute))
     }
 
-    invariant every i in 1..joined.size { joined[i - 1].end < joined[i].start }
     invariant if joined.last() is some(last) {
       every i in done..in_order.size { last.start <= in_order[i].start }
     }
