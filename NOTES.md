@@ -11,6 +11,10 @@
   hours, rounded up.
 - **The neediest student, or the earliest start?** The neediest student who can start anywhere in the
   client's window gets the session, even if another could start sooner.
+- **May a booking hint at other people's sessions?** It has to tell a client that a time is taken. The
+  student, teacher and mat that they get follow from the other sessions too, so a client who books and
+  cancels can work out which of those are busy, and which student is neediest. That's allowed, since
+  hiding it would mean not telling clients who they'll see. It doesn't name another client.
 
 ## Rules that must always hold
 1. A teacher is never required at two mats at once, and is there for each session's opening, its

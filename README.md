@@ -61,26 +61,67 @@ The two lists marked *paged* take `limit` and `cursor`, and return the next curs
 
 ## What's proved, and what's tested
 
-Proved, taking the store's word for what it saves and finds:
+### Proved
+
+The proofs take the store's word for what it saves and finds, and sign-in's for who is calling.
+
+**The timetable**
 - No route can make two sessions need the same teacher, student, client or mat in the same minute.
-- A session is saved with the treatment that was asked for and a start in the window that's given to
-  the scheduler. Its teacher is booked for exactly its opening, its close and its assessed portions.
-- Of the students, teachers and mats that the planner is given, it finds a way to hold the session
-  whenever there is one, keeps the teacher within their limit, and picks a student with the greatest
-  need per day. Booked minutes don't lower that need. It's only tested that those inputs are gathered
-  correctly, and that the test for a clash rules out nothing workable.
-- Minutes are recorded only by a session's own teacher, after it ends, for its student, toward the
-  portion's own technique and for no more than the portion's length. Adding them up is only tested.
+  The test for that rules out nothing workable.
+- No route can add a session that's over its teacher's limit, outside its student's or teacher's
+  availability, past its student's graduation, or on a mat that the school doesn't have.
 - No route can move a session, change its people or its mat, remove it, or undo its cancellation.
 
-Checked on every change, which is refused if it fails:
-- A new session is within its teacher's limit, its people's availability and its student's time at the
-  school, and no later change to those, or to the mats, undercuts an upcoming session.
+**Booking**
+- A session is saved with the treatment that was asked for, and a start that's in the client's window
+  and still ahead. Its teacher is booked for exactly its opening, its close and its assessed portions.
+- It goes to an eligible student, and no eligible student in the stored school needs more minutes a
+  day. Booked minutes don't lower that need. (\*)
+- If any stored student, teacher and mat could hold it in that window, and the client has fewer than
+  100 bookings ahead, the scheduler books it. (\*) That the route accepts a valid window, and that the
+  store's own check for a clash then lets the session through, is only tested.
+
+**Minutes**
+- A sign-off is accepted just when it's from the session's teacher, who is still a teacher, the session
+  has ended and wasn't canceled, and each portion has a number no greater than its length. It stores
+  that number for every portion, in place of any earlier one.
+- No route can record minutes in any other way. Each portion of a signed-off session has one record,
+  for its student and its own technique, and there are no others.
+- A student's progress gives each technique's requirement less their recorded minutes in it, or 0, and
+  the total of those, with hours rounded up. (\*) It lists just their upcoming sessions.
+
+(\*) These suppose that the running total which the store keeps for a student and a technique is the
+sum of those records. It's proved that each record is handed to the store once, in full, under its own
+student and technique. That the store adds them up is only tested here.
+
+**Privacy**
+- A session is only ever rendered for its three people or the admin, whether alone, in a list, in a
+  student's progress or in the reply to a write. Only that student and the admin get a student's
+  progress.
+- Looking up someone else's session or progress is refused in just the same way as one that doesn't
+  exist.
+- These cover the one function that renders a session. They don't cover a cursor, a count, the words
+  of another refusal or the time that a reply takes, or say that a list leaves nothing out.
+
+### Checked on every change, which is refused if it fails
+
+- No change to a mat, a graduation, a limit or someone's availability undercuts an upcoming session.
+  It's proved that this check misses no such session and refuses nothing else, as long as the clock
+  doesn't go back. If it does, a session that had ended may be upcoming again without what it needs.
+- A teacher who leaves has no sessions unsigned. The search for those is proved to find them all.
+- Nobody is both a student and a teacher.
 - Only the admin sets up the school, and only they can set someone else's availability.
 
-Only tested:
-- The whole server agrees with a minute-by-minute model on starts, students and remaining minutes.
-- Nobody sees another's sessions or progress, and ties are settled as NOTES.md says.
-- Simultaneous requests don't collide, and a confirmed booking outlasts a crash or a failing disk.
-- A school with 40 mats, 20 teachers and 300 students fills a day. There, the widest search took
-  about 20 ms when it was last measured.
+### Only tested
+
+- The whole server agrees with a minute-by-minute model on each session's exact start, student,
+  teacher and mat, so on ties too, and on everyone's lists and remaining minutes. Meanwhile the
+  model's school changes in every way that it can, days run out, and the server crashes.
+- An outsider gets the same replies, cursors and refusals whether or not someone else's session was
+  booked, whoever booked it, and however it ended. The exception is a request for its time, whose
+  reply is the same whoever the client is. NOTES.md says what a booking can still give away.
+- A client is held to 100 bookings ahead, and what a reply shows of a session is what was stored.
+- Simultaneous requests don't collide, even when one changes the school, and a confirmed booking
+  outlasts a crash or a failing disk.
+- A school with 40 mats, 20 teachers and 300 students fills a day. There, the widest searches took
+  20 to 35 ms when they were last measured.
