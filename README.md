@@ -118,8 +118,8 @@ student and technique. That the store adds them up is only tested here.
   teacher and mat, so on ties too, and on everyone's lists and remaining minutes. Meanwhile the
   model's school changes in every way that it can, days run out, and the server crashes.
 - An outsider gets the same replies, cursors and refusals whether or not someone else's session was
-  booked, whoever booked it, and however it ended. The exception is a request for its time, whose
-  reply is the same whoever the client is. NOTES.md says what a booking can still give away.
+  booked, whoever booked it, and however it ended. The exception is a request to book, which doesn't
+  tell two other clients or treatments apart. NOTES.md says what it can still give away.
 - A client is held to 100 bookings ahead, and what a reply shows of a session is what was stored.
 - Simultaneous requests don't collide, even when one changes the school, and a confirmed booking
   outlasts a crash or a failing disk.
