@@ -2,69 +2,13 @@
 // checks that its sessions are really on the disk.
 import exec
 import json
-import settings
 import time
-import web
+import ./built_server { Person, enter, start, timed, treatment }
 
 const mat_count = 40
 const teacher_count = 20
 const student_count = 300
 const client_count = 60
-
-fn start() -> exec.Child {
-  program = settings.program("PROGRAM") else panic("PROGRAM isn't set")
-  admin: List<exec.EnvVar> = [
-    exec.EnvVar { name: "ADMIN_NAME", value: "head" },
-    exec.EnvVar { name: "ADMIN_PASSWORD", value: "head password" },
-  ]
-
-  options = exec.Start { output: :pipe, settings: admin, overrides: exec.any_environment() }
-  :started(server) = exec.start(program, options) else panic("the server didn't start")
-  if Exec.stream(server, :output)?.next() is none { panic("the server didn't start") }
-  server
-}
-
-data Person { id: Text, api: web.Client }
-
-fn enter(path: Url, name: Str) -> Person {
-  url = settings.url("URL") else panic("URL isn't set")
-  var api = web.Client { site: web.site(url) }
-  login = json.object().put("name", name).put("password", "{name} password").finish()
-  reply = json.parse(api.post(path, :json(login)).body)
-  api.auth = web.bearer_from_secret(reply.at("token").text(), url)
-  Person { id: reply.at("id").text(), api }
-}
-
-fn Person.put(self, path: Url, body: Str) {
-  _ = @api.request(path, web.Request { method: "PUT", body: :bytes("application/json", body) })
-}
-
-// Returns false if there's no opening.
-fn Person.book(self, treatment_name: Str, earliest: Moment, wait: Duration) -> Bool {
-  body = json.object()
-    .put("treatment", treatment_name)
-    .put("earliest_start", earliest)
-    .put("latest_start", earliest + wait)
-    .finish()
-  reply = @api.send("/sessions", web.Request { method: "POST", body: :json(body) })
-  match reply {
-    :response(web.Response { status: 201, .. }) => true
-    :response(web.Response { status: 409, .. }) => false
-    else => panic("a booking failed")
-  }
-}
-
-fn treatment(portion_count: Int, minutes: Int) -> Text {
-  portions = List.filled_by(portion_count, index => {
-    json.object()
-      .put("technique", "t{index}")
-      .put("minutes", minutes)
-      .put("assessed", index % 2 == 1)
-      .finish()
-  })
-
-  "\{\"opening_minutes\":5,\"closing_minutes\":5,\"portions\":[{portions.join(",")}]}"
-}
 
 // The most periods that are allowed, with the one that has the day's sessions last.
 fn availability(day: Moment) -> Text {
@@ -102,12 +46,6 @@ fn open_school(admin: Person, day: Moment) -> List<Person> {
   }
 
   people
-}
-
-fn timed<E>(what: Str, step: fn() fails E) {
-  began = Clock.monotonic()
-  step()
-  Console.print("{what}: {Clock.monotonic() - began}")
 }
 
 fn main() {

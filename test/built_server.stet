@@ -1,0 +1,66 @@
+// Helpers for the scripts that run the built server.
+import exec
+import json
+import settings
+import web
+
+pub fn start() -> exec.Child {
+  program = settings.program("PROGRAM") else panic("PROGRAM isn't set")
+  admin: List<exec.EnvVar> = [
+    exec.EnvVar { name: "ADMIN_NAME", value: "head" },
+    exec.EnvVar { name: "ADMIN_PASSWORD", value: "head password" },
+  ]
+
+  options = exec.Start { output: :pipe, settings: admin, overrides: exec.any_environment() }
+  :started(server) = exec.start(program, options) else panic("the server didn't start")
+  if Exec.stream(server, :output)?.next() is none { panic("the server didn't start") }
+  server
+}
+
+pub data Person { id: Text, api: web.Client }
+
+pub fn enter(path: Url, name: Str) -> Person {
+  url = settings.url("URL") else panic("URL isn't set")
+  var api = web.Client { site: web.site(url) }
+  login = json.object().put("name", name).put("password", "{name} password").finish()
+  reply = json.parse(api.post(path, :json(login)).body)
+  api.auth = web.bearer_from_secret(reply.at("token").text(), url)
+  Person { id: reply.at("id").text(), api }
+}
+
+pub fn Person.put(self, path: Url, body: Str) {
+  _ = @api.request(path, web.Request { method: "PUT", body: :bytes("application/json", body) })
+}
+
+// Returns false if there's no opening.
+pub fn Person.book(self, treatment_name: Str, earliest: Moment, wait: Duration) -> Bool {
+  body = json.object()
+    .put("treatment", treatment_name)
+    .put("earliest_start", earliest)
+    .put("latest_start", earliest + wait)
+    .finish()
+  reply = @api.send("/sessions", web.Request { method: "POST", body: :json(body) })
+  match reply {
+    :response(web.Response { status: 201, .. }) => true
+    :response(web.Response { status: 409, .. }) => false
+    else => panic("a booking failed")
+  }
+}
+
+pub fn treatment(portion_count: Int, minutes: Int) -> Text {
+  portions = List.filled_by(portion_count, index => {
+    json.object()
+      .put("technique", "t{index}")
+      .put("minutes", minutes)
+      .put("assessed", index % 2 == 1)
+      .finish()
+  })
+
+  "\{\"opening_minutes\":5,\"closing_minutes\":5,\"portions\":[{portions.join(",")}]}"
+}
+
+pub fn timed<E>(what: Str, step: fn() fails E) {
+  began = Clock.monotonic()
+  step()
+  Console.print("{what}: {Clock.monotonic() - began}")
+}
