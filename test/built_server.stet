@@ -43,7 +43,8 @@ pub fn Person.book(self, treatment_name: Str, earliest: Moment, wait: Duration) 
   match reply {
     :response(web.Response { status: 201, .. }) => true
     :response(web.Response { status: 409, .. }) => false
-    else => panic("a booking failed")
+    :response(other) => panic("a booking got {other.status}")
+    else => panic("a booking got no reply")
   }
 }
 
