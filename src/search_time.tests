@@ -1,0 +1,115 @@
+// A booking is searched for inside its change, so other writes wait for it, and the server gives up
+// on it after a second. These tests allow a quarter of that. A test counts CPU time in steps, so
+// the machine's speed doesn't matter.
+import tasks
+import ./booking { Booking, Slot }
+import ./scheduling { Wish }
+import ./session { Session }
+import ./spans { Span }
+import ./state { Availability, Mat, State, Student, Teacher, Technique }
+import ./treatment { Length, Portion, Treatment }
+
+const day = 24 * 60
+const mat_count = 40
+
+type StudentCount = Int where mat_count < it <= 1_000
+type BusyMats = Int where 0 <= it <= mat_count
+type MatsPerTeacher = Int where 1 <= it <= 6
+type ShortLength = Int where 15 <= it <= 120
+type NeedOrder = rising | falling | mixed
+
+// The busy mats have one session after another all day. The last teacher has none.
+data Day {
+  students: StudentCount,
+  needs: NeedOrder,
+  busy_mats: BusyMats,
+  mats_per_teacher: MatsPerTeacher,
+  session_minutes: ShortLength,
+}
+
+fn treatment_of(minutes: Length) -> Treatment {
+  Treatment {
+    opening_minutes: 1,
+    closing_minutes: 1,
+    portions: [Portion { technique: "foot", minutes }],
+  }
+}
+
+fn Day.days_left(self, student: Int) -> Int {
+  match @needs {
+    :rising => 2_000 - student
+    :falling => 1_000 + student
+    :mixed => 1_000 + student * 389 % 1_009
+  }
+}
+
+fn Day.school(self) -> State {
+  var state = State {}
+  all_day = Availability { spans: [Span { start: 0, end: 2 * day }] }
+  state.techniques.put("foot", Technique { required_minutes: 60_000 })
+  for mat in 0..mat_count { state.mats.put("mat {mat.zero_pad(2)}", Mat {}) }
+  for index in 0..@students {
+    id = "student {index.zero_pad(4)}"
+    state.students.put(id, Student { graduates_at: @days_left(index) * day })
+    state.availability.put(id, all_day)
+  }
+
+  for index in 0..=mat_count.ceil_div(@mats_per_teacher) {
+    id = "teacher {index.zero_pad(2)}"
+    state.teachers.put(id, Teacher { max_students: @mats_per_teacher })
+    state.availability.put(id, all_day)
+  }
+
+  short = treatment_of(@session_minutes)
+  for mat in 0..@busy_mats {
+    for round in 0..day / @session_minutes {
+      start = round * @session_minutes + 2 * (mat % @mats_per_teacher)
+      held = Booking {
+        client: "client {mat}",
+        student: "student {(@students - 1 - mat).zero_pad(4)}",
+        teacher: "teacher {(mat / @mats_per_teacher).zero_pad(2)}",
+        mat: "mat {mat.zero_pad(2)}",
+        slot: Slot { span: short.span(start), observations: short.observations(start) },
+      }
+
+      session = Session { booking: held, treatment: "short", portions: short.portions }
+      state.sessions.insert("{mat} {round}", session)
+    }
+  }
+
+  state
+}
+
+// Asks for a treatment of this length in the widest window, and returns whether it was booked.
+fn books(busy: Day, minutes: Length) -> Bool {
+  var school = busy.school()
+  school.treatments.put("wanted", treatment_of(minutes))
+  wish = Wish { client: "ann", treatment: "wanted", starts: Span { start: 20, end: 741 } }
+  tasks.isolated(limits: tasks.Limits { cpu: :total(250ms) }, () => {
+    var state = copy school
+    _ = scheduling.book(edit state, "new", wish, 0) catch _ { return false }
+    true
+  })
+}
+
+type WantedLength = Int where 2 <= it <= treatment.max_minutes
+
+test "however busy the day is, a search ends in time, and finds a spare mat" (
+  busy: Day,
+  minutes: WantedLength,
+) {
+  expect books(busy, minutes) == (busy.busy_mats < mat_count)
+}
+
+// Generated days are seldom extreme in every way at once.
+test "a search ends in time on the busiest days" {
+  busy = Day {
+    students: 1_000,
+    needs: :rising,
+    busy_mats: each(mat_count - 1, mat_count),
+    mats_per_teacher: each(1, 6),
+    session_minutes: 15,
+  }
+
+  expect books(busy, each(2, 480)) == (busy.busy_mats < mat_count)
+}
