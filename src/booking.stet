@@ -102,3 +102,13 @@ pub fn load_exceeds(booked: [Booking], teacher: Str, span: Span, limit: Int) -> 
     booking.teacher == teacher and span.has(start) and load(booked, teacher, start) > limit
   })
 }
+
+// The load only rises when a session starts.
+pub proof fn load_peaks_at_a_start(booked: [Booking], teacher: Text, span: Span, limit: Int) {
+  claim (any minute in span.start..span.end { load(booked, teacher, minute) >= limit })
+    == (load(booked, teacher, span.start) >= limit or any one in booked {
+      one.teacher == teacher
+        and span.has(one.slot.span.start)
+        and load(booked, teacher, one.slot.span.start) >= limit
+    })
+}

@@ -2,6 +2,7 @@
 import ./booking { Booking, Slot }
 import ./need { Need }
 import ./spans { Minute, Span }
+import ./timetable { Timetable }
 
 // A student who needs the treatment's techniques.
 pub data Candidate { id: Text, need: Need, graduates_at: Minute, available: List<Span> }
@@ -49,9 +50,10 @@ pub fn plan(school: School, booked: [Booking], client: Str, slots: [Slot]) -> Pl
     }
   }
 
+  held = timetable.of(booked)
   var best: Plan? = none
   for slot in slots {
-    found = plan_slot(school, booked, client, slot) else continue
+    found = plan_slot(school, held, client, slot) else continue
     if best is some(so_far) and not found.student.need.exceeds(so_far.student.need) { continue }
     best = found
   }
@@ -59,75 +61,55 @@ pub fn plan(school: School, booked: [Booking], client: Str, slots: [Slot]) -> Pl
   best
 }
 
-fn plan_slot(school: School, booked: [Booking], client: Str, slot: Slot) -> Plan? {
+fn plan_slot(school: School, held: Timetable, client: Str, slot: Slot) -> Plan? {
   claim if result is some(chosen) {
-    chosen.slot == slot and chosen.is_possible(school, booked, client)
+    chosen.slot == slot and chosen.is_possible(school, held.booked, client)
   }
 
   claim every other: Plan {
-    if other.slot == slot and other.is_possible(school, booked, client) {
+    if other.slot == slot and other.is_possible(school, held.booked, client) {
       result is some(chosen) and not other.student.need.exceeds(chosen.student.need)
     }
   }
 
-  nearby = overlapping(booked, slot.span)
-  if not is_free(nearby, client) { return none }
-  mat = try school.mats.first_where(name => nearby.all(other => other.mat != name))
+  if held.involves(client, slot.span) { return none }
+  mat = try school.mats.first_where(name => not held.is_mat_taken(name, slot.span))
   teacher =
-    try school.teachers.first_where(each_teacher => can_teach(each_teacher, nearby, client, slot))
-  Plan { slot, student: try neediest(school.students, nearby, client, slot), teacher, mat }
+    try school.teachers.first_where(each_teacher => can_teach(each_teacher, held, client, slot))
+  Plan { slot, student: try neediest(school.students, held, client, slot), teacher, mat }
 }
 
-fn overlapping(booked: [Booking], span: Span) -> List<Booking> {
-  claim every other: Booking {
-    result.has(other) == (booked.has(other) and other.slot.span.overlaps(span))
-  }
-
-  claim every teacher: Text {
-    every minute in span.start..span.end {
-      booking.load(result, teacher, minute) == booking.load(booked, teacher, minute)
-    }
-  }
-
-  booked.filter(other => other.slot.span.overlaps(span))
-}
-
-// From here on, `nearby` is just the bookings that overlap the slot.
-fn neediest(students: [Candidate], nearby: [Booking], client: Str, slot: Slot) -> Candidate? {
+fn neediest(students: [Candidate], held: Timetable, client: Str, slot: Slot) -> read Candidate? {
   claim if result is some(chosen) {
-    students.has(chosen) and can_practice(chosen, nearby, client, slot)
+    students.has(chosen) and can_practice(chosen, held, client, slot)
   }
 
   claim every other in students {
-    if can_practice(other, nearby, client, slot) {
+    if can_practice(other, held, client, slot) {
       result is some(chosen) and not other.need.exceeds(chosen.need)
     }
   }
 
-  var best: Candidate? = none
+  var best: read Candidate? = none
   for student in students {
     if best is some(so_far) and not student.need.exceeds(so_far.need) { continue }
-    if can_practice(student, nearby, client, slot) { best = student }
+    if can_practice(student, held, client, slot) { best = student }
   }
 
   best
 }
 
-fn is_free(nearby: [Booking], person: Str) -> Bool {
-  nearby.all(other => not other.involves(person))
-}
-
-fn can_practice(student: Candidate, nearby: [Booking], client: Str, slot: Slot) -> Bool {
+fn can_practice(student: Candidate, held: Timetable, client: Str, slot: Slot) -> Bool {
   student.id != client
     and slot.span.end <= student.graduates_at
     and student.available.any(span => span.covers(slot.span))
-    and is_free(nearby, student.id)
+    and not held.involves(student.id, slot.span)
 }
 
-fn can_teach(teacher: Supervisor, nearby: [Booking], client: Str, slot: Slot) -> Bool {
+fn can_teach(teacher: Supervisor, held: Timetable, client: Str, slot: Slot) -> Bool {
   teacher.id != client
     and teacher.available.any(span => span.covers(slot.span))
-    and nearby.all(other => not other.occupies(teacher.id))
-    and nearby.all(other => other.teacher != teacher.id or not slot.is_observed_with(other.slot))
-    and not booking.load_exceeds(nearby, teacher.id, slot.span, teacher.max_students - 1)
+    and not held.occupies(teacher.id, slot.span)
+    and not held.is_full(teacher.id, slot.span, teacher.max_students)
+    and not held.is_observing(teacher.id, slot)
 }
