@@ -2,6 +2,7 @@
 // full. A full day is quick to refuse, but one with a few mats to spare has to be searched.
 import exec
 import json
+import tasks
 import time
 import ./built_server { Person, enter, start, timed, treatment }
 
@@ -9,6 +10,13 @@ const mat_count = 40
 const teacher_count = 20
 const student_count = 450
 const client_count = 38
+
+// Returns them in the order that they joined. Most of the script's time goes on their passwords.
+fn join_all(name: Str, count: Int) -> List<Person> {
+  var people = tasks.map_index(count, max_tasks: 4, index => enter("/join", "{name}{index}"))
+  people.sort_by(person => person.id[..])
+  people
+}
 
 // Each student is needier than those who joined before them.
 fn open_school(admin: Person, day: Moment) {
@@ -18,8 +26,7 @@ fn open_school(admin: Person, day: Moment) {
   for index in 0..mat_count { admin.put("/mats/m{index}", "") }
 
   all_day = json.object().put("start", day).put("end", day + 24h).finish()
-  for index in 0..teacher_count + student_count {
-    person = enter("/join", "member{index}")
+  for index, person in join_all("member", teacher_count + student_count) {
     if index < teacher_count {
       admin.put("/teachers/{person.id}", `{"max_students":3}`)
     } else {
@@ -36,7 +43,7 @@ fn main() {
   (admin, day) = (enter("/login", "head"), time.date(Clock.now() + 48h).start_of_day())
   open_school(admin, day)
 
-  clients = List.filled_by(client_count, index => enter("/join", "client{index}"))
+  clients = join_all("client", client_count)
   var booked = 0
   for half_hour in 0..48 {
     for client in clients {
