@@ -49,6 +49,7 @@ pub fn book(edit state: State, id: Str, wish: Wish, now: Minute) -> Session {
   claim if succeeds {
     wish.starts.has(result.start())
       and result.booking.client == wish.client
+      and result.treatment == wish.treatment
       and state.treatments.row(wish.treatment) is some(offered)
       and result.portions == offered.portions
       and result.booking.slot.span.end

@@ -1,7 +1,8 @@
 import tasks
 import server/scenarios { Reply }
 import ./scenes {
-  Person, add_student, add_teacher, at, cancel_as, open_school, sign_up, wait_until, with_server,
+  Person, add_student, add_teacher, at, cancel_as, open_school, periods, require_minutes, sign_up,
+  wait_until, with_server,
 }
 
 with scenarios
@@ -21,6 +22,23 @@ test "a booking gets a student, a mat and a teacher, and the next start is stagg
 
     refused = sign_up("cy").book("10:00", "10:30")
     expect refused.status() == 409 and refused.text_at("error") == "no_opening"
+  })
+}
+
+test "a session shows its treatment, its portions and each time that the teacher has to be there" {
+  with_server(() => {
+    school = open_school()
+    require_minutes(school.admin, "back", 60)
+    portions = `[{"technique":"back","minutes":20,"assessed":false},`
+      + `{"technique":"foot","minutes":15,"assessed":true},`
+      + `{"technique":"back","minutes":25,"assessed":false}]`
+    mixed = `{"opening_minutes":5,"closing_minutes":3,"portions":` + portions + "}"
+    expect school.admin.put("/treatments/mixed", mixed).status() == 200
+
+    booked = sign_up("ann").book("10:00", "10:00", "mixed")
+    expect booked.text_at("treatment") == "mixed" and booked.json_at("portions") == portions
+    expect "\{\"periods\":{booked.json_at("observations")}}"
+      == periods([("10:00", "10:05"), ("10:20", "10:35"), ("10:57", "11:00")])
   })
 }
 
