@@ -5,6 +5,21 @@
   Taken alone, that gives the neediest student every booking until a teacher signs one off, far past
   what they need, while their classmates get none. So a student isn't *eligible* while their upcoming
   sessions already cover all that they need of the treatment's techniques.
+- **How far ahead may a client book?** Today, as far as people are available. Sessions months away
+  then use up the students' need, and tomorrow's clients get `no_opening` from an empty school. Anyone
+  can join and do that on purpose: one account's 100 hours shut out ten students who need ten each. The
+  admin can only cancel them one by one. A horizon, or having the admin approve clients, would limit it.
+- **Should a session that has ended, but isn't signed off, still hold its student's place?** Today it
+  doesn't. So while a teacher is slow to sign, the neediest student keeps getting sessions that they
+  won't need, ahead of their classmates.
+- **Who signs off for a teacher who can't?** Today, nobody, and a lost password can't be reset. The
+  students lose those minutes, and the admin has to cancel the sessions to remove that teacher.
+- **Should the admin be able to shut out a member?** There's no way today. The limit of 100 bookings
+  only counts those ahead, so a member can book and cancel 100 more each minute. All of them stay
+  stored, and in the student's and teacher's lists.
+- **What if the machine's clock is set back?** Today the service believes it. A session that had ended
+  is upcoming again, so its client can cancel it before it's signed off. If its mat has gone, its student
+  and teacher can't change their availability until it's over or canceled.
 - **Need for what?** A student's need is what remains in the techniques of the treatment that's being
   booked, and not in the whole course.
 - **Days counted from when?** From the moment of booking to the student's graduation, in days of 24
@@ -51,6 +66,9 @@
 - A change to a treatment only affects later bookings.
 - A change to a mat, a graduation, a teacher's limit or someone's availability gets 409 if it would
   undercut an upcoming session. So does removing its student, or a teacher who has sessions unsigned.
+  A session that's under way counts in full, including the minutes that have passed.
+- Someone who stops being a student or a teacher keeps their minutes and their availability. If they
+  get either role again, they can be booked at those times straight away.
 - Accounts, techniques and sessions are never removed. To retire a technique, require 0 minutes of it.
 - A treatment has at most 20 portions and 8 hours, a person at most 500 periods of availability, and a
   client at most 100 bookings that haven't started, including canceled ones.

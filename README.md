@@ -37,9 +37,9 @@ call "$sam" GET /students/$(id "$sam")/progress
 
 ## Routes
 
-Times are RFC 3339 in whole minutes, with any offset, and come back in UTC. An error is
-`{"error": code, "message": text}`. A write that repeats an `idempotency-key` header isn't done twice.
-The two lists marked *paged* take `limit` and `cursor`, and return the next cursor as `next`.
+Times are RFC 3339 in whole minutes, with any offset, and come back in UTC. An error is `{"error":
+code, "message": text}`. A write that repeats an `idempotency-key` header within a day isn't done
+twice. The two lists marked *paged* take `limit` and `cursor`, and return the next cursor as `next`.
 
 | Route | Who | Body or result |
 |-|-|-|
@@ -63,11 +63,15 @@ The two lists marked *paged* take `limit` and `cursor`, and return the next curs
 
 ### Proved
 
-The proofs take the store's word for what it saves and finds, and sign-in's for who is calling.
+The proofs take the store's word for what it saves and finds, and sign-in's for who is calling. It's
+only tested that the school's setup and people's availability are stored as they were sent, that a
+route goes by the current time, and that a request ends before the server's one-second limit on a
+change.
 
 **The timetable**
 - No route can make two sessions need the same teacher, student, client or mat in the same minute.
-  The test for that rules out nothing workable.
+  Two sessions count as clashing only for that reason, or if one's teacher is giving or getting the
+  other while they overlap.
 - No route can add a session that's over its teacher's limit, outside its student's or teacher's
   availability, past its student's graduation, or on a mat that the school doesn't have.
 - No route can move a session, change its people or its mat, remove it, or undo its cancellation.
@@ -78,8 +82,9 @@ The proofs take the store's word for what it saves and finds, and sign-in's for 
 - It goes to an eligible student, and no eligible student in the stored school needs more minutes a
   day. Booked minutes don't lower that need. (\*)
 - If any stored student, teacher and mat could hold it in that window, and the client has fewer than
-  100 bookings ahead, the scheduler books it. (\*) That the route accepts a valid window, and that the
-  store's own check for a clash then lets the session through, is only tested.
+  100 bookings ahead, counting canceled ones, the scheduler books it. (\*) That the route accepts a
+  valid window, and that the store's own check for a clash then lets the session through, is only
+  tested.
 
 **Minutes**
 - A sign-off is accepted just when it's from the session's teacher, who is still a teacher, the session
@@ -123,5 +128,11 @@ student and technique. That the store adds them up is only tested here.
 - A client is held to 100 bookings ahead, and what a reply shows of a session is what was stored.
 - Simultaneous requests don't collide, even when one changes the school, and a confirmed booking
   outlasts a crash or a failing disk.
-- A school with 40 mats, 20 teachers and 300 students fills a day. There, the widest searches took
-  20 to 35 ms when they were last measured.
+- A school with 40 mats, 20 teachers and 300 students fills a day. The widest search ends in time
+  however busy those mats are, with up to 1,000 students and sessions as short as 15 minutes. On a
+  nearly full day with 450 students, it took 90 ms when it was last measured.
+
+### A known limit
+
+A change to a teacher's availability or limit rechecks all of their upcoming sessions. That's quick
+for hour-long ones, but with about 10,000 quarter-hour sessions ahead for one teacher, it gets 422.
