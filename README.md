@@ -37,9 +37,10 @@ call "$sam" GET /students/$(id "$sam")/progress
 
 ## Routes
 
-Times are RFC 3339 in whole minutes, with any offset, and come back in UTC. An error is `{"error":
-code, "message": text}`. A write that repeats an `idempotency-key` header within a day isn't done
-twice. The two lists marked *paged* take `limit` and `cursor`, and return the next cursor as `next`.
+Times are RFC 3339 in whole minutes, with any offset, and come back in UTC. An error is
+`{"error": code, "message": text}`. A write that repeats an `idempotency-key` header within a day
+isn't done twice. The two lists marked *paged* take `limit` and `cursor`, and return the next cursor
+as `next`.
 
 | Route | Who | Body or result |
 |-|-|-|
