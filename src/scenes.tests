@@ -96,3 +96,47 @@ pub fn sign_off_as(api: TestClient, booked: Reply, minutes: [Int]) -> Reply {
     json.object().put("minutes", minutes).finish(),
   )
 }
+
+// A time such as "10:30", this many days after the scene's first. So `at` is for day 1.
+pub fn on_day(day: Int, clock: Str) -> Moment {
+  (time.parse(at(clock)) else panic("that isn't a time")) + 24h * (day - 1)
+}
+
+pub fn Person.offer_days(self, days: [Int], start: Str = "09:00", end: Str = "17:00") {
+  items = days.map(day => {
+    json.object().put("start", on_day(day, start)).put("end", on_day(day, end)).finish()
+  })
+
+  body = "\{\"periods\":[{items.join(",")}]}"
+  expect @api.put("/members/{@id}/availability", body).status() == 200
+}
+
+pub fn Person.book_on(self, day: Int, start: Str) -> Reply {
+  body = json.object().put("treatment", "feet").put("earliest_start", on_day(day, start))
+  @api.post("/sessions", body.finish())
+}
+
+pub fn School.enroll(self, student: Person, graduation_day: Int) -> Reply {
+  body = json.object().put("graduates_at", on_day(graduation_day, "09:00")).finish()
+  @admin.put("/students/{student.id}", body)
+}
+
+// Opens a school with one mat, from 09:00 to 17:00 on these days. Sam graduates in 400 days, and
+// Sue has joined but isn't a student.
+pub fn open_small_school(required_minutes: Int, days: [Int]) -> School {
+  admin = log_in_as_admin()
+  require_minutes(admin, "foot", required_minutes)
+  expect admin.put("/treatments/feet", foot_treatment.replace(":10", ":5")).status() == 200
+  add_mat(admin, "door")
+
+  school = School {
+    admin,
+    tia: add_teacher(admin, "tia", 2),
+    sam: sign_up("sam"),
+    sue: sign_up("sue"),
+  }
+
+  expect school.enroll(school.sam, 400).status() == 200
+  for person in [school.tia, school.sam] { person.offer_days(days) }
+  school
+}

@@ -1,0 +1,41 @@
+// Who gets a session when students already have some.
+import server/scenarios
+import ./scenes { at, open_small_school, sign_off_as, sign_up, wait_until, with_server }
+
+with scenarios
+
+test "a student whose need is booked up still takes a client, but only if no classmate can" {
+  with_server(() => {
+    school = open_small_school(120, [1, 300])
+    (ann, bob) = (sign_up("ann"), sign_up("bob"))
+    for start in ["10:00", "12:00"] {
+      expect bob.book_on(300, start).text_at("student.name") == "sam"
+    }
+
+    first = ann.book_on(1, "10:00")
+    expect first.status() == 201
+    expect first.text_at("student.name") == "sam" and first.text_at("start") == at("10:00")
+
+    // Sam is needier, and is free at 12:00.
+    expect school.enroll(school.sue, 500).status() == 200
+    school.sue.offer_days([1], "14:00")
+    second = ann.book("12:00", "14:00")
+    expect second.text_at("student.name") == "sue" and second.text_at("start") == at("14:00")
+    expect ann.book_on(1, "15:00").text_at("student.name") == "sue"
+
+    // Now both are covered.
+    expect ann.book_on(1, "16:00").text_at("student.name") == "sam"
+  })
+}
+
+test "a student with nothing remaining gets no session" {
+  with_server(() => {
+    (school, ann) = (open_small_school(60, [1]), sign_up("ann"))
+    booked = ann.book_on(1, "10:00")
+    wait_until("11:00")
+    expect sign_off_as(school.tia.api, booked, [60]).status() == 200
+
+    refused = ann.book_on(1, "12:00")
+    expect refused.status() == 409 and refused.text_at("error") == "no_opening"
+  })
+}
