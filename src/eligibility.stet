@@ -15,16 +15,25 @@ pub spec fn has_room(state: State, new: Booking) -> Bool {
     }
 }
 
-// Whether they still need one of the treatment's techniques, beyond what they have upcoming.
+// Whether they still need one of the treatment's techniques. Their sessions don't come into it.
 pub spec fn needs_practice(state: State, student: Text, offered: Treatment, now: Minute) -> Bool {
   days_left(state, student, now) > 0 and any portion in offered.portions {
     state.techniques.row(portion.technique) is not none
-      and state.upcoming(student, portion.technique, now)
-        < state.remaining(student, portion.technique)
+      and state.remaining(student, portion.technique) > 0
   }
 }
 
-pub spec fn is_eligible(state: State, new: Booking, offered: Treatment, now: Minute) -> Bool {
+// Whether their upcoming minutes reach what remains in each of the treatment's techniques.
+pub spec fn is_covered(state: State, student: Text, offered: Treatment, now: Minute) -> Bool {
+  every portion in offered.portions {
+    state.techniques.row(portion.technique) is none
+      or state.upcoming(student, portion.technique, now)
+        >= state.remaining(student, portion.technique)
+  }
+}
+
+// Whether the booking's student could take it, if nobody outranks them.
+pub spec fn could_take(state: State, new: Booking, offered: Treatment, now: Minute) -> Bool {
   has_room(state, new) and needs_practice(state, new.student, offered, now)
 }
 
@@ -50,4 +59,19 @@ pub spec fn is_needier(
 ) -> Bool {
   minutes_needed(state, first, offered) * days_left(state, second, now)
     > minutes_needed(state, second, offered) * days_left(state, first, now)
+}
+
+// An uncovered student comes before a covered one. Otherwise the needier one comes first.
+pub spec fn outranks(
+  state: State,
+  first: Text,
+  second: Text,
+  offered: Treatment,
+  now: Minute,
+) -> Bool {
+  if is_covered(state, first, offered, now) == is_covered(state, second, offered, now) {
+    is_needier(state, first, second, offered, now)
+  } else {
+    is_covered(state, second, offered, now)
+  }
 }

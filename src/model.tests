@@ -151,31 +151,31 @@ pub fn Model.remaining(self, student: Who, technique: Technique) -> Int {
   max(left, 0)
 }
 
-// The student's need over sixty days, which all of their days divide, and their upcoming minutes in
-// the same techniques. It's none if they aren't eligible.
-fn Model.urgency(self, student: Who, recipe: Recipe) -> (Int, Int)? {
+// Whether the student is covered, their need over sixty days, which all of their days divide, and
+// their upcoming minutes in the same techniques. It's none if they're never eligible.
+fn Model.urgency(self, student: Who, recipe: Recipe) -> (Bool, Int, Int)? {
   graduation = try @graduations.get(student)
   var days = 0
   while @now + days * 24 * 60 < graduation { days += 1 }
   practiced = Technique.all.filter(technique => recipe.minutes_in(technique) > 0)
-  has_need = practiced.any(one => @upcoming(student, one) < @remaining(student, one))
-  if days == 0 or not has_need { return none }
+  if days == 0 or practiced.all(one => @remaining(student, one) == 0) { return none }
+  is_covered = practiced.all(one => @upcoming(student, one) >= @remaining(student, one))
   if 60 % days != 0 { panic("the model counts at most six days") }
   need = practiced.sum(technique => @remaining(student, technique)) * 60 / days
-  (need, practiced.sum(technique => @upcoming(student, technique)))
+  (is_covered, need, practiced.sum(technique => @upcoming(student, technique)))
 }
 
 // Tries every way to hold the session, and returns the one that NOTES.md ranks first.
 pub fn Model.best_place(self, client: Who, recipe: Recipe, starts: [Int]) -> Place? {
-  var best: ((Int, Int, Int, Int, Int, Text), Place)? = none
+  var best: ((Bool, Int, Int, Int, Int, Int, Text), Place)? = none
   for student in Who.all {
-    (need, booked) = @urgency(student, recipe) else continue
+    (is_covered, need, booked) = @urgency(student, recipe) else continue
     for start in starts {
       near =
         @held.filter(one => one.place.start < start + recipe.minutes.size and start < one.end())
       for teacher, _ in @limits {
         for mat in @mats {
-          rank = (-need, start, booked, Int(student), Int(teacher), Text(mat.name))
+          rank = (is_covered, -need, start, booked, Int(student), Int(teacher), Text(mat.name))
           if best is some((better, _)) and better < rank { continue }
           new = Held { client, recipe, place: Place { start, student, teacher, mat } }
           if @is_workable(new, near + [new]) { best = (rank, new.place) }

@@ -68,13 +68,14 @@ pub fn book(edit state: State, id: Str, wish: Wish, now: Minute) -> Session {
       and identical(state, State { ..old state, sessions: state.sessions })
   }
 
-  // It goes to an eligible student.
+  // It goes to a student who is free for it, and still needs it.
   claim if succeeds and (old state).has_true_totals() {
     state.treatments.row(wish.treatment) is some(offered)
-      and eligibility.is_eligible(old state, result.booking, offered, now)
+      and eligibility.could_take(old state, result.booking, offered, now)
   }
 
-  // If the stored school has any way to hold it, it's booked, and no way has a needier student.
+  // If the stored school has any way to hold it, it's booked, and no way has a student who outranks
+  // this one.
   claim every other: Booking {
     if (old state).has_true_totals()
         and future_bookings(old state, wish.client, now) < 100
@@ -82,15 +83,9 @@ pub fn book(edit state: State, id: Str, wish: Wish, now: Minute) -> Session {
         and other.client == wish.client
         and wish.starts.has(other.slot.span.start)
         and other.slot == slot_at(offered, other.slot.span.start)
-        and eligibility.is_eligible(old state, other, offered, now) {
+        and eligibility.could_take(old state, other, offered, now) {
       succeeds
-        and not eligibility.is_needier(
-          old state,
-          other.student,
-          result.booking.student,
-          offered,
-          now,
-        )
+        and not eligibility.outranks(old state, other.student, result.booking.student, offered, now)
     }
   }
 
@@ -134,9 +129,9 @@ fn choose(state: State, offered: Treatment, wish: Wish, now: Minute) -> Booking?
         and other.client == wish.client
         and wish.starts.has(other.slot.span.start)
         and other.slot == slot_at(offered, other.slot.span.start)
-        and eligibility.is_eligible(state, other, offered, now) {
+        and eligibility.could_take(state, other, offered, now) {
       result is some(chosen)
-        and not eligibility.is_needier(state, other.student, chosen.student, offered, now)
+        and not eligibility.outranks(state, other.student, chosen.student, offered, now)
     }
   }
 
@@ -159,9 +154,9 @@ fn choose(state: State, offered: Treatment, wish: Wish, now: Minute) -> Booking?
     if state.has_true_totals()
         and other.client == wish.client
         and slots.has(other.slot)
-        and eligibility.is_eligible(state, other, offered, now) {
+        and eligibility.could_take(state, other, offered, now) {
       best is some(plan)
-        and not eligibility.is_needier(state, other.student, plan.student.id, offered, now)
+        and not eligibility.outranks(state, other.student, plan.student.id, offered, now)
     }
   } by {
     if school.students.first_where(one => one.id == other.student) is some(student)

@@ -271,6 +271,17 @@ test "the server agrees with the model through a busy day" {
   })
 }
 
+// The students are soon all covered, until a cancellation or a late sign-off uncovers one.
+test "the server agrees with the model through a busy day with more clients than need" {
+  set_time_limit(120s)
+  var rng = random.new(each(1..=3)), steps: List<Step> = [:require_minutes(:foot, 2)]
+  for round in 0..30 {
+    steps += busy_round(edit rng).filter(step => step is not :sign_off(_, _) or round >= 24)
+  }
+
+  with_server(() => { expect compare(steps).model.held.size >= 20 })
+}
+
 // Most of these keep people in their roles, or the school would soon have nobody to book.
 fn some_change(edit rng: random.Rng) -> Step {
   (student, teacher) = (pick<Who>(edit rng, [:sol, :sam, :sid, :sue]), Who.all[rng.below(3)])
