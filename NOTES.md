@@ -1,14 +1,6 @@
 # Notes
 
 ## Open questions about the spec
-- **Do booked sessions count at all?** Remaining hours and the ranking use only signed-off minutes.
-  Taken alone, that gives the neediest student every booking until a teacher signs one off, far past
-  what they need, while their classmates get none. So a student isn't *eligible* while their upcoming
-  sessions already cover all that they need of the treatment's techniques.
-- **How far ahead may a client book?** Today, as far as people are available. Sessions months away
-  then use up the students' need, and tomorrow's clients get `no_opening` from an empty school. Anyone
-  can join and do that on purpose: one account's 100 hours shut out ten students who need ten each. The
-  admin can only cancel them one by one. A horizon, or having the admin approve clients, would limit it.
 - **Should a session that has ended, but isn't signed off, still hold its student's place?** Today it
   doesn't. So while a teacher is slow to sign, the neediest student keeps getting sessions that they
   won't need, ahead of their classmates.
@@ -36,16 +28,22 @@
    close and every assessed portion.
 2. A teacher never has more students at once than their limit.
 3. No mat, student or client is booked twice at once.
-4. Among eligible students, the one with the greatest remaining need per day before graduation gets
-   the session.
+4. A covered student never gets a session that an uncovered one could take. Otherwise, the eligible
+   student with the greatest remaining need per day before graduation gets it.
 5. Only minutes that the session's teacher has signed off count, and each counts toward one
    requirement.
 6. A booking that was confirmed keeps its time, mat, student and teacher unless someone cancels it.
 7. Nobody sees a session but its client, its student, its teacher and the admin.
+8. Upcoming minutes never make the school refuse a client, and never lower anyone's remaining hours or
+   need.
 
 ## Other rules
 - A student is eligible if they're available and free for the whole session, it ends by their
-  graduation, and they still need one of its techniques beyond what they have upcoming.
+  graduation, and they have minutes remaining in one of its techniques.
+- Such a student is *covered* if their upcoming minutes reach what remains in each of the treatment's
+  techniques. They're then eligible only when no uncovered student can take the session anywhere in
+  the client's window. Covered students are ranked among themselves in the usual way.
+- There's no booking horizon. The school opens dates by giving availability.
 - Between equal needs, the earlier start wins, then the student with fewer upcoming minutes in the
   treatment's techniques, and then the one who joined first. The teacher is the first free one to have
   joined, and the mat is the first free one by name.

@@ -11,11 +11,18 @@ test "extra minutes in one technique don't make up for another" {
   expect of([foot(500, 0), back], 1440) == Need { minutes: 60, days_left: 1 }
 }
 
-test "a student who has finished, is fully booked or has graduated has no need" {
+test "a student who has finished or has graduated has no need" {
   expect of([foot(120, 0)], 1440) is none
-  expect of([foot(30, 90)], 1440) is none
   expect of([foot(0, 0)], each(0, -1)) is none
   expect of([], 1440) is none
+}
+
+test "a student is covered once each technique is, and needs as much as before" {
+  expect of([foot(30, each(90, 500))], 1440) == Need { minutes: 90, days_left: 1, is_covered: true }
+
+  back = Standing { technique: "back", required: 60, signed_off: 0, upcoming: 59 }
+  expect of([foot(0, 500), back], 1440)?.is_covered == false
+  expect of([foot(120, 0), Standing { ..back, upcoming: 60 }], 1440)?.is_covered == true
 }
 
 test "part of a day counts as a day" {

@@ -36,25 +36,41 @@ pub spec fn Plan.is_possible(self, school: School, booked: [Booking], client: St
     }
 }
 
-// Gives the session to the neediest student who can take it in any of the slots, in the first slot
-// that has a student so needy. `booked` has to hold every booking that overlaps a slot.
+// Gives the session to the student whose need ranks highest, of those who can take it in any of the
+// slots, in the first slot that has such a student. `booked` has to hold every booking that
+// overlaps a slot.
 pub fn plan(school: School, booked: [Booking], client: Str, slots: [Slot]) -> Plan? {
   claim if result is some(chosen) {
     slots.has(chosen.slot) and chosen.is_possible(school, booked, client)
   }
 
-  // If there's any way to hold the session, one is found, and no other has a needier student.
+  // If there's any way to hold the session, one is found, and no other's student ranks higher.
   claim every other: Plan {
     if slots.has(other.slot) and other.is_possible(school, booked, client) {
-      result is some(chosen) and not other.student.need.exceeds(chosen.student.need)
+      result is some(chosen) and not other.student.need.outranks(chosen.student.need)
     }
   }
 
   held = timetable.of(booked)
-  var best: Plan? = none
-  for slot in slots {
-    found = plan_slot(school, held, client, slot) else continue
-    if best is some(so_far) and not found.student.need.exceeds(so_far.student.need) { continue }
+  var best: Plan? = none, rivals = copy school
+  for done, slot in slots {
+    invariant rivals.teachers == school.teachers and rivals.mats == school.mats
+    invariant every student: Candidate {
+      rivals.students.has(student)
+        == (school.students.has(student)
+          and if best is some(so_far) { student.need.outranks(so_far.student.need) } else { true })
+    }
+
+    invariant every other: Plan {
+      if slots[..done].has(other.slot) and other.is_possible(school, booked, client) {
+        best is some(so_far) and not other.student.need.outranks(so_far.student.need)
+      }
+    }
+
+    found = plan_slot(rivals, held, client, slot) else continue
+
+    // A later start can only win with a student who ranks higher.
+    rivals.students.retain(student => student.need.outranks(found.student.need))
     best = found
   }
 
@@ -68,7 +84,7 @@ fn plan_slot(school: School, held: Timetable, client: Str, slot: Slot) -> Plan? 
 
   claim every other: Plan {
     if other.slot == slot and other.is_possible(school, held.booked, client) {
-      result is some(chosen) and not other.student.need.exceeds(chosen.student.need)
+      result is some(chosen) and not other.student.need.outranks(chosen.student.need)
     }
   }
 
@@ -86,13 +102,13 @@ fn neediest(students: [Candidate], held: Timetable, client: Str, slot: Slot) -> 
 
   claim every other in students {
     if can_practice(other, held, client, slot) {
-      result is some(chosen) and not other.need.exceeds(chosen.need)
+      result is some(chosen) and not other.need.outranks(chosen.need)
     }
   }
 
   var best: read Candidate? = none
   for student in students {
-    if best is some(so_far) and not student.need.exceeds(so_far.need) { continue }
+    if best is some(so_far) and not student.need.outranks(so_far.need) { continue }
     if can_practice(student, held, client, slot) { best = student }
   }
 

@@ -49,6 +49,17 @@ test "the session waits for the neediest student, but only within the client's w
   expect chosen(school, [], 29) == "sam with tia on mat 0 at 0"
 }
 
+test "a covered student gets the session only if nobody else can start anywhere in the window" {
+  var school = copy small_school
+  school.students[0].available = [Span { start: 30, end: 90 }]
+  school.students[1].need.is_covered = true
+  expect chosen(school, [], 30) == "sam with tia on mat 0 at 30"
+  expect chosen(school, [], 29) == "sue with tia on mat 0 at 0"
+
+  school.students[0].need.is_covered = true
+  expect chosen(school, [], 30) == "sue with tia on mat 0 at 0"
+}
+
 test "a tie goes to the earlier start, and then to the student who is listed first" {
   var school = School { ..small_school, students: [student("sam", 50, 1), student("sue", 100, 2)] }
   expect chosen(school, [], 60) == "sam with tia on mat 0 at 0"

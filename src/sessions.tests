@@ -50,7 +50,7 @@ test "the neediest student keeps getting sessions until those would finish the r
       start => ann.book(start, start).text_at("student.name")
     )
     expect students == ["sue", "sue", "sam", "sam"]
-    expect ann.book("14:00", "14:00").status() == 409
+    expect ann.book("14:00", "14:00").text_at("student.name") == "sue"
   })
 }
 
