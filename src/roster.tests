@@ -1,6 +1,6 @@
 // Who gets a session when students already have some.
-import server/scenarios
-import ./scenes { at, open_small_school, sign_off_as, sign_up, wait_until, with_server }
+import server/scenarios { wait }
+import ./scenes { at, cancel_as, open_small_school, sign_off_as, sign_up, wait_until, with_server }
 
 with scenarios
 
@@ -25,6 +25,42 @@ test "a student whose need is booked up still takes a client, but only if no cla
 
     // Now both are covered.
     expect ann.book_on(1, "16:00").text_at("student.name") == "sam"
+  })
+}
+
+test "a session that awaits sign-off holds its student's place, until it's signed off short" {
+  with_server(() => {
+    (school, ann) = (open_small_school(60, [1, 2]), sign_up("ann"))
+    expect school.enroll(school.sue, 500).status() == 200
+    school.sue.offer_days([1, 2])
+    ended = ann.book_on(1, "10:00")
+    expect ended.text_at("student.name") == "sam"
+    wait_until("11:00")
+
+    next = ann.book_on(2, "10:00")
+    expect next.text_at("student.name") == "sue"
+    expect cancel_as(ann.api, next).status() == 200
+
+    path = "/students/{school.sam.id}/progress"
+    progress = school.sam.api.get(path)
+    expect progress.int_at("requirements.0.awaiting_minutes") == 60
+    expect progress.int_at("requirements.0.upcoming_minutes") == 0
+    expect progress.int_at("requirements.0.remaining_minutes") == 60
+
+    expect sign_off_as(school.tia.api, ended, [0]).status() == 200
+    expect school.sam.api.get(path).int_at("requirements.0.awaiting_minutes") == 0
+    expect ann.book_on(2, "10:00").text_at("student.name") == "sam"
+  })
+}
+
+test "students with equal needs take turns, however long ago the unsigned session was" {
+  with_server(() => {
+    (school, ann) = (open_small_school(600, [1, 9]), sign_up("ann"))
+    expect school.enroll(school.sue, 400).status() == 200
+    school.sue.offer_days([1, 9])
+    expect ann.book_on(1, "10:00").text_at("student.name") == "sam"
+    wait(7 * 24h)
+    expect ann.book_on(9, "10:00").text_at("student.name") == "sue"
   })
 }
 
