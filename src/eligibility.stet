@@ -23,12 +23,11 @@ pub spec fn needs_practice(state: State, student: Text, offered: Treatment, now:
   }
 }
 
-// Whether their upcoming minutes reach what remains in each of the treatment's techniques.
-pub spec fn is_covered(state: State, student: Text, offered: Treatment, now: Minute) -> Bool {
+// Whether their pending minutes reach what remains in each of the treatment's techniques.
+pub spec fn is_covered(state: State, student: Text, offered: Treatment) -> Bool {
   every portion in offered.portions {
     state.techniques.row(portion.technique) is none
-      or state.upcoming(student, portion.technique, now)
-        >= state.remaining(student, portion.technique)
+      or state.pending(student, portion.technique) >= state.remaining(student, portion.technique)
   }
 }
 
@@ -69,9 +68,9 @@ pub spec fn outranks(
   offered: Treatment,
   now: Minute,
 ) -> Bool {
-  if is_covered(state, first, offered, now) == is_covered(state, second, offered, now) {
+  if is_covered(state, first, offered) == is_covered(state, second, offered) {
     is_needier(state, first, second, offered, now)
   } else {
-    is_covered(state, second, offered, now)
+    is_covered(state, second, offered)
   }
 }

@@ -55,6 +55,8 @@ fn Held.letter(self, minute: Int) -> u8? {
 
 pub fn Held.end(self) -> Int { @place.start + @recipe.minutes.size }
 
+fn Held.is_pending(self) -> Bool { not @is_canceled and @signed is none }
+
 pub data Model {
   now: Int = 0,
   required: Map<Technique, Int> = Map(),
@@ -98,10 +100,7 @@ pub fn Model.change(edit self, change: Change) -> Int {
   var next = copy self
   status = next.apply(change)
   undercuts = @held.any(one => @is_upcoming(one) and not next.is_workable(one, @held))
-  abandons = @held.any(one => {
-    not one.is_canceled and one.signed is none and not next.limits.has(one.place.teacher)
-  })
-
+  abandons = @held.any(one => one.is_pending() and not next.limits.has(one.place.teacher))
   if undercuts or abandons or next.limits.any((who, _) => next.graduations.has(who)) { return 409 }
   self = next
   status
@@ -138,6 +137,17 @@ pub fn Model.upcoming(self, student: Who, technique: Technique) -> Int {
   ahead.sum(one => one.recipe.minutes_in(technique))
 }
 
+pub fn Model.awaiting(self, student: Who, technique: Technique) -> Int {
+  ended =
+    @held.filter(one => one.place.student == student and one.is_pending() and one.end() <= @now)
+  ended.sum(one => one.recipe.minutes_in(technique))
+}
+
+fn Model.pending(self, student: Who, technique: Technique) -> Int {
+  unsigned = @held.filter(one => one.place.student == student and one.is_pending())
+  unsigned.sum(one => one.recipe.minutes_in(technique))
+}
+
 pub fn Model.remaining(self, student: Who, technique: Technique) -> Int {
   var left = @required[technique]
   for one in @held.filter(each_one => each_one.place.student == student) {
@@ -152,17 +162,17 @@ pub fn Model.remaining(self, student: Who, technique: Technique) -> Int {
 }
 
 // Whether the student is covered, their need over sixty days, which all of their days divide, and
-// their upcoming minutes in the same techniques. It's none if they're never eligible.
+// their pending minutes in the same techniques. It's none if they're never eligible.
 fn Model.urgency(self, student: Who, recipe: Recipe) -> (Bool, Int, Int)? {
   graduation = try @graduations.get(student)
   var days = 0
   while @now + days * 24 * 60 < graduation { days += 1 }
   practiced = Technique.all.filter(technique => recipe.minutes_in(technique) > 0)
   if days == 0 or practiced.all(one => @remaining(student, one) == 0) { return none }
-  is_covered = practiced.all(one => @upcoming(student, one) >= @remaining(student, one))
+  is_covered = practiced.all(one => @pending(student, one) >= @remaining(student, one))
   if 60 % days != 0 { panic("the model counts at most six days") }
   need = practiced.sum(technique => @remaining(student, technique)) * 60 / days
-  (is_covered, need, practiced.sum(technique => @upcoming(student, technique)))
+  (is_covered, need, practiced.sum(technique => @pending(student, technique)))
 }
 
 // Tries every way to hold the session, and returns the one that NOTES.md ranks first.

@@ -55,7 +55,7 @@ pub spec fn has_true_need(
   eligibility.needs_practice(state, student.id, offered, now)
     and student.need.minutes == eligibility.minutes_needed(state, student.id, offered)
     and student.need.days_left == eligibility.days_left(state, student.id, now)
-    and student.need.is_covered == eligibility.is_covered(state, student.id, offered, now)
+    and student.need.is_covered == eligibility.is_covered(state, student.id, offered)
 }
 
 // Those with less booked come first, so that students with equal needs take turns.

@@ -173,6 +173,7 @@ fn Run.expect_same_records(self, who: Who) {
     path = "requirements.{index}"
     expect progress.int_at("{path}.remaining_minutes") == @model.remaining(who, technique)
     expect progress.int_at("{path}.upcoming_minutes") == @model.upcoming(who, technique)
+    expect progress.int_at("{path}.awaiting_minutes") == @model.awaiting(who, technique)
   }
 }
 

@@ -41,6 +41,14 @@ pub spec fn Session.practice_ahead(self, student: Text, technique: Text, now: Mi
   @portions.filter(portion => portion.technique == technique).sum(portion => portion.minutes)
 }
 
+// The same for a session that's neither canceled nor signed off, whatever the time is.
+pub spec fn Session.practice_pending(self, student: Text, technique: Text) -> Int {
+  claim result >= 0
+
+  if @booking.student != student or @status is :canceled | :signed_off { return 0 }
+  @portions.filter(portion => portion.technique == technique).sum(portion => portion.minutes)
+}
+
 pub data SessionIndexes {
   start: store.Index<Minute>,
   timetable: store.Index<Minute>,       // by start, unless it was canceled

@@ -184,6 +184,10 @@ pub spec fn State.upcoming(self, student: Text, technique: Text, now: Minute) ->
   totals.total(@sessions.contents(), found => found.practice_ahead(student, technique, now))
 }
 
+pub spec fn State.pending(self, student: Text, technique: Text) -> Int {
+  totals.total(@sessions.contents(), found => found.practice_pending(student, technique))
+}
+
 pub spec fn State.is_standing(self, student: Text, standing: Standing, now: Minute) -> Bool {
   standing.required == @required(standing.technique)
     and standing.signed_off == @signed_off(student, standing.technique)
