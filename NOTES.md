@@ -1,9 +1,6 @@
 # Notes
 
 ## Open questions about the spec
-- **Should a session that has ended, but isn't signed off, still hold its student's place?** Today it
-  doesn't. So while a teacher is slow to sign, the neediest student keeps getting sessions that they
-  won't need, ahead of their classmates.
 - **Who signs off for a teacher who can't?** Today, nobody, and a lost password can't be reset. The
   students lose those minutes, and the admin has to cancel the sessions to remove that teacher.
 - **Should the admin be able to shut out a member?** There's no way today. The limit of 100 bookings
@@ -34,17 +31,19 @@
    requirement.
 6. A booking that was confirmed keeps its time, mat, student and teacher unless someone cancels it.
 7. Nobody sees a session but its client, its student, its teacher and the admin.
-8. Upcoming minutes never make the school refuse a client, and never lower anyone's remaining hours or
+8. Pending minutes never make the school refuse a client, and never lower anyone's remaining hours or
    need.
 
 ## Other rules
+- A student's *pending* minutes are those of their sessions that are neither canceled nor signed off,
+  whether ahead, under way or ended.
 - A student is eligible if they're available and free for the whole session, it ends by their
   graduation, and they have minutes remaining in one of its techniques.
-- Such a student is *covered* if their upcoming minutes reach what remains in each of the treatment's
+- Such a student is *covered* if their pending minutes reach what remains in each of the treatment's
   techniques. They're then eligible only when no uncovered student can take the session anywhere in
   the client's window. Covered students are ranked among themselves in the usual way.
 - There's no booking horizon. The school opens dates by giving availability.
-- Between equal needs, the earlier start wins, then the student with fewer upcoming minutes in the
+- Between equal needs, the earlier start wins, then the student with fewer pending minutes in the
   treatment's techniques, and then the one who joined first. The teacher is the first free one to have
   joined, and the mat is the first free one by name.
 - A teacher has to be available for the whole session, and their limit includes the student whom
@@ -56,7 +55,8 @@
   sessions at once. Nobody is both a student and a teacher.
 - A session's client, student or teacher may cancel it until it starts, and the admin until it's signed
   off. It stays in their lists as canceled, and nobody is sent a message.
-- A session is upcoming until it ends. After that it counts for nothing until it's signed off.
+- A session is upcoming until it ends, and then awaits sign-off. A student's progress gives each
+  requirement's pending minutes in those two parts, as `upcoming_minutes` and `awaiting_minutes`.
 - A teacher may sign off fewer minutes than a portion had, or 0 for a client who didn't come. Signing
   off again replaces the minutes, for as long as they're a teacher.
 - Every student has the same requirements, and a change to one applies to all of them at once. Minutes

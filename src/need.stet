@@ -1,7 +1,8 @@
 // How much practice a student still needs, and how urgently.
 
-// A student's minutes in one technique.
-pub data Standing { technique: Text, required: Size, signed_off: Size, upcoming: Size }
+// A student's minutes in one technique. The pending ones are those of their sessions that are
+// neither canceled nor signed off.
+pub data Standing { technique: Text, required: Size, signed_off: Size, pending: Size }
 
 // Minutes past the requirement don't carry over to another technique.
 pub fn Standing.remaining(self) -> Size {
@@ -39,7 +40,7 @@ pub fn of(standings: [Standing], minutes_to_graduation: Int) -> Need? {
     need.minutes == standings.sum(standing => max(standing.required - standing.signed_off, 0))
       and (need.days_left - 1) * 1440 < minutes_to_graduation <= need.days_left * 1440
       and need.is_covered == every standing in standings {
-        standing.signed_off + standing.upcoming >= standing.required
+        standing.signed_off + standing.pending >= standing.required
       }
   }
 
@@ -48,6 +49,6 @@ pub fn of(standings: [Standing], minutes_to_graduation: Int) -> Need? {
   Need {
     minutes: standings.sum(standing => standing.remaining()),
     days_left: minutes_to_graduation.ceil_div(minutes_per_day),
-    is_covered: standings.all(standing => standing.upcoming >= standing.remaining()),
+    is_covered: standings.all(standing => standing.pending >= standing.remaining()),
   }
 }

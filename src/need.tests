@@ -1,5 +1,5 @@
-fn foot(signed_off: Size, upcoming: Size) -> Standing {
-  Standing { technique: "foot", required: 120, signed_off, upcoming }
+fn foot(signed_off: Size, pending: Size) -> Standing {
+  Standing { technique: "foot", required: 120, signed_off, pending }
 }
 
 test "only signed-off minutes lower the need" {
@@ -7,7 +7,7 @@ test "only signed-off minutes lower the need" {
 }
 
 test "extra minutes in one technique don't make up for another" {
-  back = Standing { technique: "back", required: 60, signed_off: 0, upcoming: 0 }
+  back = Standing { technique: "back", required: 60, signed_off: 0, pending: 0 }
   expect of([foot(500, 0), back], 1440) == Need { minutes: 60, days_left: 1 }
 }
 
@@ -20,9 +20,9 @@ test "a student who has finished or has graduated has no need" {
 test "a student is covered once each technique is, and needs as much as before" {
   expect of([foot(30, each(90, 500))], 1440) == Need { minutes: 90, days_left: 1, is_covered: true }
 
-  back = Standing { technique: "back", required: 60, signed_off: 0, upcoming: 59 }
+  back = Standing { technique: "back", required: 60, signed_off: 0, pending: 59 }
   expect of([foot(0, 500), back], 1440)?.is_covered == false
-  expect of([foot(120, 0), Standing { ..back, upcoming: 60 }], 1440)?.is_covered == true
+  expect of([foot(120, 0), Standing { ..back, pending: 60 }], 1440)?.is_covered == true
 }
 
 test "part of a day counts as a day" {

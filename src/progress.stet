@@ -6,9 +6,11 @@ import server/members { Members }
 import server/verbs { Verbs }
 import ./access { Viewer }
 import ./need { Standing }
+import ./session { Session }
 import ./session_view { SessionView }
 import ./spans { Minute }
 import ./state { State, database }
+import ./totals
 
 pub fn add_routes(edit router: http.Router<Text>) {
   router.read("GET /students/:id/progress", show)
@@ -30,16 +32,20 @@ data RequirementView {
   required_minutes: Int,
   signed_off_minutes: Int,
   upcoming_minutes: Int,
+  awaiting_minutes: Int,
   remaining_minutes: Int,
   remaining_hours: Hours,
 }
 
-fn view(standing: Standing) -> RequirementView {
+// The pending minutes that aren't upcoming have ended, and await sign-off.
+fn view(standing: Standing, upcoming: [Session]) -> RequirementView {
+  upcoming_minutes = upcoming.sum(found => found.minutes_in(standing.technique))
   RequirementView {
     technique: standing.technique,
     required_minutes: standing.required,
     signed_off_minutes: standing.signed_off,
-    upcoming_minutes: standing.upcoming,
+    upcoming_minutes,
+    awaiting_minutes: standing.pending - upcoming_minutes,
     remaining_minutes: standing.remaining(),
     remaining_hours: hours(standing.remaining()),
   }
@@ -94,16 +100,42 @@ fn progress_of(state: State, accounts: Members, viewer: Viewer, id: Str, now: Mi
       }
   }
 
+  // Each pending minute is shown once, as upcoming or as awaiting sign-off.
+  claim if succeeds and state.has_true_totals() {
+    every shown in result.requirements {
+      shown.upcoming_minutes == state.upcoming(id, shown.technique, now)
+        and shown.upcoming_minutes + shown.awaiting_minutes == state.pending(id, shown.technique)
+    }
+  }
+
   access.check_self_or_admin(viewer, id)
   student = error.found(state.students.get(id))
-  standings = state.standings(id, state.techniques.all().keys(), now)
+  standings = state.standings(id, state.techniques.all().keys())
+  by_id = state.upcoming_practice(id, now)
+  upcoming = by_id.values()
+  prove every technique: Text {
+    upcoming.sum(found => found.minutes_in(technique)) == state.upcoming(id, technique, now)
+  } by {
+    totals.misses_nothing(
+      by_id,
+      state.sessions.contents(),
+      found => found.practice_ahead(id, technique, now),
+    )
+    prove upcoming.sum(found => found.practice_ahead(id, technique, now))
+      == state.upcoming(id, technique, now)
+    prove every found in upcoming {
+      found.minutes_in(technique) == found.practice_ahead(id, technique, now)
+    }
+  }
+
   remaining_minutes = standings.sum(standing => standing.remaining())
   Progress {
     graduates_at: spans.moment(student.graduates_at),
     remaining_minutes,
     remaining_hours: hours(remaining_minutes),
-    requirements: standings.map(view),
-    upcoming_sessions: state.upcoming_practice(id, now)
-      .map((session_id, found) => session_view.of(state, accounts, viewer, session_id, found)),
+    requirements: standings.map(standing => view(standing, upcoming)),
+    upcoming_sessions: by_id.map(
+      (session_id, found) => session_view.of(state, accounts, viewer, session_id, found)
+    ),
   }
 }

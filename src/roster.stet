@@ -58,7 +58,7 @@ pub spec fn has_true_need(
     and student.need.is_covered == eligibility.is_covered(state, student.id, offered)
 }
 
-// Those with less booked come first, so that students with equal needs take turns.
+// Those with fewer pending minutes come first, so that students with equal needs take turns.
 pub fn candidates(state: State, offered: Treatment, reach: Span, now: Minute) -> List<Candidate> {
   claim every student in result { is_stored_student(state, reach, student) }
   claim if state.has_true_totals() {
@@ -90,7 +90,7 @@ pub fn candidates(state: State, offered: Treatment, reach: Span, now: Minute) ->
       }
     }
 
-    standings = state.standings(id, techniques, now)
+    standings = state.standings(id, techniques)
     urgency = need.of(standings, student.graduates_at - now)
     prove if state.has_true_totals() {
       (urgency is not none) == eligibility.needs_practice(state, id, offered, now)
@@ -112,7 +112,7 @@ pub fn candidates(state: State, offered: Treatment, reach: Span, now: Minute) ->
       available: available_during(state, id, reach),
     }
 
-    found.push((standings.sum(standing => standing.upcoming), candidate))
+    found.push((standings.sum(standing => standing.pending), candidate))
   }
 
   prove if state.has_true_totals() {
@@ -123,7 +123,7 @@ pub fn candidates(state: State, offered: Treatment, reach: Span, now: Minute) ->
     }
   }
 
-  found.sort_by(((upcoming, _)) => upcoming)
+  found.sort_by(((pending, _)) => pending)
   found.map(((_, candidate)) => candidate)
 }
 

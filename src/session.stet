@@ -54,10 +54,10 @@ pub data SessionIndexes {
   timetable: store.Index<Minute>,       // by start, unless it was canceled
   person: store.Index<(Text, Minute)>,  // by each of its three people, and then by start
 
-  // By student or teacher, and then by start, unless it was canceled. A proof can follow a range in
-  // these, but not in `person`, which has several keys for a row.
-  practice: store.Index<(Text, Minute)>,
-  teaching: store.Index<(Text, Minute)>,
+  // By one person, and then by start. A proof can follow a range in these, but not in `person`,
+  // which has several keys for a row.
+  practice: store.Index<(Text, Minute)>,  // by student, until it's canceled or signed off
+  teaching: store.Index<(Text, Minute)>,  // by teacher, unless it was canceled
 }
 
 pub SessionIndexes is store.Indexes<Text, Session> {
@@ -69,9 +69,10 @@ pub SessionIndexes is store.Indexes<Text, Session> {
     @person.add((session.booking.teacher, start))
     if session.status is not :canceled {
       @timetable.add(start)
-      @practice.add((session.booking.student, start))
       @teaching.add((session.booking.teacher, start))
     }
+
+    if session.status is :booked { @practice.add((session.booking.student, start)) }
   }
 }
 

@@ -130,28 +130,45 @@ pub fn State.upcoming_teaching(self, teacher: Str, now: Minute) -> Map<Text, Ses
   found
 }
 
-pub fn State.standings(self, student: Str, techniques: [Text], now: Minute) -> List<Standing> {
-  claim result.size == techniques.size
-  claim if @has_true_totals() {
-    every index, standing in result {
-      standing.technique == techniques[index] and @is_standing(student, standing, now)
+// The sessions that this student gives which are neither canceled nor signed off.
+fn State.pending_practice(self, student: Str) -> Map<Text, Session> {
+  claim every id, found in result {
+    @sessions.row(id) == found and found.status is :booked and found.booking.student == student
+  }
+
+  claim every id: Text {
+    if @sessions.row(id) is some(found)
+        and found.status is :booked
+        and found.booking.student == student {
+      result.has(id)
     }
   }
 
-  by_id = @upcoming_practice(student, now)
+  @sessions.all_by(it => it.practice).under(student).to_map()
+}
+
+pub fn State.standings(self, student: Str, techniques: [Text]) -> List<Standing> {
+  claim result.size == techniques.size
+  claim if @has_true_totals() {
+    every index, standing in result {
+      standing.technique == techniques[index] and @is_standing(student, standing)
+    }
+  }
+
+  by_id = @pending_practice(student)
   practice = by_id.values()
   prove every technique: Text {
-    practice.sum(found => found.minutes_in(technique)) == @upcoming(student, technique, now)
+    practice.sum(found => found.minutes_in(technique)) == @pending(student, technique)
   } by {
     totals.misses_nothing(
       by_id,
       @sessions.contents(),
-      found => found.practice_ahead(student, technique, now),
+      found => found.practice_pending(student, technique),
     )
-    prove practice.sum(found => found.practice_ahead(student, technique, now))
-      == @upcoming(student, technique, now)
+    prove practice.sum(found => found.practice_pending(student, technique))
+      == @pending(student, technique)
     prove every found in practice {
-      found.minutes_in(technique) == found.practice_ahead(student, technique, now)
+      found.minutes_in(technique) == found.practice_pending(student, technique)
     }
   }
 
@@ -160,7 +177,7 @@ pub fn State.standings(self, student: Str, techniques: [Text], now: Minute) -> L
     required: @techniques.get(technique)?.required_minutes
       else panic("techniques are never removed"),
     signed_off: @credits.sum_by(it => it.total, (student, technique)),
-    upcoming: practice.sum(found => found.minutes_in(technique)),
+    pending: practice.sum(found => found.minutes_in(technique)),
   })
 }
 
@@ -188,10 +205,10 @@ pub spec fn State.pending(self, student: Text, technique: Text) -> Int {
   totals.total(@sessions.contents(), found => found.practice_pending(student, technique))
 }
 
-pub spec fn State.is_standing(self, student: Text, standing: Standing, now: Minute) -> Bool {
+pub spec fn State.is_standing(self, student: Text, standing: Standing) -> Bool {
   standing.required == @required(standing.technique)
     and standing.signed_off == @signed_off(student, standing.technique)
-    and standing.upcoming == @upcoming(student, standing.technique, now)
+    and standing.pending == @pending(student, standing.technique)
 }
 
 // The store keeps a running total of the amounts that `CreditIndexes` gives it, but a proof can't
