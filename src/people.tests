@@ -1,5 +1,8 @@
 import server/scenarios
-import ./scenes { add_student, add_teacher, log_in_as_admin, sign_up, with_server }
+import ./scenes {
+  School, add_student, add_teacher, log_in_as_admin, open_small_school, periods, sign_up,
+  with_server,
+}
 
 with scenarios
 
@@ -17,6 +20,29 @@ test "the admin makes members students and teachers, and takes that back" {
 
     expect not sam.api.get("/me").contains("graduates_at")
     expect not tia.api.get("/me").contains("max_students")
+  })
+}
+
+test "a new teacher isn't booked at the times that they offered as a student" {
+  with_server(() => {
+    (school, ann) = (open_small_school(600, [1]), sign_up("ann"))
+    School { admin, tia, sam, sue } = school
+    expect school.enroll(sue, 500).status() == 200
+    sue.offer_days([1])
+    tia.offer_days([])
+
+    expect admin.delete("/students/{sam.id}").status() == 204
+    expect admin.put("/teachers/{sam.id}", `{"max_students":2}`).status() == 200
+    refused = ann.book_on(1, "10:00")
+    expect refused.status() == 409 and refused.text_at("error") == "no_opening"
+    expect sam.api.get("/members/{sam.id}/availability").body == periods([])
+
+    expect school.enroll(sue, 450).status() == 200
+    expect sue.api.get("/members/{sue.id}/availability").body == periods([("09:00", "17:00")])
+
+    sam.offer_days([1])
+    booked = ann.book_on(1, "10:00")
+    expect booked.text_at("student.name") == "sue" and booked.text_at("teacher.name") == "sam"
   })
 }
 
