@@ -113,9 +113,15 @@ fn Model.apply(edit self, change: Change) -> Int {
     :withdraw(offer) => return removal_status(@menu.swap_remove(offer) is not none)
     :add_mat(mat) => @mats.add(mat)
     :remove_mat(mat) => return removal_status(@mats.swap_remove(mat))
-    :enroll(who, graduation) => @graduations[who] = graduation
+    :enroll(who, graduation) => {
+      if not @graduations.has(who) { @periods[who] = [] }
+      @graduations[who] = graduation
+    }
     :remove_student(who) => return removal_status(@graduations.swap_remove(who) is not none)
-    :hire(who, limit) => @limits[who] = limit
+    :hire(who, limit) => {
+      if not @limits.has(who) { @periods[who] = [] }
+      @limits[who] = limit
+    }
     :remove_teacher(who) => return removal_status(@limits.swap_remove(who) is not none)
     :set_available(who, periods) => {
       if not @graduations.has(who) and not @limits.has(who) { return 404 }

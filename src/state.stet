@@ -321,6 +321,16 @@ pub State is saved_state.Stored {
     only_own_times = availability.all_changes(before.availability, (id, _, _) => id == tx.user_id)
     tx.guard_rule("people set only their own availability", only_own_times or is_admin)
 
+    starts_afresh = students.all_changes(before.students, (id, was, new) => {
+      was is not none or new is none or not availability.has(id)
+    })
+      and teachers.all_changes(before.teachers, (id, was, new) => {
+        was is not none or new is none or not availability.has(id)
+      })
+
+    kept_afresh = tx.keeps_rule("a new student or teacher has no availability", starts_afresh)
+    proved require kept_afresh
+
     // A booking clashes with itself, so that's the one that's allowed.
     no_clash = sessions.all_new_values(
       before.sessions,

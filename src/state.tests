@@ -37,24 +37,46 @@ test "people set only their own availability" {
   expect broken_rule(State {}, "ann", clear_sams_times) == "people set only their own availability"
 }
 
-// Has Tia's session "a", for the hour from minute 1000.
+fn give_sam_a_role(edit state: State, is_student: Bool, number: MaxStudents) {
+  if is_student {
+    state.students.put("sam", Student { graduates_at: number })
+  } else {
+    state.teachers.put("sam", Teacher { max_students: number })
+  }
+}
+
+test "a new student or teacher has no availability" {
+  is_student = each(true, false)
+  var before = State {}
+  before.availability.put("sam", all_day)
+  expect broken_rule(before, "head", state => give_sam_a_role(edit state, is_student, 1))
+    == "a new student or teacher has no availability"
+
+  give_sam_a_role(edit before, is_student, 1)
+  expect broken_rule(before, "head", state => give_sam_a_role(edit state, is_student, 2)) == ""
+}
+
+// Has Tia's session "a", for the hour from minute 1000, and a student and a mat for each start that
+// the tests use.
 fn with_one_session() -> State {
   var state = State {}
   state.teachers.put("tia", Teacher { max_students: 2 })
   state.availability.put("tia", all_day)
+  for start in [945, 1000, 1009, 1010, 1020, 1059, 1070, 2000, 2941] {
+    new = hour_with("tia", start)
+    state.students.put(new.student, Student { graduates_at: 3000 })
+    state.availability.put(new.student, all_day)
+    state.mats.put(new.mat, Mat {})
+  }
+
   add_session(edit state, "a", 1000)
   state
 }
 
 const all_day = Availability { spans: [Span { start: 0, end: 3000 }] }
 
-// Adds its student and its mat too.
 fn add_session(edit state: State, id: Str, start: Minute) {
-  new = hour_with("tia", start)
-  state.students.put(new.student, Student { graduates_at: 3000 })
-  state.availability.put(new.student, all_day)
-  state.mats.put(new.mat, Mat {})
-  state.sessions.put(id, session_of(new))
+  state.sessions.put(id, session_of(hour_with("tia", start)))
 }
 
 test "no mat or person is needed twice at once" {
