@@ -65,8 +65,9 @@
 - A change to a mat, a graduation, a teacher's limit or someone's availability gets 409 if it would
   undercut an upcoming session. So does removing its student, or a teacher who has sessions unsigned.
   A session that's under way counts in full, including the minutes that have passed.
-- Someone who stops being a student or a teacher keeps their minutes and their availability. If they
-  get either role again, they can be booked at those times straight away.
+- Someone who stops being a student or a teacher keeps their minutes. Someone who gets a role that
+  they don't hold at that moment starts with no availability, even if they've held it before. A change
+  of graduation or limit keeps it.
 - Accounts, techniques and sessions are never removed. To retire a technique, require 0 minutes of it.
 - A treatment has at most 20 portions and 8 hours, a person at most 500 periods of availability, and a
   client at most 100 bookings that haven't started, including canceled ones.

@@ -58,6 +58,7 @@ fn put_student(admin: Staff<Text>, request: Request, id: Str, body: StudentBody)
   graduates_at = spans.minute_in("graduates_at", body.graduates_at)
   database.write(request, admin, (state, tx) => {
     member = error.found(tx.members.get(id))
+    if not state.students.has(id) { state.availability.remove(id) }
     state.students.put(id, Student { graduates_at })
     http.json_of(200, view(state, member))
   })
@@ -76,6 +77,7 @@ data TeacherBody is Json { max_students: MaxStudents }
 fn put_teacher(admin: Staff<Text>, request: Request, id: Str, body: TeacherBody) -> Response {
   database.write(request, admin, (state, tx) => {
     member = error.found(tx.members.get(id))
+    if not state.teachers.has(id) { state.availability.remove(id) }
     state.teachers.put(id, Teacher { max_students: body.max_students })
     http.json_of(200, view(state, member))
   })

@@ -46,6 +46,19 @@ test "a new teacher isn't booked at the times that they offered as a student" {
   })
 }
 
+test "a teacher's availability outlasts a change of limit, but not leaving and coming back" {
+  with_server(() => {
+    School { admin, tia, .. } = open_small_school(600, [1])
+    (role, times) = ("/teachers/{tia.id}", "/members/{tia.id}/availability")
+    expect admin.put(role, `{"max_students":3}`).status() == 200
+    expect tia.api.get(times).body == periods([("09:00", "17:00")])
+
+    expect admin.delete(role).status() == 204
+    expect admin.put(role, `{"max_students":3}`).status() == 200
+    expect tia.api.get(times).body == periods([])
+  })
+}
+
 test "the admin finds members a page at a time" {
   with_server(() => {
     admin = log_in_as_admin()
