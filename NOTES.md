@@ -1,24 +1,7 @@
 # Notes
 
 ## Open questions about the spec
-- **Who signs off for a teacher who can't?** Today, nobody, and a lost password can't be reset. The
-  students lose those minutes, and the admin has to cancel the sessions to remove that teacher.
-- **Should the admin be able to shut out a member?** There's no way today. The limit of 100 bookings
-  only counts those ahead, so a member can book and cancel 100 more each minute. All of them stay
-  stored, and in the student's and teacher's lists.
-- **What if the machine's clock is set back?** Today the service believes it. A session that had ended
-  is upcoming again, so its client can cancel it before it's signed off. If its mat has gone, its student
-  and teacher can't change their availability until it's over or canceled.
-- **Need for what?** A student's need is what remains in the techniques of the treatment that's being
-  booked, and not in the whole course.
-- **Days counted from when?** From the moment of booking to the student's graduation, in days of 24
-  hours, rounded up.
-- **The neediest student, or the earliest start?** The neediest student who can start anywhere in the
-  client's window gets the session, even if another could start sooner.
-- **May a booking hint at other people's sessions?** It has to tell a client that a time is taken. The
-  student, teacher and mat that they get follow from the other sessions too, so a client who books and
-  cancels can work out which of those are busy, and which student is neediest. That's allowed, since
-  hiding it would mean not telling clients who they'll see. It doesn't name another client.
+None.
 
 ## Rules that must always hold
 1. A teacher is never required at two mats at once, and is there for each session's opening, its
@@ -33,6 +16,8 @@
 7. Nobody sees a session but its client, its student, its teacher and the admin.
 8. Pending minutes never make the school refuse a client, and never lower anyone's remaining hours or
    need.
+9. A suspended member can't act as a member, and is the client of no booked session that hasn't
+   started.
 
 ## Other rules
 - A student's *pending* minutes are those of their sessions that are neither canceled nor signed off,
@@ -42,21 +27,30 @@
 - Such a student is *covered* if their pending minutes reach what remains in each of the treatment's
   techniques. They're then eligible only when no uncovered student can take the session anywhere in
   the client's window. Covered students are ranked among themselves in the usual way.
-- There's no booking horizon. The school opens dates by giving availability.
+- A student's need is what remains in the techniques of the treatment that's being booked, and not in
+  the whole course. Their days run from the moment of booking to their graduation, in days of 24
+  hours, rounded up.
+- The neediest eligible student who can start anywhere in the client's window gets the session, even
+  if another could start sooner.
 - Between equal needs, the earlier start wins, then the student with fewer pending minutes in the
   treatment's techniques, and then the one who joined first. The teacher is the first free one to have
   joined, and the mat is the first free one by name.
 - A teacher has to be available for the whole session, and their limit includes the student whom
   they're observing. Any teacher can supervise any technique.
 - Sessions and observations may be back to back. No time is left for walking or changing a mat.
+- There's no booking horizon. The school opens dates by giving availability.
 - A session may start on any whole minute that's still ahead. `latest_start` is at most 12 hours after
   `earliest_start`, and 30 minutes after it if it's left out.
 - Any member may book as a client, but is never that session's student or teacher, and can't be in two
   sessions at once. Nobody is both a student and a teacher.
+- A booking may hint at other people's sessions, but never names another client. It tells a client
+  that a time is taken, and one who books and cancels can work out which students, teachers and mats
+  are busy, and which student ranks first.
 - A session's client, student or teacher may cancel it until it starts, and the admin until it's signed
   off. It stays in their lists as canceled, and nobody is sent a message.
 - A session is upcoming until it ends, and then awaits sign-off. A student's progress gives each
   requirement's pending minutes in those two parts, as `upcoming_minutes` and `awaiting_minutes`.
+- Only a session's own teacher signs it off. Nobody can stand in for them, not even the admin.
 - A teacher may sign off fewer minutes than a portion had, or 0 for a client who didn't come. Signing
   off again replaces the minutes, for as long as they're a teacher.
 - Every student has the same requirements, and a change to one applies to all of them at once. Minutes
@@ -68,6 +62,15 @@
 - Someone who stops being a student or a teacher keeps their minutes. Someone who gets a role that
   they don't hold at that moment starts with no availability, even if they've held it before. A change
   of graduation or limit keeps it.
+- Suspending a member ends their tokens, refuses their logins with 403, and cancels every session that
+  hasn't started in which they're the client, all as one change. Lifting it lets them log in again,
+  and restores no token or booking. Either may be repeated.
+- A current student or teacher can't be suspended, and a suspended member can't be given either role.
+  Both get 409.
+- A password that the admin sets has the same rules as one for joining. It ends that member's tokens,
+  and doesn't lift a suspension.
+- Suspending, lifting and setting a password get 404 for an unknown member, and 409 for an admin's
+  account. That includes a second admin, who's added by starting with another `ADMIN_NAME`.
 - Accounts, techniques and sessions are never removed. To retire a technique, require 0 minutes of it.
 - A treatment has at most 20 portions and 8 hours, a person at most 500 periods of availability, and a
   client at most 100 bookings that haven't started, including canceled ones.

@@ -133,7 +133,11 @@ student and technique. That the store adds them up is only tested here.
   however busy those mats are, with up to 1,000 students and sessions as short as 15 minutes. On a
   nearly full day with 450 students, it took 90 ms when it was last measured.
 
-### A known limit
+## Known limits
 
-A change to a teacher's availability or limit rechecks all of their upcoming sessions. That's quick
-for hour-long ones, but with about 10,000 quarter-hour sessions ahead for one teacher, it gets 422.
+- A change to a teacher's availability or limit rechecks all of their upcoming sessions. That's quick
+  for hour-long ones, but with about 10,000 quarter-hour sessions ahead for one teacher, it gets 422.
+- The service believes the machine's clock. If that's set back, a session that had ended is upcoming
+  again, so its client can cancel it before it's signed off. If its mat has gone, its student and
+  teacher can't change their availability until it's over or canceled.
+- Anyone can join, so a suspended person can join again under another name.
