@@ -2,6 +2,7 @@
 // test of the caller is here.
 import error
 import server/http { SignedIn }
+import server/members { Members }
 import server/saved_state { Tx }
 import server/store
 import ./session { Session }
@@ -38,6 +39,14 @@ pub spec fn Viewer.may_see(self, found: Session) -> Bool {
 // Someone else's records get 404, as if they didn't exist.
 pub fn check_self_or_admin(viewer: Viewer, member_id: Str) {
   if viewer.id != member_id and not is_admin(viewer.role) { fail error.not_found() }
+}
+
+// The admin may suspend a member or set their password, unless that member is an admin too.
+pub fn check_may_manage(viewer: Viewer, accounts: Members, member_id: Str) {
+  if not is_admin(viewer.role) { fail error.forbidden() }
+  if is_admin(error.found(accounts.get(member_id)).role) {
+    fail error.conflict("that can't be done to an admin's account", code: "is_admin")
+  }
 }
 
 // A session that the viewer has no part in gets 404, as if it didn't exist.

@@ -19,6 +19,7 @@ import ./progress
 import ./sessions
 import ./sign_off
 import ./state { database }
+import ./suspension
 import ./techniques
 
 fn add_routes(edit router: http.Router<Text>) {
@@ -27,6 +28,7 @@ fn add_routes(edit router: http.Router<Text>) {
   menu.add_routes(edit router)
   mats.add_routes(edit router)
   people.add_routes(edit router)
+  suspension.add_routes(edit router)
   availability.add_routes(edit router)
   sessions.add_routes(edit router)
   sign_off.add_routes(edit router)

@@ -40,6 +40,9 @@ fn set_up_customer(name: Str) -> Customer {
   // These two have no sessions, so they can be removed.
   _ = add_teacher(admin, "helper-{client.id}", 1)
   add_mat(admin, "yard")
+
+  suspension = "/members/{sign_up("rude-{client.id}").id}/suspension"
+  expect admin.put(suspension, "").status() == 204 and admin.delete(suspension).status() == 204
   Customer {
     people: [client.api],
     staff: [admin, tia.api, sue.api],

@@ -23,6 +23,7 @@ data MemberView is Json {
   id: Text,
   name: Text,
   admin: Bool,
+  suspended: Bool,
   graduates_at: Moment?,
   max_students: Int?,
 }
@@ -32,6 +33,7 @@ fn view(state: State, member: Member) -> MemberView {
     id: member.id,
     name: member.name,
     admin: access.is_admin(member.role),
+    suspended: member.disabled,
     graduates_at: state.students.get(member.id).map(student => spans.moment(student.graduates_at)),
     max_students: state.teachers.get(member.id)?.max_students,
   }

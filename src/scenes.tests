@@ -20,6 +20,10 @@ pub fn sign_up(name: Str) -> Person { enter("/join", name) }
 pub fn log_in(name: Str) -> Person { enter("/login", name) }
 pub fn log_in_as_admin() -> TestClient { log_in("head").api }
 
+pub fn try_login(name: Str, password: Str) -> Reply {
+  anonymous().post("/login", json.object().put("name", name).put("password", password).finish())
+}
+
 pub fn require_minutes(admin: TestClient, technique: Str, minutes: Int) {
   expect admin.put("/techniques/{technique}", "\{\"required_minutes\":{minutes}}").status() == 200
 }

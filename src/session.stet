@@ -56,6 +56,7 @@ pub data SessionIndexes {
 
   // By one person, and then by start. A proof can follow a range in these, but not in `person`,
   // which has several keys for a row.
+  visits: store.Index<(Text, Minute)>,    // by client, until it's canceled or signed off
   practice: store.Index<(Text, Minute)>,  // by student, until it's canceled or signed off
   teaching: store.Index<(Text, Minute)>,  // by teacher, unless it was canceled
 }
@@ -72,7 +73,10 @@ pub SessionIndexes is store.Indexes<Text, Session> {
       @teaching.add((session.booking.teacher, start))
     }
 
-    if session.status is :booked { @practice.add((session.booking.student, start)) }
+    if session.status is :booked {
+      @visits.add((session.booking.client, start))
+      @practice.add((session.booking.student, start))
+    }
   }
 }
 

@@ -294,6 +294,8 @@ pub spec fn State.comes_from(self, before: State) -> Bool {
     and @sessions.has_same_origin(before.sessions)
 }
 
+fn is_suspended(tx: Tx, id: Str) -> Bool { tx.members.get(id)?.disabled else false }
+
 pub State is saved_state.Stored {
   keeps_members = true
 
@@ -425,6 +427,26 @@ pub State is saved_state.Stored {
       "nobody is both a student and a teacher",
       has_one_role,
       message: "A member can't be both a student and a teacher.",
+    )
+
+    // These rules can't see whom a change suspends, so that route tests for a role itself.
+    is_active = students.all_changes(
+      before.students,
+      (id, _, new) => new is none or not is_suspended(tx, id),
+    )
+      and teachers.all_changes(
+        before.teachers,
+        (id, _, new) => new is none or not is_suspended(tx, id),
+      )
+      and sessions.all_new_values(
+        before.sessions,
+        row => row.booking.client,
+        id => not is_suspended(tx, id),
+      )
+    tx.guard_rule(
+      "a suspended member gets no role and no session",
+      is_active,
+      message: "This member is suspended.",
     )
   }
 }

@@ -1,5 +1,6 @@
 // These tests break each rule in `State.rules` on purpose. The routes never do, so nothing else
 // would notice if a rule were weakened or removed.
+import server/members
 import ./samples { hour_with, session_of }
 
 // Returns the name or the message of the rule that this edit breaks, or "" if it's allowed.
@@ -97,6 +98,23 @@ test "a new session has a mat, a student and a teacher who can take it" {
   // The first is over Tia's limit, and the second is past her day.
   expect broken_rule(before, "head", state => add_session(edit state, "c", each(1020, 2941)))
     == "a new session has a mat, a student and a teacher who can take it"
+}
+
+test "a suspended member gets no role and no session" {
+  var tx = saved_state.fake_tx("head", spans.moment(0), access.admin_role)
+  bob = members.add_account(edit tx, "bob", members.no_password(), database).id
+  members.disable(edit tx, bob, members.allowed_by_app(), database)
+
+  before = with_one_session()
+  var after = copy before
+  match each(0..3) {
+    0 => after.students.put(bob, Student { graduates_at: 3000 })
+    1 => after.teachers.put(bob, Teacher { max_students: 1 })
+    else => after.sessions.put("b", session_of(Booking { ..hour_with("tia", 1070), client: bob }))
+  }
+
+  saved_state.run_rules(before, after, edit tx)
+  expect tx.broken_rule is some(broken) and "{broken.text()}" == "This member is suspended."
 }
 
 test "a session stays as it was booked" {
