@@ -38,6 +38,8 @@ pub type Change =
   | hire(Who, limit: Int)
   | remove_teacher(Who)
   | set_available(Who, periods: List<(Int, Int)>)
+  | suspend(Who)
+  | lift(Who)
 
 pub data Place { start: Int, student: Who, teacher: Who, mat: Mat }
 
@@ -65,6 +67,7 @@ pub data Model {
   graduations: Map<Who, Int> = Map(),
   limits: Map<Who, Int> = Map(),
   periods: Map<Who, List<(Int, Int)>> = Map(),
+  suspended: Set<Who> = Set(),
   held: List<Held> = [],
 }
 
@@ -101,7 +104,11 @@ pub fn Model.change(edit self, change: Change) -> Int {
   status = next.apply(change)
   undercuts = @held.any(one => @is_upcoming(one) and not next.is_workable(one, @held))
   abandons = @held.any(one => one.is_pending() and not next.limits.has(one.place.teacher))
-  if undercuts or abandons or next.limits.any((who, _) => next.graduations.has(who)) { return 409 }
+  mixes_roles = Who.all.any(who => {
+    [next.graduations.has(who), next.limits.has(who), next.suspended.has(who)].count(it => it) > 1
+  })
+
+  if undercuts or abandons or mixes_roles { return 409 }
   self = next
   status
 }
@@ -124,8 +131,21 @@ fn Model.apply(edit self, change: Change) -> Int {
     }
     :remove_teacher(who) => return removal_status(@limits.swap_remove(who) is not none)
     :set_available(who, periods) => {
+      if @suspended.has(who) { return 401 }
       if not @graduations.has(who) and not @limits.has(who) { return 404 }
       @periods[who] = periods
+    }
+    :suspend(who) => {
+      @suspended.add(who)
+      for edit one in @held {
+        if one.client == who and @now < one.place.start { one.is_canceled = true }
+      }
+
+      return 204
+    }
+    :lift(who) => {
+      _ = @suspended.swap_remove(who)
+      return 204
     }
   }
 

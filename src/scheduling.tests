@@ -5,7 +5,7 @@ import time
 import server/scenarios { Reply, TestClient, kill, start }
 import ./model { Change, Held, Mat, Model, Offer, Place, Recipe, Technique, Who }
 import ./scenes {
-  Person, at, cancel_as, log_in_as_admin, sign_off_as, sign_up, wait_until, with_server,
+  Person, at, cancel_as, log_in, log_in_as_admin, sign_off_as, sign_up, wait_until, with_server,
 }
 
 with scenarios
@@ -86,7 +86,15 @@ fn Run.send(self, change: Change) -> Reply {
       body = "\{\"periods\":[{items.join(",")}]}"
       @person(who).api.put("/members/{@person(who).id}/availability", body)
     }
+    :suspend(who) => @admin.put("/members/{@person(who).id}/suspension", "")
+    :lift(who) => @admin.delete("/members/{@person(who).id}/suspension")
   }
+}
+
+// Whether they're suspended, in which case they have to have been turned away.
+fn Run.shuts_out(self, who: Who, reply: Reply) -> Bool {
+  expect (reply.status() == 401) == @model.suspended.has(who)
+  reply.status() == 401
 }
 
 fn Run.change(edit self, change: Change) {
@@ -94,10 +102,12 @@ fn Run.change(edit self, change: Change) {
   expected = @model.change(change)
   expect status == expected
   @statuses.push(status)
+  if change is :lift(who) { @people[Int(who)] = log_in(who.name) }
 }
 
 fn Run.book(edit self, client: Who, offer: Offer, earliest: Int, patience: Int) {
   reply = @person(client).book(clock(earliest), clock(earliest + patience), offer.name)
+  if @shuts_out(client, reply) { return }
   recipe = @model.menu.get(offer) else {
     expect reply.text_at("error") == "unknown_treatment"
     return
@@ -134,7 +144,9 @@ fn expect_shown(reply: Reply, path: Str, one: Held) {
 
 fn Run.cancel(edit self, index: Int) {
   one = @model.held.get(index) else return
-  status = cancel_as(@person(one.client).api, @booked[index]).status()
+  reply = cancel_as(@person(one.client).api, @booked[index])
+  if @shuts_out(one.client, reply) { return }
+  status = reply.status()
   is_over = one.is_canceled or one.signed is not none
   expect status == if is_over { 409 } else if one.place.start <= @model.now { 403 } else { 200 }
   if status == 200 { @model.held[index].is_canceled = true }
@@ -145,7 +157,9 @@ fn Run.sign_off(edit self, index: Int, share: Small) {
   one = @model.held.get(index) else return
   lengths = one.recipe.portions
   minutes = List.filled_by(lengths.size, i => lengths[i] * ((share + 7 * i) % 21) / 20)
-  status = sign_off_as(@person(one.place.teacher).api, @booked[index], minutes).status()
+  reply = sign_off_as(@person(one.place.teacher).api, @booked[index], minutes)
+  if @shuts_out(one.place.teacher, reply) { return }
+  status = reply.status()
   is_early = one.is_canceled or @model.now < one.end()
   expect status
     == if not @model.limits.has(one.place.teacher) { 403 } else if is_early { 409 } else { 200 }
@@ -162,7 +176,9 @@ fn expect_listed(reply: Reply, list: Str, held: [Held]) {
 fn Run.expect_same_records(self, who: Who) {
   (person, held) = (@person(who), @model.held)
   theirs = held.filter(one => [one.client, one.place.student, one.place.teacher].has(who))
-  expect_listed(person.api.get("/sessions?limit=200"), "sessions", theirs)
+  listed = person.api.get("/sessions?limit=200")
+  if @shuts_out(who, listed) { return }
+  expect_listed(listed, "sessions", theirs)
 
   progress = person.api.get("/students/{person.id}/progress")
   expect progress.status() == if @model.graduations.has(who) { 200 } else { 404 }
@@ -194,6 +210,7 @@ type Step =
   | remove_student(Who)
   | set_limit(Who, Few)
   | take_break(Who, ahead: Small, length: Small)
+  | set_suspended(Who, Bool)
 
 fn Run.take_step(edit self, step: Step) {
   (now, latest) = (@model.now, @model.held.size - 1)
@@ -225,6 +242,7 @@ fn Run.take_step(edit self, step: Step) {
       from = now + 1 + 4 * ahead
       @change(:set_available(who, [(from + length, 700 + from), (0, from)]))
     }
+    :set_suspended(who, is_out) => @change(if is_out { :suspend(who) } else { :lift(who) })
   }
 }
 
@@ -312,6 +330,20 @@ test "the server agrees with the model through a busy day on which the school ke
     expect run.model.held.size >= 20
     for status in [200, 204, 404, 409] { expect run.statuses.has(status) }
   })
+}
+
+test "the server agrees with the model through a busy day on which members are suspended" {
+  set_time_limit(120s)
+  var rng = random.new(each(1..=3)), steps = List<Step>()
+  for _ in 0..30 {
+    steps += busy_round(edit rng)
+    steps.push(some_change(edit rng))
+    for is_out in [true, false, false] {
+      steps.push(:set_suspended(pick(edit rng, Who.all), is_out))
+    }
+  }
+
+  with_server(() => { expect compare(steps).model.held.size >= 20 })
 }
 
 fn places(steps: [Step]) -> List<Place> { compare(steps).model.held.map(one => one.place) }

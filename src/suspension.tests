@@ -1,5 +1,5 @@
 import tasks
-import server/scenarios { Reply, TestClient, kill, start }
+import server/scenarios { Reply, TestClient, as_user, kill, start }
 import ./scenes {
   Person, School, cancel_as, log_in, open_small_school, sign_off_as, sign_up, try_login, wait_until,
   with_server,
@@ -97,5 +97,48 @@ test "only the admin suspends, never a student, a teacher or themselves, and a r
 
     expect (admin.get("/members").body, admin.get("/sessions").body) == before
     for person in [ann, tia, sam, head] { expect person.api.get("/me").status() == 200 }
+  })
+}
+
+test "a booking or a login that races a suspension doesn't outlast it" {
+  with_server(() => {
+    (admin, bob) = (open_small_school(600, [1]).admin, sign_up("bob"))
+    replies = simulate(only: [], () => tasks.map_index(4, i => match i {
+      0 => suspend_as(admin, bob.id)
+      1 => try_login("bob", "bob password")
+      else => bob.book("10:00", "16:00")
+    }))
+
+    expect replies[0].status() == 204
+    booked = replies.count(reply => reply.status() == 201)
+    expect statuses(admin) == List<Text>.filled(booked, "canceled")
+
+    expect lift_as(admin, bob.id).status() == 204
+    if replies[1].status() == 200 {
+      expect as_user("bob").with_login(replies[1]).get("/me").status() == 401
+    }
+  })
+}
+
+test "of a suspension and a role, sent at once, just one goes through" {
+  with_server(() => {
+    (school, bob) = (open_small_school(600, [1]), sign_up("bob"))
+    replies = simulate(only: [], () => tasks.map_index(2, i => {
+      if i == 0 { suspend_as(school.admin, bob.id) } else { school.enroll(bob, 500) }
+    }))
+
+    expect (replies[0].status(), replies[1].status()) is (204, 409) | (409, 200)
+  })
+}
+
+test "whatever fails, a member is shut out just when their bookings are canceled" {
+  with_server(() => {
+    (admin, bob) = (open_small_school(600, [1]).admin, sign_up("bob"))
+    for clock in ["10:00", "12:00"] { expect bob.book_on(1, clock).status() == 201 }
+    reply = simulate(() => suspend_as(admin, bob.id))
+
+    outcome = (bob.api.get("/me").status(), statuses(admin).join(" "))
+    expect outcome == (401, "canceled canceled")
+      or (outcome == (200, "booked booked") and reply.end is not :status(204))
   })
 }
