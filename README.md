@@ -55,6 +55,7 @@ as `next`.
 | `GET`, `PUT /members/:id/availability` | that student or teacher, the admin | `periods`, each with `start` and `end`; replaces the list |
 | `GET /members` | the admin | paged; like `GET /me`, it says who is `suspended` |
 | `PUT`, `DELETE /members/:id/suspension` | the admin | shuts a member out and cancels their bookings ahead, or lets them back in |
+| `PUT /members/:id/password` | the admin | `password`; ends that member's tokens |
 | `PUT /techniques/:name` | the admin | `required_minutes` |
 | `PUT`, `DELETE /treatments/:name` | the admin | `opening_minutes`, `closing_minutes`, and `portions`, each with `technique`, `minutes` and optionally `assessed` |
 | `GET /mats`; `PUT`, `DELETE /mats/:name` | the admin | |

@@ -2,7 +2,7 @@
 // test of the caller is here.
 import error
 import server/http { SignedIn }
-import server/members { Members }
+import server/members { Member, Members }
 import server/saved_state { Tx }
 import server/store
 import ./session { Session }
@@ -42,11 +42,14 @@ pub fn check_self_or_admin(viewer: Viewer, member_id: Str) {
 }
 
 // The admin may suspend a member or set their password, unless that member is an admin too.
-pub fn check_may_manage(viewer: Viewer, accounts: Members, member_id: Str) {
+pub fn member_to_manage(viewer: Viewer, accounts: Members, id: Str) -> Member {
   if not is_admin(viewer.role) { fail error.forbidden() }
-  if is_admin(error.found(accounts.get(member_id)).role) {
+  member = error.found(accounts.get(id))
+  if is_admin(member.role) {
     fail error.conflict("that can't be done to an admin's account", code: "is_admin")
   }
+
+  member
 }
 
 // A session that the viewer has no part in gets 404, as if it didn't exist.

@@ -1,7 +1,11 @@
-// Signing up and logging in. Anyone may join, and is then a client.
-import server/http { Anyone, NoLimit, Request, Response, SignedIn }
+// Signing up, logging in and replacing a lost password. Anyone may join, and is then a client.
+import error
+import json { Json }
+import unicode
+import server/http { Anyone, NoLimit, Request, Response, SignedIn, Staff }
 import server/members
 import server/verbs { Verbs }
+import ./access
 import ./state { database }
 
 pub fn add_routes(edit router: http.Router<Text>) {
@@ -11,6 +15,7 @@ pub fn add_routes(edit router: http.Router<Text>) {
   router.with(members.slow, group => {
     group.write("POST /join", join)
     group.write("POST /login", log_in)
+    group.write("PUT /members/:id/password", set_password)
   })
 }
 
@@ -25,4 +30,23 @@ fn log_in(_: Anyone<NoLimit>, request: Request) -> Response {
 
 fn log_out(caller: SignedIn<Text>, request: Request) -> Response {
   members.log_out(request, caller, database)
+}
+
+data NewPassword is Json { password: Text }
+
+fn set_password(admin: Staff<Text>, request: Request, id: Str, body: NewPassword) -> Response {
+  hash = members.hash_password(body.password, database)
+  database.write(request, admin, (_, tx) => {
+    member = access.member_to_manage(access.writer_for(tx), tx.members, id)
+
+    // `hash_password` checks the rest of the rules for joining, but doesn't know the name.
+    error.check(
+      unicode.name_key(body.password) != unicode.name_key(member.name),
+      "the password can't be the member's name",
+      code: "bad_password",
+    )
+
+    members.set_password(edit tx, id, hash, members.as_staff(admin), database)
+    http.empty(204)
+  })
 }

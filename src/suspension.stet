@@ -15,7 +15,7 @@ pub fn add_routes(edit router: http.Router<Text>) {
 
 fn suspend(admin: Staff<Text>, request: Request, id: Str) -> Response {
   database.write(request, admin, (state, tx) => {
-    access.check_may_manage(access.writer_for(tx), tx.members, id)
+    _ = access.member_to_manage(access.writer_for(tx), tx.members, id)
     if state.gives_sessions(id) {
       fail error.conflict("a student or a teacher can't be suspended", code: "has_role")
     }
@@ -28,7 +28,7 @@ fn suspend(admin: Staff<Text>, request: Request, id: Str) -> Response {
 
 fn lift(admin: Staff<Text>, request: Request, id: Str) -> Response {
   database.write(request, admin, (_, tx) => {
-    access.check_may_manage(access.writer_for(tx), tx.members, id)
+    _ = access.member_to_manage(access.writer_for(tx), tx.members, id)
     members.enable(edit tx, id, members.as_staff(admin), database)
     http.empty(204)
   })

@@ -1,0 +1,100 @@
+import tasks
+import server/scenarios { Reply, TestClient, anonymous, as_user }
+import ./scenes {
+  log_in_as_admin, open_small_school, sign_off_as, sign_up, try_login, wait_until, with_server,
+}
+
+with scenarios
+
+const fresh = "a new long password"
+
+fn set_password_as(api: TestClient, id: Str, password: Str) -> Reply {
+  api.put("/members/{id}/password", json.object().put("password", password).finish())
+}
+
+test "a teacher who gets a new password can sign off again, and only with that one" {
+  with_server(() => {
+    school = open_small_school(600, [1])
+    (admin, tia, booked) = (school.admin, school.tia, sign_up("ann").book_on(1, "10:00"))
+    wait_until("11:00")
+    expect set_password_as(admin, tia.id, "abc").status() == 400
+    expect tia.api.get("/me").status() == 200
+
+    second = scenes.log_in("tia")
+    expect set_password_as(admin, tia.id, fresh).status() == 204
+    for api in [tia.api, second.api] { expect api.get("/me").status() == 401 }
+    expect try_login("tia", "tia password").status() == 401
+    expect sign_off_as(as_user("tia").with_login(try_login("tia", fresh)), booked, [60]).status()
+      == 200
+  })
+}
+
+test "only the admin sets a password, never their own, and a refusal changes nothing" {
+  with_server(() => {
+    (head, ann, bob) = (scenes.log_in("head"), sign_up("ann"), sign_up("bob"))
+    for id in [ann.id, bob.id, head.id, "nobody"] {
+      expect set_password_as(ann.api, id, fresh).status() == 403
+    }
+
+    expect set_password_as(head.api, "nobody", fresh).status() == 404
+    expect set_password_as(head.api, head.id, fresh).status() == 409
+    for (name, person) in [("head", head), ("ann", ann), ("bob", bob)] {
+      expect person.api.get("/me").status() == 200 and scenes.log_in(name).id == person.id
+    }
+  })
+}
+
+test "a new password doesn't lift a suspension" {
+  with_server(() => {
+    (admin, bob) = (log_in_as_admin(), sign_up("bob"))
+    expect admin.put("/members/{bob.id}/suspension", "").status() == 204
+    expect set_password_as(admin, bob.id, fresh).status() == 204
+    expect try_login("bob", fresh).status() == 403
+
+    expect admin.delete("/members/{bob.id}/suspension").status() == 204
+    expect try_login("bob", fresh).status() == 200
+  })
+}
+
+fn join_as_bart(password: Str) -> Reply {
+  anonymous()
+    .post("/join", json.object().put("name", "Barthélemy").put("password", password).finish())
+}
+
+test "the admin can set just the passwords that the member could have joined with" {
+  longest = "kj4 x9qz".repeat(512)
+  lengths: List<Text> = ["", "kj4 x9q", "kj4 x9qz", longest, longest + "!"]
+  names: List<Text> = [
+    "Barthélemy",
+    "BARTHÉLEMY",
+    " barthe\u{301}lemy\n",
+    "Barthelemy",
+    "Barthélemy1",
+  ]
+  odd: List<Text> = ["password", "        ", " kj4 x9qz ", "kj4\u{0}x9qz", "e\u{301}kj4 x9"]
+  password = each(lengths + names + odd)
+  with_server(() => {
+    joined = join_as_bart(password)
+    id = (if joined.status() == 200 { joined } else { join_as_bart(fresh) }).text_at("id")
+    set = set_password_as(log_in_as_admin(), id, password)
+    if joined.status() == 200 {
+      expect set.status() == 204 and try_login("Barthélemy", password).status() == 200
+    } else {
+      expect set.status() == 400 and set.text_at("error") == joined.text_at("error")
+    }
+  })
+}
+
+test "a login with the old password that races the new one doesn't outlast it" {
+  with_server(() => {
+    (admin, bob) = (log_in_as_admin(), sign_up("bob"))
+    replies = simulate(only: [], () => tasks.map_index(2, i => {
+      if i == 0 { set_password_as(admin, bob.id, fresh) } else { try_login("bob", "bob password") }
+    }))
+
+    expect replies[0].status() == 204
+    if replies[1].status() == 200 {
+      expect as_user("bob").with_login(replies[1]).get("/me").status() == 401
+    }
+  })
+}
