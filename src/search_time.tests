@@ -3,6 +3,7 @@
 // the machine's speed doesn't matter.
 import tasks
 import ./booking { Booking, Slot }
+import ./samples { hour_with, session_of }
 import ./scheduling { Wish }
 import ./session { Session }
 import ./spans { Span }
@@ -81,8 +82,8 @@ fn Day.school(self) -> State {
 }
 
 // Asks for a treatment of this length in the widest window, and returns whether it was booked.
-fn books(busy: Day, minutes: Length) -> Bool {
-  var school = busy.school()
+fn books(take given: State, minutes: Length) -> Bool {
+  var school = given
   school.treatments.put("wanted", treatment_of(minutes))
   wish = Wish { client: "ann", treatment: "wanted", starts: Span { start: 20, end: 741 } }
   tasks.isolated(limits: tasks.Limits { cpu: :total(250ms) }, () => {
@@ -98,7 +99,7 @@ test "however busy the day is, a search ends in time, and finds a spare mat" (
   busy: Day,
   minutes: WantedLength,
 ) {
-  expect books(busy, minutes) == (busy.busy_mats < mat_count)
+  expect books(busy.school(), minutes) == (busy.busy_mats < mat_count)
 }
 
 // Generated days are seldom extreme in every way at once.
@@ -111,5 +112,24 @@ test "a search ends in time on the busiest days" {
     session_minutes: 15,
   }
 
-  expect books(busy, each(2, 480)) == (busy.busy_mats < mat_count)
+  expect books(busy.school(), each(2, 480)) == (busy.busy_mats < mat_count)
+}
+
+test "a search ends in time when 20,000 sessions await sign-off" {
+  quiet = Day {
+    students: 300,
+    needs: :rising,
+    busy_mats: 0,
+    mats_per_teacher: 3,
+    session_minutes: 60,
+  }
+
+  var school = quiet.school()
+  for index in 0..20_000 {
+    ended = hour_with("teacher 00", -60 * (index + 1))
+    student = "student {(index % quiet.students).zero_pad(4)}"
+    school.sessions.insert("ended {index}", session_of(Booking { ..ended, student }))
+  }
+
+  expect books(school, 60)
 }

@@ -48,11 +48,29 @@ fn open_school(admin: Person, day: Moment) -> List<Person> {
   people
 }
 
+// They have the most bookings that a client can, and then get the longest password.
+fn suspend_a_greedy_client(admin: Person, day: Moment) {
+  admin.put("/treatments/brief", treatment(1, 10))
+  greedy = enter("/join", "greedy")
+  for index in 0..100 {
+    if not greedy.book("brief", day + 10m * index, 0m) { panic("the day is empty") }
+  }
+
+  timed("a suspension", () => admin.put("/members/{greedy.id}/suspension", ""))
+  listed = admin.api.get("/sessions?limit=200").body.utf8_lossy()
+  if listed.count(`"status":"canceled"`) != 100 { panic("a booking wasn't canceled") }
+
+  longest = json.object().put("password", "kj4 x9qz".repeat(512)).finish()
+  timed("a new password", () => admin.put("/members/{greedy.id}/password", longest))
+}
+
 fn main() {
   var server = start()
   (admin, day) = (enter("/login", "head"), time.date(Clock.now() + 48h).start_of_day())
   people = open_school(admin, day)
   clients = List.filled_by(client_count, index => enter("/join", "client{index}"))
+
+  suspend_a_greedy_client(admin, day)
 
   var booked = 0
   timed(
