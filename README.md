@@ -82,12 +82,14 @@ change.
 **Booking**
 - A session is saved with the treatment that was asked for, and a start that's in the client's window
   and still ahead. Its teacher is booked for exactly its opening, its close and its assessed portions.
-- It goes to an eligible student, and no eligible student in the stored school needs more minutes a
-  day. Booked minutes don't lower that need. (\*)
-- If any stored student, teacher and mat could hold it in that window, and the client has fewer than
-  100 bookings ahead, counting canceled ones, the scheduler books it. (\*) That the route accepts a
-  valid window, and that the store's own check for a clash then lets the session through, is only
-  tested.
+- It goes to a student who has minutes remaining in its techniques. It goes to a covered one, whose
+  pending minutes already reach those, only if no uncovered one could take it anywhere in the window.
+  Otherwise, nobody who could take it needs more minutes a day. Pending minutes don't lower that
+  need. (\*)
+- If any stored student with minutes remaining, covered or not, could give it in that window with some
+  teacher and mat, and the client has fewer than 100 bookings ahead, counting canceled ones, the
+  scheduler books it. (\*) That the route accepts a valid window, and that the store's own checks for
+  a clash and a suspended client then let the session through, is only tested.
 
 **Minutes**
 - A sign-off is accepted just when it's from the session's teacher, who is still a teacher, the session
@@ -97,10 +99,19 @@ change.
   for its student and its own technique, and there are no others.
 - A student's progress gives each technique's requirement less their recorded minutes in it, or 0, and
   the total of those, with hours rounded up. (\*) It lists just their upcoming sessions.
+- It shows each of their pending minutes once, as upcoming until its session ends, and then as
+  awaiting sign-off. (\*)
 
 (\*) These suppose that the running total which the store keeps for a student and a technique is the
 sum of those records. It's proved that each record is handed to the store once, in full, under its own
 student and technique. That the store adds them up is only tested here.
+
+**Members**
+- No route can make someone a student or a teacher and leave them any availability from before. That a
+  change of graduation or limit keeps it is only tested.
+- The step that cancels a suspended member's bookings cancels each booked session that hasn't started
+  in which they're the client, and changes no other. That the route runs it for the right member, and
+  shuts them out in the same change, is only tested.
 
 **Privacy**
 - A session is only ever rendered for its three people or the admin, whether alone, in a list, in a
@@ -118,28 +129,38 @@ student and technique. That the store adds them up is only tested here.
   doesn't go back. If it does, a session that had ended may be upcoming again without what it needs.
 - A teacher who leaves has no sessions unsigned. The search for those is proved to find them all.
 - Nobody is both a student and a teacher.
+- A suspended member isn't given either role, or a new session as its client.
 - Only the admin sets up the school, and only they can set someone else's availability.
 
 ### Only tested
 
 - The whole server agrees with a minute-by-minute model on each session's exact start, student,
   teacher and mat, so on ties too, and on everyone's lists and remaining minutes. Meanwhile the
-  model's school changes in every way that it can, days run out, and the server crashes.
+  model's school changes in every way that it can, members are suspended, days run out, and the server
+  crashes.
 - An outsider gets the same replies, cursors and refusals whether or not someone else's session was
   booked, whoever booked it, and however it ended. The exception is a request to book, which doesn't
   tell two other clients or treatments apart. NOTES.md says what it can still give away.
 - A client is held to 100 bookings ahead, and what a reply shows of a session is what was stored.
+- A suspended member's tokens and logins are refused, also after a restart, and no booking, login or
+  role that races the suspension outlasts it. A student, a teacher or an admin can't be suspended.
+- Only the admin suspends a member or sets a password. A new one has the rules for joining, and ends
+  the member's tokens.
 - Simultaneous requests don't collide, even when one changes the school, and a confirmed booking
   outlasts a crash or a failing disk.
 - A school with 40 mats, 20 teachers and 300 students fills a day. The widest search ends in time
   however busy those mats are, with up to 1,000 students and sessions as short as 15 minutes. On a
-  nearly full day with 450 students, it took 90 ms when it was last measured.
+  nearly full day with 450 students, it took 60 ms when it was last measured.
 
 ## Known limits
 
 - A change to a teacher's availability or limit rechecks all of their upcoming sessions. That's quick
   for hour-long ones, but with about 10,000 quarter-hour sessions ahead for one teacher, it gets 422.
+- A booking reads every session that's neither canceled nor signed off. With 20,000 of those, that took
+  about 30 ms. It would get 422 at somewhere from 250,000 to 500,000, by how many portions they have.
 - The service believes the machine's clock. If that's set back, a session that had ended is upcoming
   again, so its client can cancel it before it's signed off. If its mat has gone, its student and
   teacher can't change their availability until it's over or canceled.
 - Anyone can join, so a suspended person can join again under another name.
+- The admin chooses a member's new password, and the member can't change it. So the admin could log in
+  as anyone whose password they set, and sign off sessions as that teacher.
