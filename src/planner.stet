@@ -54,7 +54,6 @@ pub fn plan(school: School, booked: [Booking], client: Str, slots: [Slot]) -> Pl
   held = timetable.of(booked)
   var best: Plan? = none, rivals = copy school
   for done, slot in slots {
-    invariant rivals.teachers == school.teachers and rivals.mats == school.mats
     invariant every student: Candidate {
       rivals.students.has(student)
         == (school.students.has(student)

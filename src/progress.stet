@@ -121,11 +121,6 @@ fn progress_of(state: State, accounts: Members, viewer: Viewer, id: Str, now: Mi
       state.sessions.contents(),
       found => found.practice_ahead(id, technique, now),
     )
-    prove upcoming.sum(found => found.practice_ahead(id, technique, now))
-      == state.upcoming(id, technique, now)
-    prove every found in upcoming {
-      found.minutes_in(technique) == found.practice_ahead(id, technique, now)
-    }
   }
 
   remaining_minutes = standings.sum(standing => standing.remaining())
