@@ -12,18 +12,23 @@ None.
    student with the greatest remaining need per day before graduation gets it.
 5. Only minutes that the session's teacher has signed off count, and each counts toward one
    requirement.
-6. A booking that was confirmed keeps its time, mat, student and teacher unless someone cancels it.
+6. A confirmed booking keeps its id, time, mat, client and portions. Its teacher or student changes
+   only by that person's absence, and only before it starts.
 7. Nobody sees a session but its client, its student, its teacher and the admin.
 8. Pending minutes never make the school refuse a client, and never lower anyone's remaining hours or
    need.
 9. A suspended member can't act as a member, and is the client of no booked session that hasn't
    started.
+10. Nobody is the teacher or student of a booked session that overlaps their absence, unless it had
+    started when the absence was recorded.
+11. An absence cancels a session only with `or_cancel`, and only if nobody could stand in when its
+    turn came.
 
 ## Other rules
 - A student's *pending* minutes are those of their sessions that are neither canceled nor signed off,
   whether ahead, under way or ended.
-- A student is eligible if they're available and free for the whole session, it ends by their
-  graduation, and they have minutes remaining in one of its techniques.
+- A student is eligible if they're available and free for the whole session, absent for none of it,
+  it ends by their graduation, and they have minutes remaining in one of its techniques.
 - Such a student is *covered* if their pending minutes reach what remains in each of the treatment's
   techniques. They're then eligible only when no uncovered student can take the session anywhere in
   the client's window. Covered students are ranked among themselves in the usual way.
@@ -35,8 +40,8 @@ None.
 - Between equal needs, the earlier start wins, then the student with fewer pending minutes in the
   treatment's techniques, and then the one who joined first. The teacher is the first free one to have
   joined, and the mat is the first free one by name.
-- A teacher has to be available for the whole session, and their limit includes the student whom
-  they're observing. Any teacher can supervise any technique.
+- A teacher has to be available for the whole session and absent for none of it, and their limit
+  includes the student whom they're observing. Any teacher can supervise any technique.
 - Sessions and observations may be back to back. No time is left for walking or changing a mat.
 - There's no booking horizon. The school opens dates by giving availability.
 - A session may start on any whole minute that's still ahead. `latest_start` is at most 12 hours after
@@ -50,7 +55,8 @@ None.
   off. It stays in their lists as canceled, and nobody is sent a message.
 - A session is upcoming until it ends, and then awaits sign-off. A student's progress gives each
   requirement's pending minutes in those two parts, as `upcoming_minutes` and `awaiting_minutes`.
-- Only a session's own teacher signs it off. Nobody can stand in for them, not even the admin.
+- Only a session's own teacher signs it off. Once it has started, nobody can stand in for them, not
+  even the admin.
 - A teacher may sign off fewer minutes than a portion had, or 0 for a client who didn't come. Signing
   off again replaces the minutes, for as long as they're a teacher.
 - Every student has the same requirements, and a change to one applies to all of them at once. Minutes
@@ -60,8 +66,24 @@ None.
   undercut an upcoming session. So does removing its student, or a teacher who has sessions unsigned.
   A session that's under way counts in full, including the minutes that have passed.
 - Someone who stops being a student or a teacher keeps their minutes. Someone who gets a role that
-  they don't hold at that moment starts with no availability, even if they've held it before. A change
-  of graduation or limit keeps it.
+  they don't hold at that moment starts with no availability and no absences, even if they've held it
+  before. A change of graduation or limit keeps both.
+- An absence lasts at most 31 days, and may have begun but not ended when it's recorded. Absences may
+  overlap, and one that only touches a session doesn't count against it. Absences and availability
+  never change each other.
+- An absence affects each booked session that overlaps it, hasn't started, and has that person as its
+  teacher or student. They're settled earliest first, each seeing what became of those before it, all
+  as one change. Only the absent person is replaced.
+- A stand-in teacher is the first to have joined who could take the session by the rules for booking.
+  A stand-in student is whoever would now win a booking with just that start, teacher and mat. Both go
+  by the portions and observations that the session was booked with. A teacher is found even if the
+  session's student no longer needs it.
+- If a session has no stand-in, the absence gets 409 `no_stand_in`, whose message gives the first such
+  start in UTC. With `or_cancel`, that session is canceled with its people as they were.
+- A session that's handed over is the stand-in's in every way, and the person replaced is an outsider
+  to it. Nobody is sent a message. Deleting the absence brings no session back.
+- An absence that has ended isn't listed. It can be deleted until that person records another, which
+  discards it. Absences with the same start are listed in the order that they were recorded.
 - Suspending a member ends their tokens, refuses their logins with 403, and cancels every session that
   hasn't started in which they're the client, all as one change. Lifting it lets them log in again,
   and restores no token or booking. Either may be repeated.
@@ -72,6 +94,7 @@ None.
 - Suspending, lifting and setting a password get 404 for an unknown member, and 409 for an admin's
   account. That includes a second admin, who's added by starting with another `ADMIN_NAME`.
 - Accounts, techniques and sessions are never removed. To retire a technique, require 0 minutes of it.
-- A treatment has at most 20 portions and 8 hours, a person at most 500 periods of availability, and a
-  client at most 100 bookings that haven't started, including canceled ones.
+- A treatment has at most 20 portions and 8 hours, a person at most 500 periods of availability and
+  100 absences that haven't ended, and a client at most 100 bookings that haven't started, including
+  canceled ones.
 - A technique's, a treatment's or a mat's name has 1 to 60 lower-case letters, digits or hyphens.
