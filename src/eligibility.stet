@@ -3,7 +3,7 @@
 import ./booking { Booking }
 import ./spans { Minute }
 import ./state { State }
-import ./treatment { Treatment }
+import ./treatment { Portion }
 
 // Whether the school could add this booking to all that it has.
 pub spec fn has_room(state: State, new: Booking) -> Bool {
@@ -15,31 +15,31 @@ pub spec fn has_room(state: State, new: Booking) -> Bool {
     }
 }
 
-// Whether they still need one of the treatment's techniques. Their sessions don't come into it.
-pub spec fn needs_practice(state: State, student: Text, offered: Treatment, now: Minute) -> Bool {
-  days_left(state, student, now) > 0 and any portion in offered.portions {
+// Whether they still need one of the portions' techniques. Their sessions don't come into it.
+pub spec fn needs_practice(state: State, student: Text, portions: [Portion], now: Minute) -> Bool {
+  days_left(state, student, now) > 0 and any portion in portions {
     state.techniques.row(portion.technique) is not none
       and state.remaining(student, portion.technique) > 0
   }
 }
 
-// Whether their pending minutes reach what remains in each of the treatment's techniques.
-pub spec fn is_covered(state: State, student: Text, offered: Treatment) -> Bool {
-  every portion in offered.portions {
+// Whether their pending minutes reach what remains in each of the portions' techniques.
+pub spec fn is_covered(state: State, student: Text, portions: [Portion]) -> Bool {
+  every portion in portions {
     state.techniques.row(portion.technique) is none
       or state.pending(student, portion.technique) >= state.remaining(student, portion.technique)
   }
 }
 
 // Whether the booking's student could take it, if nobody outranks them.
-pub spec fn could_take(state: State, new: Booking, offered: Treatment, now: Minute) -> Bool {
-  has_room(state, new) and needs_practice(state, new.student, offered, now)
+pub spec fn could_take(state: State, new: Booking, portions: [Portion], now: Minute) -> Bool {
+  has_room(state, new) and needs_practice(state, new.student, portions, now)
 }
 
 // A technique counts once, however many of the portions are in it.
-pub spec fn minutes_needed(state: State, student: Text, offered: Treatment) -> Int {
+pub spec fn minutes_needed(state: State, student: Text, portions: [Portion]) -> Int {
   state.techniques.entries()
-    .filter(((name, _)) => offered.portions.any(portion => portion.technique == name))
+    .filter(((name, _)) => portions.any(portion => portion.technique == name))
     .sum(((name, _)) => state.remaining(student, name))
 }
 
@@ -53,11 +53,11 @@ pub spec fn is_needier(
   state: State,
   first: Text,
   second: Text,
-  offered: Treatment,
+  portions: [Portion],
   now: Minute,
 ) -> Bool {
-  minutes_needed(state, first, offered) * days_left(state, second, now)
-    > minutes_needed(state, second, offered) * days_left(state, first, now)
+  minutes_needed(state, first, portions) * days_left(state, second, now)
+    > minutes_needed(state, second, portions) * days_left(state, first, now)
 }
 
 // An uncovered student comes before a covered one. Otherwise the needier one comes first.
@@ -65,12 +65,12 @@ pub spec fn outranks(
   state: State,
   first: Text,
   second: Text,
-  offered: Treatment,
+  portions: [Portion],
   now: Minute,
 ) -> Bool {
-  if is_covered(state, first, offered) == is_covered(state, second, offered) {
-    is_needier(state, first, second, offered, now)
+  if is_covered(state, first, portions) == is_covered(state, second, portions) {
+    is_needier(state, first, second, portions, now)
   } else {
-    is_covered(state, second, offered)
+    is_covered(state, second, portions)
   }
 }

@@ -4,7 +4,7 @@ import ./need
 import ./planner { Candidate, Supervisor }
 import ./spans { Minute, Span }
 import ./state { State }
-import ./treatment { Treatment }
+import ./treatment { Portion }
 
 // The planner looks through these for each start, so it's given just the ones that could matter.
 fn available_during(state: State, person: Str, reach: Span) -> List<Span> {
@@ -48,43 +48,43 @@ pub spec fn is_stored_student(state: State, reach: Span, student: Candidate) -> 
 
 pub spec fn has_true_need(
   state: State,
-  offered: Treatment,
+  portions: [Portion],
   now: Minute,
   student: Candidate,
 ) -> Bool {
-  eligibility.needs_practice(state, student.id, offered, now)
-    and student.need.minutes == eligibility.minutes_needed(state, student.id, offered)
+  eligibility.needs_practice(state, student.id, portions, now)
+    and student.need.minutes == eligibility.minutes_needed(state, student.id, portions)
     and student.need.days_left == eligibility.days_left(state, student.id, now)
-    and student.need.is_covered == eligibility.is_covered(state, student.id, offered)
+    and student.need.is_covered == eligibility.is_covered(state, student.id, portions)
 }
 
 // Those with fewer pending minutes come first, so that students with equal needs take turns.
-pub fn candidates(state: State, offered: Treatment, reach: Span, now: Minute) -> List<Candidate> {
+pub fn candidates(state: State, portions: [Portion], reach: Span, now: Minute) -> List<Candidate> {
   claim every student in result { is_stored_student(state, reach, student) }
   claim if state.has_true_totals() {
-    every student in result { has_true_need(state, offered, now, student) }
+    every student in result { has_true_need(state, portions, now, student) }
   }
 
   claim if state.has_true_totals() {
     every id: Text {
-      if eligibility.needs_practice(state, id, offered, now) {
+      if eligibility.needs_practice(state, id, portions, now) {
         result.any(student => student.id == id)
       }
     }
   }
 
-  techniques = techniques_of(state, offered)
+  techniques = techniques_of(state, portions)
   var found = List<(Int, Candidate)>()
   enrolled = state.students.all().to_list()
   for done, (id, student) in enrolled {
     invariant every (_, one) in found { is_stored_student(state, reach, one) }
     invariant if state.has_true_totals() {
-      every (_, one) in found { has_true_need(state, offered, now, one) }
+      every (_, one) in found { has_true_need(state, portions, now, one) }
     }
 
     invariant if state.has_true_totals() {
       every i in 0..done {
-        if eligibility.needs_practice(state, enrolled[i].0, offered, now) {
+        if eligibility.needs_practice(state, enrolled[i].0, portions, now) {
           found.any(((_, one)) => one.id == enrolled[i].0)
         }
       }
@@ -93,7 +93,7 @@ pub fn candidates(state: State, offered: Treatment, reach: Span, now: Minute) ->
     standings = state.standings(id, techniques)
     urgency = need.of(standings, student.graduates_at - now)
     prove if state.has_true_totals() {
-      (urgency is not none) == eligibility.needs_practice(state, id, offered, now)
+      (urgency is not none) == eligibility.needs_practice(state, id, portions, now)
     }
 
     prove if state.has_true_totals() {
@@ -117,7 +117,7 @@ pub fn candidates(state: State, offered: Treatment, reach: Span, now: Minute) ->
 
   prove if state.has_true_totals() {
     every id: Text {
-      if eligibility.needs_practice(state, id, offered, now) {
+      if eligibility.needs_practice(state, id, portions, now) {
         found.any(((_, one)) => one.id == id)
       }
     }
@@ -127,20 +127,20 @@ pub fn candidates(state: State, offered: Treatment, reach: Span, now: Minute) ->
   found.map(((_, candidate)) => candidate)
 }
 
-fn techniques_of(state: State, offered: Treatment) -> List<Text> {
+fn techniques_of(state: State, portions: [Portion]) -> List<Text> {
   claim every name: Text {
     result.has(name)
       == (state.techniques.row(name) is not none
-        and offered.portions.any(portion => portion.technique == name))
+        and portions.any(portion => portion.technique == name))
   }
 
   claim every student: Text {
     result.sum(name => state.remaining(student, name))
-      == eligibility.minutes_needed(state, student, offered)
+      == eligibility.minutes_needed(state, student, portions)
   }
 
   state.techniques.all()
     .to_list()
-    .filter(((name, _)) => offered.portions.any(portion => portion.technique == name))
+    .filter(((name, _)) => portions.any(portion => portion.technique == name))
     .map(((name, _)) => name)
 }

@@ -71,7 +71,7 @@ pub fn book(edit state: State, id: Str, wish: Wish, now: Minute) -> Session {
   // It goes to a student who is free for it, and still needs it.
   claim if succeeds and (old state).has_true_totals() {
     state.treatments.row(wish.treatment) is some(offered)
-      and eligibility.could_take(old state, result.booking, offered, now)
+      and eligibility.could_take(old state, result.booking, offered.portions, now)
   }
 
   // If the stored school has any way to hold it, it's booked, and no way has a student who outranks
@@ -83,9 +83,15 @@ pub fn book(edit state: State, id: Str, wish: Wish, now: Minute) -> Session {
         and other.client == wish.client
         and wish.starts.has(other.slot.span.start)
         and other.slot == slot_at(offered, other.slot.span.start)
-        and eligibility.could_take(old state, other, offered, now) {
+        and eligibility.could_take(old state, other, offered.portions, now) {
       succeeds
-        and not eligibility.outranks(old state, other.student, result.booking.student, offered, now)
+        and not eligibility.outranks(
+          old state,
+          other.student,
+          result.booking.student,
+          offered.portions,
+          now,
+        )
     }
   }
 
@@ -120,7 +126,7 @@ fn choose(state: State, offered: Treatment, wish: Wish, now: Minute) -> Booking?
       and wish.starts.has(chosen.slot.span.start)
       and is_slot_for(offered, chosen.slot)
       and eligibility.has_room(state, chosen)
-      and (eligibility.needs_practice(state, chosen.student, offered, now)
+      and (eligibility.needs_practice(state, chosen.student, offered.portions, now)
         or not state.has_true_totals())
   }
 
@@ -129,16 +135,16 @@ fn choose(state: State, offered: Treatment, wish: Wish, now: Minute) -> Booking?
         and other.client == wish.client
         and wish.starts.has(other.slot.span.start)
         and other.slot == slot_at(offered, other.slot.span.start)
-        and eligibility.could_take(state, other, offered, now) {
+        and eligibility.could_take(state, other, offered.portions, now) {
       result is some(chosen)
-        and not eligibility.outranks(state, other.student, chosen.student, offered, now)
+        and not eligibility.outranks(state, other.student, chosen.student, offered.portions, now)
     }
   }
 
   slots = slots_for(offered, wish.starts)
   reach = Span { start: wish.starts.start, end: wish.starts.end + offered.minutes() }
   school = School {
-    students: roster.candidates(state, offered, reach, now),
+    students: roster.candidates(state, offered.portions, reach, now),
     teachers: roster.supervisors(state, reach),
     mats: state.mats.all().keys(),
   }
@@ -154,9 +160,9 @@ fn choose(state: State, offered: Treatment, wish: Wish, now: Minute) -> Booking?
     if state.has_true_totals()
         and other.client == wish.client
         and slots.has(other.slot)
-        and eligibility.could_take(state, other, offered, now) {
+        and eligibility.could_take(state, other, offered.portions, now) {
       best is some(plan)
-        and not eligibility.outranks(state, other.student, plan.student.id, offered, now)
+        and not eligibility.outranks(state, other.student, plan.student.id, offered.portions, now)
     }
   } by {
     if school.students.first_where(one => one.id == other.student) is some(student)
