@@ -9,6 +9,7 @@ import server/config
 import server/http
 import server/members
 import server/saved_state
+import ./absences
 import ./access
 import ./accounts
 import ./availability
@@ -30,6 +31,7 @@ fn add_routes(edit router: http.Router<Text>) {
   people.add_routes(edit router)
   suspension.add_routes(edit router)
   availability.add_routes(edit router)
+  absences.add_routes(edit router)
   sessions.add_routes(edit router)
   sign_off.add_routes(edit router)
   progress.add_routes(edit router)

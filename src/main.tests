@@ -37,6 +37,9 @@ fn set_up_customer(name: Str) -> Customer {
   expect sue.api.get("/students/{sue.id}/progress").status() == 200
   expect client.api.get("/sessions?from={at("10:00")}").status() == 200
 
+  expect sue.be_absent("19:00", "20:00").status() == 201
+  expect sue.api.get(sue.absences_path()).status() == 200
+
   // These two have no sessions, so they can be removed.
   _ = add_teacher(admin, "helper-{client.id}", 1)
   add_mat(admin, "yard")

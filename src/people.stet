@@ -54,13 +54,18 @@ fn list(_: Staff<Text>, request: Request, wanted: Wanted) -> MemberPage {
   })
 }
 
+fn clear_times(edit state: State, id: Str) {
+  state.availability.remove(id)
+  state.absences.remove(id)
+}
+
 data StudentBody is Json { graduates_at: Moment }
 
 fn put_student(admin: Staff<Text>, request: Request, id: Str, body: StudentBody) -> Response {
   graduates_at = spans.minute_in("graduates_at", body.graduates_at)
   database.write(request, admin, (state, tx) => {
     member = error.found(tx.members.get(id))
-    if not state.students.has(id) { state.availability.remove(id) }
+    if not state.students.has(id) { clear_times(edit state, id) }
     state.students.put(id, Student { graduates_at })
     http.json_of(200, view(state, member))
   })
@@ -79,7 +84,7 @@ data TeacherBody is Json { max_students: MaxStudents }
 fn put_teacher(admin: Staff<Text>, request: Request, id: Str, body: TeacherBody) -> Response {
   database.write(request, admin, (state, tx) => {
     member = error.found(tx.members.get(id))
-    if not state.teachers.has(id) { state.availability.remove(id) }
+    if not state.teachers.has(id) { clear_times(edit state, id) }
     state.teachers.put(id, Teacher { max_students: body.max_students })
     http.json_of(200, view(state, member))
   })

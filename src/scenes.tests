@@ -144,3 +144,55 @@ pub fn open_small_school(required_minutes: Int, days: [Int]) -> School {
   for person in [school.tia, school.sam] { person.offer_days(days) }
   school
 }
+
+pub data FullSchool {
+  admin: TestClient,
+  tia: Person,
+  tom: Person,
+  sam: Person,
+  sue: Person,
+  sid: Person,
+  ann: Person,
+  bob: Person,
+}
+
+// Opens a school with the mats a, b and c, from 09:00 to 17:00 on the scene's second day. Tia
+// joined before Tom, and each can take two students. Sam graduates in 400 days, Sue in 500 and Sid
+// in 600, and they need ten hours of "foot". Ann and Bob are clients.
+pub fn open_full_school() -> FullSchool {
+  admin = log_in_as_admin()
+  require_minutes(admin, "foot", 600)
+  expect admin.put("/treatments/feet", foot_treatment.replace(":10", ":5")).status() == 200
+  for mat in ["a", "b", "c"] { add_mat(admin, mat) }
+
+  school = FullSchool {
+    admin,
+    tia: add_teacher(admin, "tia", 2),
+    tom: add_teacher(admin, "tom", 2),
+    sam: add_student(admin, "sam", "2028-04-04"),
+    sue: add_student(admin, "sue", "2028-07-13"),
+    sid: add_student(admin, "sid", "2028-10-21"),
+    ann: sign_up("ann"),
+    bob: sign_up("bob"),
+  }
+
+  for person in [school.tia, school.tom, school.sam, school.sue, school.sid] {
+    person.offer_days([1])
+  }
+
+  school
+}
+
+pub fn Person.absences_path(self) -> Text { "/members/{@id}/absences" }
+
+pub fn record_as(api: TestClient, absent: Person, start: Moment, end: Moment) -> Reply {
+  api.post(absent.absences_path(), json.object().put("start", start).put("end", end).finish())
+}
+
+pub fn Person.be_absent(self, start: Str, end: Str) -> Reply {
+  record_as(@api, self, on_day(1, start), on_day(1, end))
+}
+
+pub fn Person.delete_absence(self, recorded: Reply) -> Reply {
+  @api.delete("{@absences_path()}/{recorded.text_at("id")}")
+}

@@ -27,6 +27,12 @@ pub data Teacher { max_students: MaxStudents }
 // When a student or a teacher can take sessions.
 pub data Availability { spans: List<Span> }
 
+// A time when a student or a teacher can't take sessions, whatever their availability says.
+pub data Absence { id: Text, span: Span, recorded_at: Minute }
+
+// They're in the order that they were recorded.
+pub data Absences { list: List<Absence> }
+
 pub type State {
   pub techniques: store.Table<Text, Technique> = store.Table(),       // by name
   pub treatments: store.Table<Text, Treatment> = store.Table(),       // by name
@@ -34,6 +40,7 @@ pub type State {
   pub students: store.Table<Text, Student> = store.Table(),           // by member
   pub teachers: store.Table<Text, Teacher> = store.Table(),           // by member
   pub availability: store.Table<Text, Availability> = store.Table(),  // by member
+  pub absences: store.Table<Text, Absences> = store.Table(),          // by member
   pub sessions: store.Table<Text, Session, store.InMemory, SessionIndexes> = store.Table(),
 
   // By session and portion, so no minute can be in two rows.
@@ -50,6 +57,10 @@ pub fn State.gives_sessions(self, member_id: Str) -> Bool {
 
 pub fn State.available(self, member_id: Str) -> List<Span> {
   @availability.get(member_id)?.spans else []
+}
+
+pub fn State.absences_of(self, member_id: Str) -> List<Absence> {
+  @absences.get(member_id)?.list else []
 }
 
 // Has every booking that overlaps the span, and may have some that ended shortly before it.
@@ -291,6 +302,7 @@ pub spec fn State.comes_from(self, before: State) -> Bool {
     and @students.has_same_origin(before.students)
     and @teachers.has_same_origin(before.teachers)
     and @availability.has_same_origin(before.availability)
+    and @absences.has_same_origin(before.absences)
     and @sessions.has_same_origin(before.sessions)
 }
 
@@ -309,8 +321,18 @@ pub State is saved_state.Stored {
     }
 
     // A new table won't compile until it's listed here.
-    State { techniques, treatments, mats, students, teachers, availability, sessions, credits } =
-      after
+    State {
+      techniques,
+      treatments,
+      mats,
+      students,
+      teachers,
+      availability,
+      absences,
+      sessions,
+      credits,
+    } = after
+
     (is_admin, now) = (access.is_admin(tx.role), spans.minute_of(tx.now))
 
     is_same_school = techniques.all_changes(before.techniques, (_, _, _) => false)
@@ -323,14 +345,18 @@ pub State is saved_state.Stored {
     only_own_times = availability.all_changes(before.availability, (id, _, _) => id == tx.user_id)
     tx.guard_rule("people set only their own availability", only_own_times or is_admin)
 
+    only_own_absences = absences.all_changes(before.absences, (id, _, _) => id == tx.user_id)
+    tx.guard_rule("people record only their own absences", only_own_absences or is_admin)
+
     starts_afresh = students.all_changes(before.students, (id, was, new) => {
-      was is not none or new is none or not availability.has(id)
+      was is not none or new is none or not (availability.has(id) or absences.has(id))
     })
       and teachers.all_changes(before.teachers, (id, was, new) => {
-        was is not none or new is none or not availability.has(id)
+        was is not none or new is none or not (availability.has(id) or absences.has(id))
       })
 
-    kept_afresh = tx.keeps_rule("a new student or teacher has no availability", starts_afresh)
+    kept_afresh =
+      tx.keeps_rule("a new student or teacher has no availability or absences", starts_afresh)
     proved require kept_afresh
 
     // A booking clashes with itself, so that's the one that's allowed.

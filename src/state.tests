@@ -38,6 +38,17 @@ test "people set only their own availability" {
   expect broken_rule(State {}, "ann", clear_sams_times) == "people set only their own availability"
 }
 
+fn record_absence(edit state: State, person: Str, start: Minute, end: Minute, now: Minute = 0) {
+  absence = Absence { id: "away", span: Span { start, end }, recorded_at: now }
+  state.absences.put(person, Absences { list: [absence] })
+}
+
+test "people record only their own absences" {
+  (user_id, broken) =
+    each(("sam", ""), ("head", ""), ("ann", "people record only their own absences"))
+  expect broken_rule(State {}, user_id, state => record_absence(edit state, "sam", 0, 60)) == broken
+}
+
 fn give_sam_a_role(edit state: State, is_student: Bool, number: MaxStudents) {
   if is_student {
     state.students.put("sam", Student { graduates_at: number })
@@ -46,12 +57,17 @@ fn give_sam_a_role(edit state: State, is_student: Bool, number: MaxStudents) {
   }
 }
 
-test "a new student or teacher has no availability" {
+test "a new student or teacher has no availability or absences" {
   is_student = each(true, false)
   var before = State {}
-  before.availability.put("sam", all_day)
+  if each(true, false) {
+    before.availability.put("sam", all_day)
+  } else {
+    record_absence(edit before, "sam", 0, 60)
+  }
+
   expect broken_rule(before, "head", state => give_sam_a_role(edit state, is_student, 1))
-    == "a new student or teacher has no availability"
+    == "a new student or teacher has no availability or absences"
 
   give_sam_a_role(edit before, is_student, 1)
   expect broken_rule(before, "head", state => give_sam_a_role(edit state, is_student, 2)) == ""
