@@ -1,5 +1,7 @@
 import server/scenarios { Reply, kill, start }
-import ./scenes { Person, at, on_day, open_full_school, record_as, wait_until, with_server }
+import ./scenes {
+  Person, at, on_day, open_full_school, people_of, record_as, wait_until, with_server,
+}
 
 with scenarios
 
@@ -132,5 +134,29 @@ test "a new role clears someone's absences, but new availability, graduation or 
     expect admin.delete("/teachers/{sid.id}").status() == 204
     expect admin.put("/students/{sid.id}", graduation).status() == 200
     expect listed_ids(sid).is_empty()
+  })
+}
+
+test "nobody is booked during their absence, though a session may touch it" {
+  with_server(() => {
+    school = open_full_school()
+    for person in [school.tia, school.sam] {
+      expect person.be_absent("10:59", "12:00").status() == 201
+    }
+
+    expect people_of(school.ann.book("10:00", "10:00")) == "sue tom a"
+    expect people_of(school.ann.book("11:59", "11:59")) == "sue tom a"
+    expect people_of(school.bob.book("09:59", "09:59")) == "sam tia b"
+    expect people_of(school.bob.book("12:00", "12:00")) == "sam tia b"
+  })
+}
+
+test "someone who deletes an absence can be booked again, unless another covers that time" {
+  with_server(() => {
+    school = open_full_school()
+    (long, _) = (school.sam.be_absent("09:00", "17:00"), school.sam.be_absent("10:00", "11:00"))
+    expect school.sam.delete_absence(long).status() == 204
+    expect people_of(school.ann.book("10:00", "10:00")) == "sue tia a"
+    expect people_of(school.ann.book("11:00", "11:00")) == "sam tia a"
   })
 }

@@ -8,6 +8,8 @@ import ./treatment { Portion }
 // Whether the school could add this booking to all that it has.
 pub spec fn has_room(state: State, new: Booking) -> Bool {
   state.supports(new, 1)
+    and not state.is_absent(new.student, new.slot.span)
+    and not state.is_absent(new.teacher, new.slot.span)
     and new.student != new.client
     and new.teacher != new.client
     and every id: Text {

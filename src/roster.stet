@@ -6,17 +6,24 @@ import ./spans { Minute, Span }
 import ./state { State }
 import ./treatment { Portion }
 
-// The planner looks through these for each start, so it's given just the ones that could matter.
+// The planner looks through these for each start, so it's given just the ones that could matter,
+// with the person's absences cut out.
 fn available_during(state: State, person: Str, reach: Span) -> List<Span> {
   claim has_their_times(state, person, reach, result)
 
-  state.available(person).filter(free => free.overlaps(reach))
+  var times = state.available(person).filter(free => free.overlaps(reach))
+  for absence in state.absences_of(person) {
+    if absence.span.overlaps(reach) { times = spans.without(times, absence.span) }
+  }
+
+  times
 }
 
 spec fn has_their_times(state: State, person: Text, reach: Span, times: [Span]) -> Bool {
   every span: Span {
     if reach.covers(span) {
-      times.any(free => free.covers(span)) == state.is_available(person, span)
+      times.any(free => free.covers(span))
+        == (state.is_available(person, span) and not state.is_absent(person, span))
     }
   }
 }

@@ -196,3 +196,8 @@ pub fn Person.be_absent(self, start: Str, end: Str) -> Reply {
 pub fn Person.delete_absence(self, recorded: Reply) -> Reply {
   @api.delete("{@absences_path()}/{recorded.text_at("id")}")
 }
+
+// A session's student, teacher and mat, as in "sam tia a".
+pub fn people_of(shown: Reply) -> Text {
+  ["student.name", "teacher.name", "mat"].map(field => shown.text_at(field)).join(" ")
+}

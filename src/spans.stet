@@ -66,6 +66,27 @@ pub fn join(spans: [Span]) -> List<Span> {
   joined
 }
 
+// Returns what's left of the spans outside the gap.
+pub fn without(spans: [Span], gap: Span) -> List<Span> {
+  claim every wanted: Span {
+    result.any(span => span.covers(wanted))
+      == (spans.any(span => span.covers(wanted)) and not gap.overlaps(wanted))
+  }
+
+  var left = List<Span>()
+  for span in spans {
+    if span.start < gap.start {
+      left.push(Span { start: span.start, end: min(span.end, gap.start) })
+    }
+
+    if gap.end < span.end {
+      left.push(Span { start: max(span.start, gap.end), end: span.end })
+    }
+  }
+
+  left
+}
+
 // A span as it's sent and received.
 pub data Period { start: Moment, end: Moment } where start < end, "must end after it starts"
 pub Period is Json

@@ -23,3 +23,13 @@ test "joining keeps just the same minutes, and leaves a gap between spans" (
 
   for i in 1..joined.size { expect joined[i - 1].end < joined[i].start }
 }
+
+test "a gap splits, trims or removes each span that it overlaps" {
+  times = [(0, 10), (20, 30), (40, 50)].map(((start, end)) => Span { start, end })
+  (start, end, left) = each<(Int, Int, List<(Int, Int)>)>(
+    (2, 4, [(0, 2), (4, 10), (20, 30), (40, 50)]),
+    (5, 45, [(0, 5), (45, 50)]),
+    (10, 20, [(0, 10), (20, 30), (40, 50)]),
+  )
+  expect without(times, Span { start, end }).map(span => (span.start, span.end)) == left
+}

@@ -141,6 +141,16 @@ pub fn State.upcoming_teaching(self, teacher: Str, now: Minute) -> Map<Text, Ses
   found
 }
 
+// The ids of the sessions that this person's absence would affect, earliest first.
+pub fn State.affected_by(self, person: Str, absent: Span, now: Minute) -> List<Text> {
+  upcoming =
+    @upcoming_practice(person, now).entry_list() + @upcoming_teaching(person, now).entry_list()
+  upcoming
+    .filter(entry => now < entry.value.start() and entry.value.booking.slot.span.overlaps(absent))
+    .sorted_by(entry => entry.value.start())
+    .map(entry => entry.key)
+}
+
 // The sessions that this student gives which are neither canceled nor signed off.
 fn State.pending_practice(self, student: Str) -> Map<Text, Session> {
   claim every id, found in result {
@@ -247,6 +257,10 @@ pub spec fn State.load(self, teacher: Text, minute: Minute) -> Int {
 
 pub spec fn State.is_available(self, person: Text, span: Span) -> Bool {
   @availability.row(person) is some(times) and times.spans.any(free => free.covers(span))
+}
+
+pub fn State.is_absent(self, person: Str, span: Span) -> Bool {
+  @absences_of(person).any(absence => absence.span.overlaps(span))
 }
 
 // Whether the school has the booking's mat, its student and its teacher for all of its time, and
@@ -429,6 +443,25 @@ pub State is saved_state.Stored {
       "an upcoming session keeps what it was booked with",
       commitments.are_kept(before, after, now),
       message: "An upcoming session relies on this. Cancel it first.",
+    )
+
+    is_present = sessions.all_new_values(
+      before.sessions,
+      row => row.booking,
+      new => not after.is_absent(new.student, new.slot.span)
+        and not after.is_absent(new.teacher, new.slot.span),
+    )
+      and absences.all_changes(before.absences, (id, _, _) => {
+        earlier = before.absences_of(id)
+        after.absences_of(id).all(
+          absence => earlier.has(absence) or after.affected_by(id, absence.span, now).is_empty()
+        )
+      })
+
+    tx.guard_rule(
+      "nobody gives a session during their absence",
+      is_present,
+      message: "A session relies on this person. Cancel it first.",
     )
 
     has_signed_off = teachers.all_changes(before.teachers, (id, _, teacher) => {

@@ -116,6 +116,26 @@ test "a new session has a mat, a student and a teacher who can take it" {
     == "a new session has a mat, a student and a teacher who can take it"
 }
 
+const absent_rule = "A session relies on this person. Cancel it first."
+
+test "nobody is given a session during their absence" {
+  var before = with_one_session()
+  record_absence(edit before, each("tia", "student 2000"), 2059, 2060)
+  expect broken_rule(before, "head", state => add_session(edit state, "b", 2000)) == absent_rule
+  expect broken_rule(before, "head", state => add_session(edit state, "b", 1070)) == ""
+}
+
+test "an absence leaves its person no session that hasn't started" {
+  (before, person) = (with_one_session(), each("tia", "student 1000"))
+  (start, now, broken) = each((1059, 999, absent_rule), (1060, 999, ""), (1059, 1000, ""))
+  expect broken_rule(
+    before,
+    person,
+    now,
+    state => record_absence(edit state, person, start, 1100, now),
+  ) == broken
+}
+
 test "a suspended member gets no role and no session" {
   var tx = saved_state.fake_tx("head", spans.moment(0), access.admin_role)
   bob = members.add_account(edit tx, "bob", members.no_password(), database).id
