@@ -5,6 +5,7 @@ import server/http { Later, Request, Response, SignedIn }
 import server/verbs { Verbs }
 import ./access { Viewer }
 import ./spans { Minute, Period, Span }
+import ./stand_ins { Settled }
 import ./state { Absence, Absences, State, database }
 
 pub fn add_routes(edit router: http.Router<Text>) {
@@ -25,7 +26,7 @@ fn not_ended(state: State, person: Str, now: Minute) -> List<Absence> {
   state.absences_of(person).filter(absence => now < absence.span.end)
 }
 
-data NewAbsence is Json { start: Moment, end: Moment }
+data NewAbsence is Json { start: Moment, end: Moment, or_cancel: Bool = false }
 
 fn NewAbsence.span(self, now: Minute) -> Span {
   (start, end) = (spans.minute_in("start", @start), spans.minute_in("end", @end))
@@ -39,7 +40,8 @@ fn NewAbsence.span(self, now: Minute) -> Span {
   Span { start, end }
 }
 
-data AbsenceView is Json { id: Text, start: Moment, end: Moment }
+// Only the reply to recording an absence has `sessions`.
+data AbsenceView is Json { id: Text, start: Moment, end: Moment, sessions: List<Settled>? = none }
 
 fn view(absence: Absence) -> AbsenceView {
   Period { start, end } = absence.span.period()
@@ -53,7 +55,8 @@ fn record(caller: SignedIn<Text>, request: Request, id: Str, body: Later<NewAbse
     (new, now) = (body.read(), spans.minute_of(tx.now))
     absence = Absence { id: tx.new_id(), span: new.span(now), recorded_at: now }
     add(edit state, id, absence)
-    http.json_of(201, view(absence))
+    settled = stand_ins.settle_all(edit state, id, absence.span, new.or_cancel, now)
+    http.json_of(201, AbsenceView { ..view(absence), sessions: settled })
   })
 }
 

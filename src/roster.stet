@@ -65,6 +65,19 @@ pub spec fn has_true_need(
     and student.need.is_covered == eligibility.is_covered(state, student.id, portions)
 }
 
+// For a session that keeps its student. They have no rival, so it doesn't matter what they need.
+pub fn only_student(state: State, id: Str, reach: Span) -> List<Candidate> {
+  student = state.students.get(id) else return []
+  [
+    Candidate {
+      id,
+      need: need.Need { minutes: 0, days_left: 1 },
+      graduates_at: student.graduates_at,
+      available: available_during(state, id, reach),
+    },
+  ]
+}
+
 // Those with fewer pending minutes come first, so that students with equal needs take turns.
 pub fn candidates(state: State, portions: [Portion], reach: Span, now: Minute) -> List<Candidate> {
   claim every student in result { is_stored_student(state, reach, student) }

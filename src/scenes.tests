@@ -185,12 +185,20 @@ pub fn open_full_school() -> FullSchool {
 
 pub fn Person.absences_path(self) -> Text { "/members/{@id}/absences" }
 
-pub fn record_as(api: TestClient, absent: Person, start: Moment, end: Moment) -> Reply {
-  api.post(absent.absences_path(), json.object().put("start", start).put("end", end).finish())
+pub fn record_as(
+  api: TestClient,
+  absent: Person,
+  start: Moment,
+  end: Moment,
+  or_cancel: Bool = false,
+) -> Reply {
+  var body = json.object().put("start", start).put("end", end)
+  if or_cancel { body = body.put("or_cancel", true) }
+  api.post(absent.absences_path(), body.finish())
 }
 
-pub fn Person.be_absent(self, start: Str, end: Str) -> Reply {
-  record_as(@api, self, on_day(1, start), on_day(1, end))
+pub fn Person.be_absent(self, start: Str, end: Str, or_cancel: Bool = false) -> Reply {
+  record_as(@api, self, on_day(1, start), on_day(1, end), or_cancel)
 }
 
 pub fn Person.delete_absence(self, recorded: Reply) -> Reply {

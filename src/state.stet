@@ -320,6 +320,18 @@ pub spec fn State.comes_from(self, before: State) -> Bool {
     and @sessions.has_same_origin(before.sessions)
 }
 
+// Whether the session hasn't started, and only differs in having someone else for an absent person.
+pub fn State.is_hand_over(self, was: Session, new: Session, now: Minute) -> Bool {
+  (before, after) = (was.booking, new.booking)
+  has_new_teacher = after == Booking { ..before, teacher: after.teacher }
+    and @is_absent(before.teacher, before.slot.span)
+  has_new_student = after == Booking { ..before, student: after.student }
+    and @is_absent(before.student, before.slot.span)
+  now < was.start()
+    and new == Session { ..was, booking: after }
+    and (has_new_teacher or has_new_student)
+}
+
 fn is_suspended(tx: Tx, id: Str) -> Bool { tx.members.get(id)?.disabled else false }
 
 pub State is saved_state.Stored {
@@ -384,6 +396,21 @@ pub State is saved_state.Stored {
 
     tx.guard_rule("no mat or person is needed twice at once", no_clash)
 
+    is_present = sessions.all_new_values(
+      before.sessions,
+      row => row.booking,
+      new => not after.is_absent(new.student, new.slot.span)
+        and not after.is_absent(new.teacher, new.slot.span),
+    )
+      and absences.all_changes(before.absences, (id, _, _) => {
+        earlier = before.absences_of(id)
+        after.absences_of(id).all(
+          absence => earlier.has(absence) or after.affected_by(id, absence.span, now).is_empty()
+        )
+      })
+
+    tx.guard_rule("nobody gives a session during their absence", is_present)
+
     // The tests that break a rule on purpose skip this.
     if not tx.skips_proof {
       proved require if before.has_no_clash() { after.has_no_clash() }
@@ -401,7 +428,7 @@ pub State is saved_state.Stored {
     is_as_booked = sessions.all_changes(before.sessions, (_, old_row, new_row) => {
       was = old_row else return new_row?.status == :booked
       new_row is some(new)
-        and new == Session { ..was, status: new.status }
+        and (new == Session { ..was, status: new.status } or after.is_hand_over(was, new, now))
         and was.status is :booked
     })
 
@@ -443,25 +470,6 @@ pub State is saved_state.Stored {
       "an upcoming session keeps what it was booked with",
       commitments.are_kept(before, after, now),
       message: "An upcoming session relies on this. Cancel it first.",
-    )
-
-    is_present = sessions.all_new_values(
-      before.sessions,
-      row => row.booking,
-      new => not after.is_absent(new.student, new.slot.span)
-        and not after.is_absent(new.teacher, new.slot.span),
-    )
-      and absences.all_changes(before.absences, (id, _, _) => {
-        earlier = before.absences_of(id)
-        after.absences_of(id).all(
-          absence => earlier.has(absence) or after.affected_by(id, absence.span, now).is_empty()
-        )
-      })
-
-    tx.guard_rule(
-      "nobody gives a session during their absence",
-      is_present,
-      message: "A session relies on this person. Cancel it first.",
     )
 
     has_signed_off = teachers.all_changes(before.teachers, (id, _, teacher) => {

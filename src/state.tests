@@ -116,7 +116,7 @@ test "a new session has a mat, a student and a teacher who can take it" {
     == "a new session has a mat, a student and a teacher who can take it"
 }
 
-const absent_rule = "A session relies on this person. Cancel it first."
+const absent_rule = "nobody gives a session during their absence"
 
 test "nobody is given a session during their absence" {
   var before = with_one_session()
@@ -159,6 +159,45 @@ test "a session stays as it was booked" {
     == "a session stays as it was booked, and ends only once"
   expect broken_rule(before, "head", state => state.sessions.remove("a"))
     == "a session stays as it was booked, and ends only once"
+}
+
+// Records this person's absence, and changes session "a".
+fn broken_by_hand_over(absent: Str, now: Minute, change: fn(edit Session)) -> Text {
+  var before = with_one_session()
+  before.teachers.put("tom", Teacher { max_students: 2 })
+  before.availability.put("tom", all_day)
+  broken_rule(before, "head", now, state => {
+    record_absence(edit state, absent, 1000, 1001, now)
+    expect state.sessions.update("a", found => change(edit found))
+  })
+}
+
+fn replace_person(edit found: Session, person: Str) {
+  if person == "tia" {
+    found.booking.teacher = "tom"
+  } else {
+    found.booking.student = "student 945"
+  }
+}
+
+test "only an absent person is replaced, before the start, and nothing else changes" {
+  (person, other) = each(("tia", "student 1000"), ("student 1000", "tia"))
+  expect broken_by_hand_over(person, 999, found => replace_person(edit found, person)) == ""
+
+  fault = each(0..6)
+  (absent, now) = (if fault == 0 { "ann" } else { person }, if fault == 1 { 1000 } else { 999 })
+  broken = broken_by_hand_over(absent, now, found => {
+    replace_person(edit found, person)
+    match fault {
+      2 => replace_person(edit found, other)
+      3 => found.booking.mat = "mat 945"
+      4 => found.portions[0].technique = "oil"
+      5 => found.status = :signed_off
+      else => {}
+    }
+  })
+
+  expect broken == "a session stays as it was booked, and ends only once"
 }
 
 test "the longest session is found until its last minute" {

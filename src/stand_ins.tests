@@ -1,0 +1,179 @@
+import server/scenarios { Reply, kill, start }
+import ./scenes {
+  FullSchool, Person, at, cancel_as, on_day, open_full_school, people_of, periods, record_as,
+  require_minutes, sign_off_as, sign_up, wait_until, with_server,
+}
+
+with scenarios
+
+// Books one exact start, which has to go to this student, teacher and mat.
+fn book(client: Person, clock: Str, people: Str) -> Reply {
+  booked = client.book(clock, clock)
+  expect people_of(booked) == people
+  booked
+}
+
+fn path_of(booked: Reply) -> Text { "/sessions/{booked.text_at("id")}" }
+
+// The session as it is now, as in "booked sam tia a".
+fn FullSchool.shows(self, booked: Reply) -> Text {
+  shown = @admin.get(path_of(booked))
+  "{shown.text_at("status")} {people_of(shown)}"
+}
+
+fn expect_settled(recorded: Reply, outcomes: [(Reply, Str)]) {
+  expect recorded.status() == 201 and recorded.int_at("sessions.size") == outcomes.size
+  for index, (booked, outcome) in outcomes {
+    expected = json.object().put("id", booked.text_at("id")).put("start", booked.text_at("start"))
+    expect recorded.json_at("sessions.{index}") == expected.put("outcome", outcome).finish()
+  }
+}
+
+fn expect_no_stand_in(refused: Reply, clock: Str) {
+  expect refused.status() == 409 and refused.text_at("error") == "no_stand_in"
+  expect refused.text_at("message").contains(at(clock))
+}
+
+test "a teacher's sessions go to a colleague, and are otherwise as they were" {
+  with_server(() => {
+    school = open_full_school()
+    FullSchool { admin, tia, tom, ann, bob, .. } = school
+    (anns, bobs) = (book(ann, "10:00", "sam tia a"), book(bob, "10:05", "sue tia b"))
+    expect_settled(tia.be_absent("09:00", "12:00"), [(anns, "handed_over"), (bobs, "handed_over")])
+
+    for _ in 0..2 {
+      for booked in [anns, bobs] {
+        expect tom.api.get(path_of(booked)).body
+          == booked.body.replace(tia.id, tom.id).replace(`"tia"`, `"tom"`)
+        expect tia.api.get(path_of(booked)).status() == 404
+        expect cancel_as(tia.api, booked).status() == 404
+      }
+
+      kill()
+      start([])
+    }
+
+    expect tia.api.get("/sessions").int_at("sessions.size") == 0
+    expect admin.get("/members/{tia.id}/availability").body == periods([("09:00", "17:00")])
+    expect tia.set_available("09:00", "17:00").status() == 200
+    _ = (book(sign_up("cat"), "11:30", "sam tom a"), book(ann, "12:00", "sue tia b"))
+    expect cancel_as(tom.api, anns).status() == 200
+  })
+}
+
+test "a session with no stand-in refuses the whole absence, unless it may be canceled" {
+  with_server(() => {
+    school = open_full_school()
+    FullSchool { admin, tia, ann, bob, .. } = school
+    (anns, _) = (book(ann, "10:00", "sam tia a"), book(bob, "10:00", "sue tom b"))
+    cats = book(sign_up("cat"), "09:00", "sam tia a")
+    before = admin.get("/sessions").body
+
+    expect_no_stand_in(tia.be_absent("09:00", "17:00"), "10:00")
+    expect tia.api.get(tia.absences_path()).int_at("absences.size") == 0
+    expect admin.get("/sessions").body == before
+
+    recorded = tia.be_absent("09:00", "17:00", or_cancel: true)
+    expect_settled(recorded, [(cats, "handed_over"), (anns, "canceled")])
+    expect school.shows(cats) == "booked sam tom a" and school.shows(anns) == "canceled sam tia a"
+  })
+}
+
+test "sessions are settled earliest first, and not in the order that they were booked" {
+  with_server(() => {
+    school = open_full_school()
+    expect school.admin.put("/teachers/{school.tom.id}", `{"max_students":1}`).status() == 200
+    (bobs, anns) = (book(school.bob, "10:05", "sam tia a"), book(school.ann, "10:00", "sue tia b"))
+    recorded = school.tia.be_absent("09:00", "12:00", or_cancel: true)
+    expect_settled(recorded, [(anns, "handed_over"), (bobs, "canceled")])
+    expect school.shows(anns) == "booked sue tom b" and school.shows(bobs) == "canceled sam tia a"
+  })
+}
+
+test "a session that covers its stand-in sends the next one to another student" {
+  with_server(() => {
+    school = open_full_school()
+    FullSchool { admin, sam, sue, sid, ann, .. } = school
+    require_minutes(admin, "foot", 120)
+    (first, second) = (book(ann, "10:00", "sam tia a"), book(ann, "12:00", "sam tia a"))
+    _ = book(ann, "14:00", "sue tia a")
+
+    expect_settled(sam.be_absent("09:00", "17:00"), [
+      (first, "handed_over"),
+      (second, "handed_over"),
+    ])
+    expect school.shows(first) == "booked sue tia a" and school.shows(second) == "booked sid tia a"
+    for (student, upcoming) in [(sam, 0), (sue, 120), (sid, 60)] {
+      progress = admin.get("/students/{student.id}/progress")
+      expect progress.int_at("requirements.0.upcoming_minutes") == upcoming
+      expect progress.int_at("remaining_minutes") == 120
+    }
+  })
+}
+
+test "a session is handed over again and again, even once its treatment has gone" {
+  with_server(() => {
+    school = open_full_school()
+    FullSchool { admin, sam, sue, sid, ann, .. } = school
+    anns = book(ann, "10:00", "sam tia a")
+    expect admin.delete("/treatments/feet").status() == 204
+
+    sams = sam.be_absent("09:00", "17:00")
+    expect ann.api.get(path_of(anns)).body
+      == anns.body.replace(sam.id, sue.id).replace(`"sam"`, `"sue"`)
+    expect_settled(sue.be_absent("09:00", "17:00"), [(anns, "handed_over")])
+    expect_no_stand_in(sid.be_absent("09:00", "17:00"), "10:00")
+
+    expect sam.delete_absence(sams).status() == 204
+    expect school.shows(anns) == "booked sid tia a"
+    expect_settled(sid.be_absent("09:00", "17:00"), [(anns, "handed_over")])
+    expect school.shows(anns) == "booked sam tia a"
+  })
+}
+
+test "an absence affects a session that it overlaps at all, unless that person is the client" {
+  with_server(() => {
+    school = open_full_school()
+    FullSchool { tia, tom, ann, .. } = school
+    anns = book(ann, "10:00", "sam tia a")
+    expect_settled(tia.be_absent("09:00", "10:00"), [])
+    expect_settled(tia.be_absent("11:00", "12:00"), [])
+    expect_settled(tia.be_absent("10:30", "10:31"), [(anns, "handed_over")])
+    expect school.shows(anns) == "booked sam tom a"
+
+    toms = book(tom, "14:00", "sam tia a")
+    expect_no_stand_in(tia.be_absent("14:00", "15:00"), "14:00")
+    expect_settled(tom.be_absent("14:00", "15:00"), [])
+    expect school.shows(toms) == "booked sam tia a"
+  })
+}
+
+test "a session that's under way stays, and the stand-in signs off the one that's handed over" {
+  with_server(() => {
+    school = open_full_school()
+    FullSchool { admin, tia, tom, sam, ann, bob, .. } = school
+    (anns, bobs) = (book(ann, "10:00", "sam tia a"), book(bob, "12:00", "sam tia a"))
+    wait_until("10:00")
+    recorded = record_as(admin, tia, on_day(1, "09:00"), on_day(2, "17:00"))
+    expect_settled(recorded, [(bobs, "handed_over")])
+
+    // The absence doesn't make her availability undercut the session that she still has.
+    expect tia.set_available("09:00", "11:00").status() == 200
+    wait_until("11:00")
+    expect sign_off_as(tia.api, anns, [60]).status() == 200
+    wait_until("13:00")
+    expect sign_off_as(tia.api, bobs, [60]).status() == 404
+    expect sign_off_as(tom.api, bobs, [60]).status() == 200
+    expect sam.api.get("/students/{sam.id}/progress").int_at("remaining_minutes") == 480
+  })
+}
+
+test "a session that nobody needs any more gets a stand-in teacher, but no student" {
+  with_server(() => {
+    school = open_full_school()
+    anns = book(school.ann, "10:00", "sam tia a")
+    require_minutes(school.admin, "foot", 0)
+    expect_settled(school.tia.be_absent("09:00", "17:00"), [(anns, "handed_over")])
+    expect_no_stand_in(school.sam.be_absent("09:00", "17:00"), "10:00")
+  })
+}
