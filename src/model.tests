@@ -67,12 +67,25 @@ pub data Model {
   graduations: Map<Who, Int> = Map(),
   limits: Map<Who, Int> = Map(),
   periods: Map<Who, List<(Int, Int)>> = Map(),
+  absences: Map<Who, List<(Int, Int)>> = Map(),
   suspended: Set<Who> = Set(),
   held: List<Held> = [],
 }
 
 fn Model.is_present(self, who: Who, minute: Int) -> Bool {
   @periods.get(who) is some(periods) and periods.any(((from, until)) => from <= minute < until)
+}
+
+fn Model.is_anyone_absent(self, session: Held) -> Bool {
+  for who in [session.place.student, session.place.teacher] {
+    for (from, until) in @absences.get(who) else [] {
+      for minute in from..until {
+        if session.letter(minute) is not none { return true }
+      }
+    }
+  }
+
+  false
 }
 
 // Whether every minute of this session is workable. `near` has it, and all that overlap it.
@@ -121,12 +134,12 @@ fn Model.apply(edit self, change: Change) -> Int {
     :add_mat(mat) => @mats.add(mat)
     :remove_mat(mat) => return removal_status(@mats.swap_remove(mat))
     :enroll(who, graduation) => {
-      if not @graduations.has(who) { @periods[who] = [] }
+      if not @graduations.has(who) { @clear_times(who) }
       @graduations[who] = graduation
     }
     :remove_student(who) => return removal_status(@graduations.swap_remove(who) is not none)
     :hire(who, limit) => {
-      if not @limits.has(who) { @periods[who] = [] }
+      if not @limits.has(who) { @clear_times(who) }
       @limits[who] = limit
     }
     :remove_teacher(who) => return removal_status(@limits.swap_remove(who) is not none)
@@ -150,6 +163,11 @@ fn Model.apply(edit self, change: Change) -> Int {
   }
 
   200
+}
+
+fn Model.clear_times(edit self, who: Who) {
+  @periods[who] = []
+  @absences[who] = []
 }
 
 fn removal_status(was_there: Bool) -> Int {
@@ -214,11 +232,70 @@ pub fn Model.best_place(self, client: Who, recipe: Recipe, starts: [Int]) -> Pla
           rank = (is_covered, -need, start, booked, Int(student), Int(teacher), Text(mat.name))
           if best is some((better, _)) and better < rank { continue }
           new = Held { client, recipe, place: Place { start, student, teacher, mat } }
-          if @is_workable(new, near + [new]) { best = (rank, new.place) }
+          if @is_workable(new, near + [new]) and not @is_anyone_absent(new) {
+            best = (rank, new.place)
+          }
         }
       }
     }
   }
 
   best.map(((_, place)) => place)
+}
+
+// The session that's at this index with someone else in this person's place, if anyone can take it.
+fn Model.with_stand_in(self, index: Int, absent: Who) -> Held? {
+  var others = copy @held, best: ((Bool, Int, Int), Held)? = none
+  was = others.remove(index)
+  for who in Who.all {
+    var new = copy was
+    if was.place.teacher == absent { new.place.teacher = who } else { new.place.student = who }
+    if @is_anyone_absent(new) or not @is_workable(new, others + [new]) { continue }
+    if was.place.teacher == absent { return new }
+
+    (is_covered, need, booked) = @urgency(who, was.recipe) else continue
+    rank = (is_covered, -need, booked)
+    if best is some((better, _)) and better <= rank { continue }
+    best = (rank, new)
+  }
+
+  best.map(((_, new)) => new)
+}
+
+// Sessions are given by their indexes in `held`.
+pub type Answer = settled(List<Int>) | no_stand_in(Int) | no_role
+
+pub fn Model.record_absence(edit self, who: Who, from: Int, until: Int, or_cancel: Bool) -> Answer {
+  if not @graduations.has(who) and not @limits.has(who) { return :no_role }
+  var next = copy self, affected = List<Int>()
+  next.absences.get_or_insert(who, []).push((from, until))
+  for start in @now + 1..until {
+    for index, one in @held {
+      is_theirs = one.place.student == who or one.place.teacher == who
+      if one.place.start != start or one.end() <= from or not is_theirs or not one.is_pending() {
+        continue
+      }
+
+      affected.push(index)
+      if next.with_stand_in(index, who) is some(new) {
+        next.held[index] = new
+      } else if or_cancel {
+        next.held[index].is_canceled = true
+      } else {
+        return :no_stand_in(index)
+      }
+    }
+  }
+
+  self = next
+  :settled(affected)
+}
+
+// Those that haven't ended, by start.
+pub fn Model.listed_absences(self, who: Who) -> List<(Int, Int)> {
+  (@absences.get(who) else []).filter(((_, until)) => until > @now).sorted_by(((from, _)) => from)
+}
+
+pub fn Model.delete_absence(edit self, who: Who, period: (Int, Int)) {
+  _ = @absences[who].remove(@absences[who].find(period) else panic("they have that absence"))
 }

@@ -5,7 +5,8 @@ import time
 import server/scenarios { Reply, TestClient, kill, start }
 import ./model { Change, Held, Mat, Model, Offer, Place, Recipe, Technique, Who }
 import ./scenes {
-  Person, at, cancel_as, log_in, log_in_as_admin, sign_off_as, sign_up, wait_until, with_server,
+  Person, at, cancel_as, log_in, log_in_as_admin, record_as, sign_off_as, sign_up, wait_until,
+  with_server,
 }
 
 with scenarios
@@ -52,12 +53,14 @@ const opening: List<Change> = [
 ]
 
 // `booked` has the reply for each of the model's sessions, and `statuses` those to the changes.
+// `outcomes` says what became of each session that an absence reached.
 data Run {
   admin: TestClient,
   people: List<Person>,
   model: Model = Model {},
   booked: List<Reply> = [],
   statuses: List<Int> = [],
+  outcomes: List<Text> = [],
 }
 
 fn Run.person(self, who: Who) -> Person { @people[Int(who)] }
@@ -166,6 +169,52 @@ fn Run.sign_off(edit self, index: Int, share: Small) {
   if status == 200 { @model.held[index].signed = minutes }
 }
 
+fn Run.record_absence(edit self, who: Who, from: Int, until: Int, or_cancel: Bool) {
+  person = @person(who)
+  reply = record_as(person.api, person, moment(from), moment(until), or_cancel)
+  if @shuts_out(who, reply) { return }
+  match @model.record_absence(who, from, until, or_cancel) {
+    :no_role => { expect reply.status() == 404 }
+    :no_stand_in(index) => {
+      expect reply.status() == 409
+      expect reply.text_at("message").contains(@booked[index].text_at("start"))
+      @outcomes.push(reply.text_at("error"))
+    }
+    :settled(indexes) => {
+      expect reply.int_at("sessions.size") == indexes.size
+      for turn, index in indexes {
+        (id, one) = (@booked[index].text_at("id"), @model.held[index])
+        outcome = if one.is_canceled { "canceled" } else { "handed_over" }
+        expect reply.text_at("sessions.{turn}.id") == id
+        expect reply.text_at("sessions.{turn}.outcome") == outcome
+        expect_shown(@admin.get("/sessions/{id}"), "", one)
+        @outcomes.push(
+          "{outcome} by a {if @model.limits.has(who) { "teacher" } else { "student" }}"
+        )
+      }
+    }
+  }
+}
+
+// Compares their list of absences, and deletes the last of them.
+fn Run.delete_absence(edit self, who: Who) {
+  (path, expected) = (@person(who).absences_path(), @model.listed_absences(who))
+  listed = @admin.get(path)
+  if not @model.graduations.has(who) and not @model.limits.has(who) {
+    expect listed.status() == 404
+    return
+  }
+
+  expect listed.int_at("absences.size") == expected.size
+  for index, (from, until) in expected {
+    expect listed.text_at("absences.{index}.start") == "{moment(from)}"
+    expect listed.text_at("absences.{index}.end") == "{moment(until)}"
+  }
+
+  @model.delete_absence(who, expected.last() else return)
+  expect @admin.delete("{path}/{listed.text_at("absences.{expected.size - 1}.id")}").status() == 204
+}
+
 fn expect_listed(reply: Reply, list: Str, held: [Held]) {
   expect reply.int_at("{list}.size") == held.size
   for index, one in held.sorted_by(each_one => each_one.place.start) {
@@ -211,6 +260,8 @@ type Step =
   | set_limit(Who, Few)
   | take_break(Who, ahead: Small, length: Small)
   | set_suspended(Who, Bool)
+  | be_absent(Who, ahead: Small, length: Small, or_cancel: Bool)
+  | come_back(Who)
 
 fn Run.take_step(edit self, step: Step) {
   (now, latest) = (@model.now, @model.held.size - 1)
@@ -243,6 +294,13 @@ fn Run.take_step(edit self, step: Step) {
       @change(:set_available(who, [(from + length, 700 + from), (0, from)]))
     }
     :set_suspended(who, is_out) => @change(if is_out { :suspend(who) } else { :lift(who) })
+
+    // It may have begun up to ten minutes ago.
+    :be_absent(who, ahead, length, or_cancel) => {
+      from = now - 10 + 3 * ahead
+      @record_absence(who, from, max(from, now) + 1 + 4 * length, or_cancel)
+    }
+    :come_back(who) => @delete_absence(who)
   }
 }
 
@@ -346,6 +404,32 @@ test "the server agrees with the model through a busy day on which members are s
   with_server(() => { expect compare(steps).model.held.size >= 20 })
 }
 
+test "the server agrees with the model through a busy day on which people are absent" {
+  set_time_limit(120s)
+  var rng = random.new(each(1..=6))
+
+  // Tom and Ty stay all day, or Tia would seldom have a colleague.
+  var steps: List<Step> = [:take_break(:tom, 0, 0), :take_break(:ty, 0, 0)]
+  for _ in 0..30 {
+    steps += busy_round(edit rng)
+    steps.push(some_change(edit rng))
+    for _ in 0..3 {
+      who = Who.all[rng.below(8)]
+      steps.push(:be_absent(who, rng.below(21), rng.below(21), rng.below(3) == 0))
+      if rng.below(4) > 0 { steps.push(:come_back(who)) }
+    }
+  }
+
+  with_server(() => {
+    outcomes = compare(steps).outcomes
+    for outcome in ["handed_over by a teacher", "handed_over by a student", "no_stand_in"] {
+      expect outcomes.has(outcome)
+    }
+
+    expect outcomes.any(outcome => outcome.starts_with("canceled"))
+  })
+}
+
 fn places(steps: [Step]) -> List<Place> { compare(steps).model.held.map(one => one.place) }
 
 test "ties go to the student and the teacher who joined first, and to the first mat by name" {
@@ -360,6 +444,22 @@ test "ties go to the student and the teacher who joined first, and to the first 
         Place { start: 41, student: :sol, teacher: :tia, mat: :hall },
         Place { start: 41, student: :sid, teacher: :ty, mat: :window },
       ]
+  })
+}
+
+// Sol and Sid have the same need, and Sol joined first.
+test "stand-ins with equal needs take turns, beginning with the one who joined first" {
+  with_server(() => {
+    booked = places([
+      :remove_student(:sue),
+      :require_minutes(:foot, 20),
+      :book(:ann, :short, 10, 0),
+      :pass(20),
+      :book(:ann, :short, 15, 0),
+      :be_absent(:sam, 0, 20, false),
+    ])
+
+    expect booked.map(place => place.student) == [:sol, :sid]
   })
 }
 
