@@ -59,7 +59,13 @@ fn teachers_bookings(state: State, booked: Booking) -> List<Booking> {
     totals.misses_nothing(near, state.sessions.contents(), found => found.load_on(teacher, minute))
   }
 
-  near.values().filter(found => found.status is not :canceled).map(found => found.booking)
+  near.filter_map(
+    (_, found) => if found.status is not :canceled and found.booking.slot.span.overlaps(span) {
+      some(found.booking)
+    } else {
+      none
+    }
+  )
 }
 
 pub spec fn all_are_supported(state: State, now: Minute) -> Bool {

@@ -1,5 +1,6 @@
 // Reads the stored students and teachers into the lists that the planner chooses from.
 import ./eligibility
+import ./ledger { Ledger }
 import ./need
 import ./planner { Candidate, Supervisor }
 import ./spans { Minute, Span }
@@ -79,7 +80,13 @@ pub fn only_student(state: State, id: Str, reach: Span) -> List<Candidate> {
 }
 
 // Those with fewer pending minutes come first, so that students with equal needs take turns.
-pub fn candidates(state: State, portions: [Portion], reach: Span, now: Minute) -> List<Candidate> {
+pub fn candidates(
+  state: State,
+  known: Ledger,
+  portions: [Portion],
+  reach: Span,
+  now: Minute,
+) -> List<Candidate> {
   claim every student in result { is_stored_student(state, reach, student) }
   claim if state.has_true_totals() {
     every student in result { has_true_need(state, portions, now, student) }
@@ -110,7 +117,7 @@ pub fn candidates(state: State, portions: [Portion], reach: Span, now: Minute) -
       }
     }
 
-    standings = state.standings(id, techniques)
+    standings = known.standings(state, id, techniques)
     urgency = need.of(standings, student.graduates_at - now)
     prove if state.has_true_totals() {
       (urgency is not none) == eligibility.needs_practice(state, id, portions, now)

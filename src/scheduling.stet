@@ -3,6 +3,7 @@ import error
 import ./booking { Booking, Slot }
 import ./commitments
 import ./eligibility
+import ./ledger
 import ./planner { Plan, School }
 import ./roster
 import ./session { Session }
@@ -144,7 +145,7 @@ fn choose(state: State, offered: Treatment, wish: Wish, now: Minute) -> Booking?
   slots = slots_for(offered, wish.starts)
   reach = Span { start: wish.starts.start, end: wish.starts.end + offered.minutes() }
   school = School {
-    students: roster.candidates(state, offered.portions, reach, now),
+    students: roster.candidates(state, ledger.empty(), offered.portions, reach, now),
     teachers: roster.supervisors(state, reach),
     mats: state.mats.all().keys(),
   }

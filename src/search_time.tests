@@ -7,7 +7,8 @@ import ./samples { hour_with, session_of }
 import ./scheduling { Wish }
 import ./session { Session }
 import ./spans { Span }
-import ./state { Availability, Mat, State, Student, Teacher, Technique }
+import ./stand_ins
+import ./state { Absence, Absences, Availability, Mat, State, Student, Teacher, Technique }
 import ./treatment { Length, Portion, Treatment }
 
 const day = 24 * 60
@@ -19,7 +20,8 @@ type MatsPerTeacher = Int where 1 <= it <= 6
 type ShortLength = Int where 15 <= it <= 120
 type NeedOrder = rising | falling | mixed
 
-// The busy mats have one session after another all day. The last teacher has none.
+// The busy mats have one session after another all day, on each of the days. The last teacher has
+// none.
 data Day {
   students: StudentCount,
   needs: NeedOrder,
@@ -44,9 +46,9 @@ fn Day.days_left(self, student: Int) -> Int {
   }
 }
 
-fn Day.school(self) -> State {
+fn Day.school(self, days: Int = 1) -> State {
   var state = State {}
-  all_day = Availability { spans: [Span { start: 0, end: 2 * day }] }
+  all_day = Availability { spans: [Span { start: 0, end: (days + 1) * day }] }
   state.techniques.put("foot", Technique { required_minutes: 60_000 })
   for mat in 0..mat_count { state.mats.put("mat {mat.zero_pad(2)}", Mat {}) }
   for index in 0..@students {
@@ -63,7 +65,7 @@ fn Day.school(self) -> State {
 
   short = treatment_of(@session_minutes)
   for mat in 0..@busy_mats {
-    for round in 0..day / @session_minutes {
+    for round in 0..days * day / @session_minutes {
       start = round * @session_minutes + 2 * (mat % @mats_per_teacher)
       held = Booking {
         client: "client {mat}",
@@ -132,4 +134,30 @@ test "a search ends in time when 20,000 sessions await sign-off" {
   }
 
   expect books(school, 60)
+}
+
+// Its route allows ten seconds, but other writes wait for it too.
+test "a week's absence in a school that's full day and night is settled within a second" {
+  set_time_limit(120s)
+  full = Day {
+    students: 300,
+    needs: :rising,
+    busy_mats: mat_count,
+    mats_per_teacher: 3,
+    session_minutes: 60,
+  }
+
+  (person, count) = each(("student 0299", 7 * 24), ("teacher 00", 7 * 24 * 3))
+  week = Span { start: 0, end: 7 * day }
+  var school = full.school(days: 7)
+  school.absences.put(person, Absences {
+    list: [Absence { id: "ill", span: week, recorded_at: -1 }],
+  })
+
+  settled = tasks.isolated(limits: tasks.Limits { cpu: :total(1s) }, () => {
+    var state = copy school
+    stand_ins.settle_all(edit state, person, week, false, -1)
+  })
+
+  expect settled.size == count
 }

@@ -3,6 +3,7 @@
 import error
 import json { Json }
 import ./booking { Booking }
+import ./ledger { Ledger }
 import ./planner { School }
 import ./roster
 import ./session { Session }
@@ -24,10 +25,11 @@ pub fn settle_all(
   or_cancel: Bool,
   now: Minute,
 ) -> List<Settled> {
-  var settled = List<Settled>()
+  var settled = List<Settled>(), known = ledger.empty()
   for id in state.affected_by(person, absent, now) {
     was = state.sessions.get(id) else panic("sessions are never removed")
-    (start, outcome) = (spans.moment(was.start()), settle(edit state, id, was, person, now))
+    (start, outcome) =
+      (spans.moment(was.start()), settle(edit state, edit known, id, was, person, now))
     if outcome is :canceled and not or_cancel {
       fail error.conflict("nobody can stand in for the session at {start}", code: "no_stand_in")
     }
@@ -38,23 +40,34 @@ pub fn settle_all(
   settled
 }
 
-fn settle(edit state: State, id: Str, was: Session, person: Str, now: Minute) -> Outcome {
+fn settle(
+  edit state: State,
+  edit known: Ledger,
+  id: Str,
+  was: Session,
+  person: Str,
+  now: Minute,
+) -> Outcome {
   // It's canceled for the search, or it would be in its own way.
   state.sessions.put(id, Session { ..was, status: :canceled })
-  booking = with_stand_in(state, was, person, now) else return :canceled
+  known.forget(was.booking.student)
+  if person != was.booking.teacher { known.add_missing(state) }
+
+  booking = with_stand_in(state, known, was, person, now) else return :canceled
   state.sessions.put(id, Session { ..was, booking })
+  known.forget(booking.student)
   :handed_over
 }
 
 // Plans the session again, in a school that has no choice but of who replaces this person.
-fn with_stand_in(state: State, was: Session, person: Str, now: Minute) -> Booking? {
+fn with_stand_in(state: State, known: Ledger, was: Session, person: Str, now: Minute) -> Booking? {
   Booking { client, student, teacher, mat, slot } = was.booking
   if not state.mats.has(mat) { return none }
   (students, teachers) = if person == teacher {
     (roster.only_student(state, student, slot.span), roster.supervisors(state, slot.span))
   } else {
     (
-      roster.candidates(state, was.portions, slot.span, now),
+      roster.candidates(state, known, was.portions, slot.span, now),
       roster.supervisors(state, slot.span).filter(one => one.id == teacher),
     )
   }

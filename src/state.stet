@@ -63,7 +63,7 @@ pub fn State.absences_of(self, member_id: Str) -> List<Absence> {
   @absences.get(member_id)?.list else []
 }
 
-// Has every booking that overlaps the span, and may have some that ended shortly before it.
+// The bookings that overlap the span.
 pub fn State.booked_near(self, span: Span) -> List<Booking> {
   claim @are_bookings_near(result, span)
 
@@ -82,7 +82,11 @@ pub fn State.booked_near(self, span: Span) -> List<Booking> {
     totals.misses_nothing(near, @sessions.contents(), found => found.load_on(teacher, minute))
   }
 
-  near.values().map(found => found.booking)
+  near.filter_map((_, found) => if found.booking.slot.span.overlaps(span) {
+    some(found.booking)
+  } else {
+    none
+  })
 }
 
 // They're stored bookings, and include each one that overlaps the span, just once.
