@@ -3,8 +3,8 @@
 import server/scenarios { Reply, TestClient, anonymous }
 import server/two_worlds
 import ./scenes {
-  Person, School, add_teacher, at, cancel_as, foot_treatment, open_school, periods, require_minutes,
-  sign_off_as, sign_up, wait_until, with_server,
+  FullSchool, Person, School, add_teacher, at, cancel_as, foot_treatment, open_full_school,
+  open_school, periods, require_minutes, sign_off_as, sign_up, wait_until, with_server,
 }
 
 with scenarios
@@ -119,4 +119,30 @@ test "someone else's cursor shows only the caller's own sessions" {
       }
     }
   })
+}
+
+test "someone who was replaced can't tell what becomes of the session" {
+  set_time_limit(120s)
+  two_worlds.run(
+    with_server,
+    worlds => {
+      FullSchool { admin, tia, sam, ann, .. } = open_full_school()
+      hidden = ann.book("10:00", "10:00")
+      for person in [tia, sam] {
+        expect person.be_absent("09:00", "17:00").int_at("sessions.size") == 1
+      }
+
+      _ = worlds.secretly(admin, [tia.api, sam.api], () => cancel_as(admin, hidden))
+
+      for person in [tia, sam] {
+        expect person.api.get("/sessions").int_at("sessions.size") == 0
+        expect person.api.get("/sessions/{hidden.text_at("id")}").status() == 404
+        expect cancel_as(person.api, hidden).status() == 404
+        expect person.api.get(person.absences_path()).status() == 200
+      }
+
+      expect sam.api.get("/students/{sam.id}/progress").int_at("upcoming_sessions.size") == 0
+    },
+    except: ["POST /sessions"],
+  )
 }

@@ -1,3 +1,4 @@
+import tasks
 import server/scenarios { Reply, kill, start }
 import ./scenes {
   FullSchool, Person, at, cancel_as, on_day, open_full_school, people_of, periods, record_as,
@@ -175,5 +176,53 @@ test "a session that nobody needs any more gets a stand-in teacher, but no stude
     require_minutes(school.admin, "foot", 0)
     expect_settled(school.tia.be_absent("09:00", "17:00"), [(anns, "handed_over")])
     expect_no_stand_in(school.sam.be_absent("09:00", "17:00"), "10:00")
+  })
+}
+
+test "a booking that races an absence doesn't stay with the absent person" {
+  is_teacher = each(true, false)
+  with_server(() => {
+    school = open_full_school()
+    absent = if is_teacher { school.tia } else { school.sam }
+    replies = simulate(only: [], () => tasks.map_index(3, i => match i {
+      0 => school.ann.book("10:00", "10:00")
+      1 => school.bob.book("12:00", "12:00")
+      else => absent.be_absent("09:00", "17:00")
+    }))
+
+    expect replies.all(reply => reply.status() == 201)
+    for booked in replies[..2] {
+      expect school.shows(booked)
+        == if is_teacher { "booked sam tom a" } else { "booked sue tia a" }
+    }
+  })
+}
+
+test "of two teachers who would stand in for each other, just one gets to be absent" {
+  with_server(() => {
+    school = open_full_school()
+    (anns, teachers) = (book(school.ann, "10:00", "sam tia a"), [school.tia, school.tom])
+    replies =
+      simulate(only: [], () => tasks.map_index(2, i => teachers[i].be_absent("09:00", "17:00")))
+    expect (replies[0].status(), replies[1].status(), school.shows(anns)[..]) is (
+      201,
+      409,
+      "booked sam tom a",
+    ) | (409, 201, "booked sam tia a")
+  })
+}
+
+test "whatever fails, an absence is recorded just when all of its sessions are settled" {
+  with_server(() => {
+    school = open_full_school()
+    FullSchool { tia, ann, bob, .. } = school
+    (early, late) = (book(ann, "09:00", "sam tia a"), book(ann, "10:00", "sam tia a"))
+    _ = book(bob, "10:00", "sue tom b")
+    reply = simulate(() => tia.be_absent("09:00", "17:00", or_cancel: true))
+
+    recorded = tia.api.get(tia.absences_path()).int_at("absences.size")
+    outcome = (recorded, "{school.shows(early)}, {school.shows(late)}")
+    expect outcome == (1, "booked sam tom a, canceled sam tia a")
+      or (outcome == (0, "booked sam tia a, booked sam tia a") and reply.end is not :status(201))
   })
 }
