@@ -55,16 +55,16 @@ fn record(caller: SignedIn<Text>, request: Request, id: Str, body: Later<NewAbse
   database.write(request, caller, (state, tx) => {
     check_access(state, access.writer_for(tx), id)
     (new, now) = (body.read(), spans.minute_of(tx.now))
-    absence = Absence { id: tx.new_id(), span: new.span(now), recorded_at: now }
-    add(edit state, id, absence)
+    absence = Absence { id: tx.new_id(), span: new.span(now) }
+    add(edit state, id, absence, now)
     settled = stand_ins.settle_all(edit state, id, absence.span, new.or_cancel, now)
     http.json_of(201, AbsenceView { ..view(absence), sessions: settled })
   })
 }
 
 // Those that have ended are discarded, so the limit also bounds what's stored.
-fn add(edit state: State, person: Str, new: Absence) {
-  others = not_ended(state, person, new.recorded_at)
+fn add(edit state: State, person: Str, new: Absence, now: Minute) {
+  others = not_ended(state, person, now)
   if others.size >= max_absences {
     fail error.conflict("there are too many absences ahead", code: "too_many_absences")
   }

@@ -5,6 +5,7 @@ import ./spans { Minute }
 import ./state { State }
 import ./totals
 import ./treatment
+import ./session { Session }
 
 // Whether the school has the booking's mat, and its student and teacher can both take it.
 pub fn is_supported(state: State, booked: Booking) -> Bool {
@@ -32,26 +33,8 @@ fn teachers_bookings(state: State, booked: Booking) -> List<Booking> {
   }
 
   (teacher, span) = (booked.teacher, booked.slot.span)
-  recent =
-    state.sessions.all_by(it => it.teaching).after((teacher, span.start - treatment.max_minutes))
-  prove every id: Text {
-    if state.booking_at(id) is some(other)
-        and other.teacher == teacher
-        and other.slot.span.end > span.start {
-      recent.plan.rows.has(id)
-    }
-  }
-
-  walk = recent.before((teacher, span.end))
-  prove every id: Text {
-    if state.booking_at(id) is some(other)
-        and other.teacher == teacher
-        and other.slot.span.overlaps(span) {
-      walk.plan.rows.has(id)
-    }
-  }
-
-  near = walk.to_map()
+  var near = taught_between(state, teacher, span.start - treatment.max_minutes, span.end)
+  near.retain((_, found) => found.booking.slot.span.overlaps(span))
   prove every minute in span.start..span.end {
     near.entry_list().sum(entry => entry.value.load_on(teacher, minute))
       == state.load(teacher, minute)
@@ -59,13 +42,26 @@ fn teachers_bookings(state: State, booked: Booking) -> List<Booking> {
     totals.misses_nothing(near, state.sessions.contents(), found => found.load_on(teacher, minute))
   }
 
-  near.filter_map(
-    (_, found) => if found.status is not :canceled and found.booking.slot.span.overlaps(span) {
-      some(found.booking)
-    } else {
-      none
+  near.values().filter(found => found.status is not :canceled).map(found => found.booking)
+}
+
+// Has each of the teacher's sessions that starts between those times, unless it was canceled.
+fn taught_between(state: State, teacher: Str, after: Minute, before: Minute) -> Map<Text, Session> {
+  claim every id, found in result { state.sessions.row(id) == found }
+  claim every id: Text {
+    if state.sessions.row(id) is some(found)
+        and found.status is not :canceled
+        and found.booking.teacher == teacher
+        and after < found.booking.slot.span.start < before {
+      result.has(id)
     }
-  )
+  }
+
+  state.sessions
+    .all_by(it => it.teaching)
+    .from((teacher, after + 1))
+    .through((teacher, before - 1))
+    .to_map()
 }
 
 pub spec fn all_are_supported(state: State, now: Minute) -> Bool {
@@ -91,6 +87,23 @@ pub spec fn adds_only_supported(before: State, after: State) -> Bool {
           and was.booking == found.booking
           and (was.status is :booked or was.status == found.status))
     }
+  }
+}
+
+// A booking for which the school had room is supported once it's stored.
+pub proof fn one_more_is_supported(before: State, after: State, id: Text, new: Booking) {
+  require before.supports(new, 1), identical(after, State { ..before, sessions: after.sessions })
+  require after.sessions.differs_only_at(before.sessions, id)
+  claim after.supports(new, 0)
+
+  prove every minute: Minute {
+    after.load(new.teacher, minute) <= before.load(new.teacher, minute) + 1
+  } by {
+    totals.at_most(
+      after.sessions.contents().without(id),
+      before.sessions.contents(),
+      found => found.load_on(new.teacher, minute),
+    )
   }
 }
 
@@ -158,7 +171,7 @@ spec fn is_lower_or_allowed(before: State, after: State, teacher: Text, minute: 
     or (after.teachers.row(teacher) is some(row) and load <= row.max_students)
 }
 
-proof fn load_rises_only_within_limit(before: State, after: State) {
+pub proof fn load_rises_only_within_limit(before: State, after: State) {
   require adds_only_supported(before, after)
   claim every teacher: Text {
     every minute: Minute { is_lower_or_allowed(before, after, teacher, minute) }

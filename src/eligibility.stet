@@ -1,6 +1,7 @@
 // What SPEC.md and NOTES.md say about who gets a session, in terms of the stored rows. Only claims
 // use this, and the code that books a session is in scheduling.stet and planner.stet.
 import ./booking { Booking }
+import ./session { Session }
 import ./spans { Minute }
 import ./state { State }
 import ./treatment { Portion }
@@ -36,6 +37,28 @@ pub spec fn is_covered(state: State, student: Text, portions: [Portion]) -> Bool
 // Whether the booking's student could take it, if nobody outranks them.
 pub spec fn could_take(state: State, new: Booking, portions: [Portion], now: Minute) -> Bool {
   has_room(state, new) and needs_practice(state, new.student, portions, now)
+}
+
+// Whether the two bookings differ at most in who has this person's place.
+pub spec fn replaces_only(person: Text, was: Booking, new: Booking) -> Bool {
+  if person == was.teacher {
+    new == Booking { ..was, teacher: new.teacher }
+  } else {
+    new == Booking { ..was, student: new.student }
+  }
+}
+
+// Whether the session could be held this way without this person, once it's out of the timetable.
+pub spec fn could_stand_in(
+  state: State,
+  was: Session,
+  person: Text,
+  new: Booking,
+  now: Minute,
+) -> Bool {
+  replaces_only(person, was.booking, new)
+    and has_room(state, new)
+    and (person == was.booking.teacher or needs_practice(state, new.student, was.portions, now))
 }
 
 // A technique counts once, however many of the portions are in it.

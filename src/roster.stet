@@ -68,6 +68,12 @@ pub spec fn has_true_need(
 
 // For a session that keeps its student. They have no rival, so it doesn't matter what they need.
 pub fn only_student(state: State, id: Str, reach: Span) -> List<Candidate> {
+  claim every student in result {
+    student.id == id and is_stored_student(state, reach, student)
+  }
+
+  claim result.is_empty() == (state.students.row(id) is none)
+
   student = state.students.get(id) else return []
   [
     Candidate {
@@ -87,6 +93,7 @@ pub fn candidates(
   reach: Span,
   now: Minute,
 ) -> List<Candidate> {
+  proved require known.is_true_of(state)
   claim every student in result { is_stored_student(state, reach, student) }
   claim if state.has_true_totals() {
     every student in result { has_true_need(state, portions, now, student) }

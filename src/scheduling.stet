@@ -105,19 +105,7 @@ pub fn book(edit state: State, id: Str, wish: Wish, now: Minute) -> Session {
   new = Session { booking: chosen, treatment: wish.treatment, portions: offered.portions }
   spec before = state
   state.sessions.insert(id, new)
-  spec teacher = new.booking.teacher
-  prove every minute: Minute {
-    state.load(teacher, minute) <= before.load(teacher, minute) + 1
-  } by {
-    totals.at_most(
-      state.sessions.contents().without(id),
-      before.sessions.contents(),
-      found => found.load_on(teacher, minute),
-    )
-  }
-
-  prove state.supports(new.booking, 0)
-
+  proof commitments.one_more_is_supported(before, state, id, new.booking)
   new
 }
 
@@ -177,7 +165,7 @@ fn choose(state: State, offered: Treatment, wish: Wish, now: Minute) -> Booking?
 }
 
 // What the planner is given tells it just what the stored rows would.
-proof fn same_room(
+pub proof fn same_room(
   state: State,
   school: School,
   booked: [Booking],

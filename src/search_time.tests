@@ -150,9 +150,7 @@ test "a week's absence in a school that's full day and night is settled within a
   (person, count) = each(("student 0299", 7 * 24), ("teacher 00", 7 * 24 * 3))
   week = Span { start: 0, end: 7 * day }
   var school = full.school(days: 7)
-  school.absences.put(person, Absences {
-    list: [Absence { id: "ill", span: week, recorded_at: -1 }],
-  })
+  school.absences.put(person, Absences { list: [Absence { id: "ill", span: week }] })
 
   settled = tasks.isolated(limits: tasks.Limits { cpu: :total(1s) }, () => {
     var state = copy school

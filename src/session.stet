@@ -1,7 +1,7 @@
 // A session as it's stored.
 import server/store
 import ./booking { Booking }
-import ./spans { Minute }
+import ./spans { Minute, Span }
 import ./treatment { Portions }
 
 pub type Status = booked | canceled | signed_off
@@ -17,6 +17,16 @@ pub fn Session.is_upcoming(self, now: Minute) -> Bool {
   claim result == (@status is :booked and now < @booking.slot.span.end)
 
   @status is :booked and not @has_ended(now)
+}
+
+// Whether an absence that this person records now has to find it a stand-in.
+pub spec fn Session.is_affected(self, person: Text, absent: Span, now: Minute) -> Bool {
+  span = @booking.slot.span
+  @status is :booked
+    and (person == @booking.teacher or person == @booking.student)
+    and now < span.start
+    and span.start < absent.end
+    and absent.start < span.end
 }
 
 // How many students this session gives the teacher during this minute.

@@ -28,7 +28,7 @@ pub data Teacher { max_students: MaxStudents }
 pub data Availability { spans: List<Span> }
 
 // A time when a student or a teacher can't take sessions, whatever their availability says.
-pub data Absence { id: Text, span: Span, recorded_at: Minute }
+pub data Absence { id: Text, span: Span }
 
 // They're in the order that they were recorded.
 pub data Absences { list: List<Absence> }
@@ -68,7 +68,8 @@ pub fn State.booked_near(self, span: Span) -> List<Booking> {
   claim @are_bookings_near(result, span)
 
   recent = @sessions.all_by(it => it.timetable).after(span.start - treatment.max_minutes)
-  near = recent.before(span.end).to_map()
+  var near = recent.before(span.end).to_map()
+  near.retain((_, found) => found.booking.slot.span.overlaps(span))
   prove every id, found in near { @booking_at(id) == found.booking }
   prove every id: Text {
     if @booking_at(id) is some(booked) and booked.slot.span.overlaps(span) { near.has(id) }
@@ -82,11 +83,7 @@ pub fn State.booked_near(self, span: Span) -> List<Booking> {
     totals.misses_nothing(near, @sessions.contents(), found => found.load_on(teacher, minute))
   }
 
-  near.filter_map((_, found) => if found.booking.slot.span.overlaps(span) {
-    some(found.booking)
-  } else {
-    none
-  })
+  near.values().map(found => found.booking)
 }
 
 // They're stored bookings, and include each one that overlaps the span, just once.
@@ -147,12 +144,34 @@ pub fn State.upcoming_teaching(self, teacher: Str, now: Minute) -> Map<Text, Ses
 
 // The ids of the sessions that this person's absence would affect, earliest first.
 pub fn State.affected_by(self, person: Str, absent: Span, now: Minute) -> List<Text> {
-  upcoming =
-    @upcoming_practice(person, now).entry_list() + @upcoming_teaching(person, now).entry_list()
-  upcoming
-    .filter(entry => now < entry.value.start() and entry.value.booking.slot.span.overlaps(absent))
-    .sorted_by(entry => entry.value.start())
-    .map(entry => entry.key)
+  claim every id: Text {
+    result.has(id) == (@sessions.row(id) is some(found) and found.is_affected(person, absent, now))
+  }
+
+  claim every i in 0..result.size {
+    every j in 0..i {
+      result[j] != result[i]
+        and @sessions.row(result[j]) is some(first)
+        and @sessions.row(result[i]) is some(second)
+        and first.start() <= second.start()
+    }
+  }
+
+  var theirs = @upcoming_practice(person, now)
+  for id, found in @upcoming_teaching(person, now) {
+    invariant every key, one in theirs {
+      @sessions.row(key) == one
+        and one.status is :booked
+        and (one.booking.teacher == person or one.booking.student == person)
+    }
+
+    theirs[id] = found
+  }
+
+  theirs.retain((_, found) => now < found.start() and found.booking.slot.span.overlaps(absent))
+  in_order = theirs.entry_list().sorted_by(entry => entry.value.start())
+  prove every entry in in_order { @sessions.row(entry.key) == entry.value }
+  in_order.map(entry => entry.key)
 }
 
 // The sessions that this student gives which are neither canceled nor signed off.
@@ -294,6 +313,25 @@ pub spec fn State.has_no_clash(self) -> Bool {
 
 pub proof fn new_school_has_no_clash() { claim State {}.has_no_clash() }
 
+// If someone gives a booked session during their absence, then this change didn't give it to them,
+// and it either had started by now or overlapped that absence before.
+pub spec fn State.honors_absences(self, before: State, now: Minute) -> Bool {
+  every id: Text {
+    every person: Text {
+      if @sessions.row(id) is some(found)
+          and found.status is :booked
+          and (person == found.booking.teacher or person == found.booking.student) {
+        every absence in @absences_of(person) {
+          if absence.span.overlaps(found.booking.slot.span) {
+            before.sessions.row(id) == found
+              and (found.start() <= now or before.absences_of(person).has(absence))
+          }
+        }
+      }
+    }
+  }
+}
+
 // The credits are just the portions of the signed-off sessions, with one row for each.
 pub spec fn State.credits_match_sessions(self) -> Bool {
   every id: Text {
@@ -419,6 +457,7 @@ pub State is saved_state.Stored {
     if not tx.skips_proof {
       proved require if before.has_no_clash() { after.has_no_clash() }
       proved require if before.credits_match_sessions() { after.credits_match_sessions() }
+      proved require after.honors_absences(before, now)
       proved require after.comes_from(before)  // so the claim above covers every route
     }
 

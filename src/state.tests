@@ -38,8 +38,8 @@ test "people set only their own availability" {
   expect broken_rule(State {}, "ann", clear_sams_times) == "people set only their own availability"
 }
 
-fn record_absence(edit state: State, person: Str, start: Minute, end: Minute, now: Minute = 0) {
-  absence = Absence { id: "away", span: Span { start, end }, recorded_at: now }
+fn record_absence(edit state: State, person: Str, start: Minute, end: Minute) {
+  absence = Absence { id: "away", span: Span { start, end } }
   state.absences.put(person, Absences { list: [absence] })
 }
 
@@ -128,12 +128,8 @@ test "nobody is given a session during their absence" {
 test "an absence leaves its person no session that hasn't started" {
   (before, person) = (with_one_session(), each("tia", "student 1000"))
   (start, now, broken) = each((1059, 999, absent_rule), (1060, 999, ""), (1059, 1000, ""))
-  expect broken_rule(
-    before,
-    person,
-    now,
-    state => record_absence(edit state, person, start, 1100, now),
-  ) == broken
+  expect broken_rule(before, person, now, state => record_absence(edit state, person, start, 1100))
+    == broken
 }
 
 test "a suspended member gets no role and no session" {
@@ -167,7 +163,7 @@ fn broken_by_hand_over(absent: Str, now: Minute, change: fn(edit Session)) -> Te
   before.teachers.put("tom", Teacher { max_students: 2 })
   before.availability.put("tom", all_day)
   broken_rule(before, "head", now, state => {
-    record_absence(edit state, absent, 1000, 1001, now)
+    record_absence(edit state, absent, 1000, 1001)
     expect state.sessions.update("a", found => change(edit found))
   })
 }
