@@ -13,7 +13,7 @@ pub fn add_routes(edit router: http.Router<Text>) {
   router.write("DELETE /members/:id/absences/:absence", delete)
 
   // One change may hand over thousands of sessions, which can take more than the usual second.
-  router.with(http.Options { cpu: 10s }, group => group.write("POST /members/:id/absences", record))
+  router.with(http.Options { cpu: 20s }, group => group.write("POST /members/:id/absences", record))
 }
 
 const max_minutes = 31 * 24 * 60

@@ -136,7 +136,7 @@ test "a search ends in time when 20,000 sessions await sign-off" {
   expect books(school, 60)
 }
 
-// Its route allows ten seconds, but other writes wait for it too.
+// Its route allows 20 seconds, but other writes wait for it too.
 test "a week's absence in a school that's full day and night is settled within a second" {
   set_time_limit(120s)
   full = Day {

@@ -48,6 +48,12 @@ pub fn Person.book(self, treatment_name: Str, earliest: Moment, wait: Duration) 
   }
 }
 
+// Returns how many of their sessions were handed over. Any others are canceled.
+pub fn Person.be_absent(self, from: Moment, length: Duration) -> Int {
+  body = json.object().put("start", from).put("end", from + length).put("or_cancel", true).finish()
+  @api.post("/members/{@id}/absences", :json(body)).body.utf8_lossy().count("handed_over")
+}
+
 pub fn treatment(portion_count: Int, minutes: Int) -> Text {
   portions = List.filled_by(portion_count, index => {
     json.object()

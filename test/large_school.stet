@@ -64,6 +64,19 @@ fn suspend_a_greedy_client(admin: Person, day: Moment) {
   timed("a new password", () => admin.put("/members/{greedy.id}/password", longest))
 }
 
+fn booked_count(person: Person) -> Int {
+  person.api.get("/sessions?limit=200").body.utf8_lossy().count(`"status":"booked"`)
+}
+
+// Their last absence is the longest that's allowed, and leaves them with the most that they can
+// have.
+fn fall_ill(person: Person, day: Moment) {
+  for index in 0..99 { _ = person.be_absent(day - 1m * (index + 1), 1m) }
+  if booked_count(person) < 16 { panic("they should work every hour") }
+  timed("the longest absence", () => { _ = person.be_absent(day, 31 * 24h) })
+  if booked_count(person) > 0 { panic("they kept a session") }
+}
+
 fn main() {
   var server = start()
   (admin, day) = (enter("/login", "head"), time.date(Clock.now() + 48h).start_of_day())
@@ -93,6 +106,9 @@ fn main() {
     "a teacher's availability",
     () => people[0].put("/members/{people[0].id}/availability", availability(day)),
   )
+
+  // The neediest student goes first, since the first teacher's absence would cancel their sessions.
+  for person in [people[people.size - 1], people[0]] { fall_ill(person, day) }
   before = admin.api.get("/sessions?limit=200").body
 
   _ = exec.stop(server, :kill, 0s)
