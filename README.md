@@ -3,7 +3,8 @@
 An HTTP service that books public sessions at a massage school. A client asks for a treatment and a
 window of starts. The service gives the session to the student who most needs the practice, finds a
 mat and a teacher, and staggers the start so that the teacher's observations don't collide. Teachers
-sign off finished work, and students see their remaining hours. NOTES.md has the finer rules.
+sign off finished work, and students see their remaining hours. When a teacher or a student is
+absent, their sessions go to stand-ins. NOTES.md has the finer rules.
 
 ## Running it
 
@@ -53,6 +54,9 @@ as `next`.
 | `PUT /sessions/:id/sign-off` | its teacher | `minutes`, a list with one number for each portion |
 | `GET /students/:id/progress` | that student, the admin | remaining hours by technique, and upcoming sessions |
 | `GET`, `PUT /members/:id/availability` | that student or teacher, the admin | `periods`, each with `start` and `end`; replaces the list |
+| `POST /members/:id/absences` | that student or teacher, the admin | `start`, `end`, and optionally `or_cancel`; returns `id`, `start`, `end`, and the affected `sessions`, each with `id`, `start` and an `outcome` of `handed_over` or `canceled`; 409 `no_stand_in` or `too_many_absences` |
+| `GET /members/:id/absences` | that student or teacher, the admin | `absences` that haven't ended, by start |
+| `DELETE /members/:id/absences/:absence` | that student or teacher, the admin | they can be booked again, and no session comes back |
 | `GET /members` | the admin | paged; like `GET /me`, it says who is `suspended` |
 | `PUT`, `DELETE /members/:id/suspension` | the admin | shuts a member out and cancels their bookings ahead, or lets them back in |
 | `PUT /members/:id/password` | the admin | `password`; ends that member's tokens |
@@ -67,17 +71,19 @@ as `next`.
 ### Proved
 
 The proofs take the store's word for what it saves and finds, and sign-in's for who is calling. It's
-only tested that the school's setup and people's availability are stored as they were sent, that a
-route goes by the current time, and that a request ends before the server's one-second limit on a
-change.
+only tested that the school's setup and people's availability and absences are stored as they were
+sent, that a route goes by the current time, and that a request ends before the server's limit on a
+change, which is one second, or 20 for recording an absence.
 
 **The timetable**
 - No route can make two sessions need the same teacher, student, client or mat in the same minute.
   Two sessions count as clashing only for that reason, or if one's teacher is giving or getting the
   other while they overlap.
-- No route can add a session that's over its teacher's limit, outside its student's or teacher's
-  availability, past its student's graduation, or on a mat that the school doesn't have.
-- No route can move a session, change its people or its mat, remove it, or undo its cancellation.
+- No route can add or hand over a session that's over its teacher's limit, outside its student's or
+  teacher's availability, past its student's graduation, or on a mat that the school doesn't have.
+- No route can move a session, change its client, its mat or its portions, remove it, or undo its
+  cancellation. Its teacher or student is replaced only before it starts, and only if that person has
+  an absence that overlaps it.
 
 **Booking**
 - A session is saved with the treatment that was asked for, and a start that's in the client's window
@@ -90,6 +96,18 @@ change.
   teacher and mat, and the client has fewer than 100 bookings ahead, counting canceled ones, the
   scheduler books it. (\*) That the route accepts a valid window, and that the store's own checks for
   a clash and a suspended client then let the session through, is only tested.
+
+**Absences**
+- No route can give someone a session to teach or practice that overlaps their absence, or record an
+  absence and leave them such a session that's booked and hasn't started.
+- The step that settles an absence replaces just that person in each session that it affects, or
+  cancels the session, and that only with `or_cancel`. It changes no other session.
+- The search for one session's stand-in finds one if anyone could take it as things then stand, and
+  only someone who could. No student who could take it outranks the one that it finds, by the rules for
+  booking and the session's own portions. (\*)
+- It's only tested that each session gets that search in its turn before it's canceled, that the
+  teacher is the first to have joined, that the route passes on `or_cancel`, that a refusal changes
+  nothing, and that the reply says what was done.
 
 **Minutes**
 - A sign-off is accepted just when it's from the session's teacher, who is still a teacher, the session
@@ -107,8 +125,8 @@ sum of those records. It's proved that each record is handed to the store once, 
 student and technique. That the store adds them up is only tested here.
 
 **Members**
-- No route can make someone a student or a teacher and leave them any availability from before. That a
-  change of graduation or limit keeps it is only tested.
+- No route can make someone a student or a teacher and leave them any availability or absences from
+  before. That a change of graduation or limit keeps those is only tested.
 - The step that cancels a suspended member's bookings cancels each booked session that hasn't started
   in which they're the client, and changes no other. That the route runs it for the right member, and
   shuts them out in the same change, is only tested.
@@ -120,7 +138,9 @@ student and technique. That the store adds them up is only tested here.
 - Looking up someone else's session or progress is refused in just the same way as one that doesn't
   exist.
 - These cover the one function that renders a session. They don't cover a cursor, a count, the words
-  of another refusal or the time that a reply takes, or say that a list leaves nothing out.
+  of another refusal or the time that a reply takes, or say that a list leaves nothing out. Nor
+  do they cover the reply to an absence, which has the id, start and outcome of each session that was
+  that person's until then.
 
 ### Checked on every change, which is refused if it fails
 
@@ -130,14 +150,14 @@ student and technique. That the store adds them up is only tested here.
 - A teacher who leaves has no sessions unsigned. The search for those is proved to find them all.
 - Nobody is both a student and a teacher.
 - A suspended member isn't given either role, or a new session as its client.
-- Only the admin sets up the school, and only they can set someone else's availability.
+- Only the admin sets up the school, and only they can set someone else's availability or absences.
 
 ### Only tested
 
 - The whole server agrees with a minute-by-minute model on each session's exact start, student,
-  teacher and mat, so on ties too, and on everyone's lists and remaining minutes. Meanwhile the
-  model's school changes in every way that it can, members are suspended, days run out, and the server
-  crashes.
+  teacher and mat, so on ties and stand-ins too, and on everyone's lists and remaining minutes.
+  Meanwhile the model's school changes in every way that it can, members are suspended or absent, days
+  run out, and the server crashes.
 - An outsider gets the same replies, cursors and refusals whether or not someone else's session was
   booked, whoever booked it, and however it ended. The exception is a request to book, which doesn't
   tell two other clients or treatments apart. NOTES.md says what it can still give away.
@@ -146,16 +166,27 @@ student and technique. That the store adds them up is only tested here.
   role that races the suspension outlasts it. A student, a teacher or an admin can't be suspended.
 - Only the admin suspends a member or sets a password. A new one has the rules for joining, and ends
   the member's tokens.
+- Only that person and the admin can use someone's absences, which keep to their limits. Someone who
+  was replaced can't tell what becomes of the session. An absence is saved with all of its sessions or
+  not at all, whatever fails, and no booking that races it stays with the absent person.
 - Simultaneous requests don't collide, even when one changes the school, and a confirmed booking
   outlasts a crash or a failing disk.
 - A school with 40 mats, 20 teachers and 300 students fills a day. The widest search ends in time
   however busy those mats are, with up to 1,000 students and sessions as short as 15 minutes. On a
   nearly full day with 450 students, it took 60 ms when it was last measured.
+- A week's absence goes through when that school's mats are all booked day and night with hour-long
+  sessions. In slow/absent_week.stet, a student's 168 sessions took 0.15 s, and the 1,008 of a teacher
+  with six students at once took 0.6 s.
 
 ## Known limits
 
 - A change to a teacher's availability or limit rechecks all of their upcoming sessions. That's quick
   for hour-long ones, but with about 10,000 quarter-hour sessions ahead for one teacher, it gets 422.
+- Other writes wait while an absence is settled, which takes up to 2 ms for each of a teacher's
+  sessions. In a full school of that size, 31 days took 1.4 s for a teacher with three students at once,
+  and 0.9 s for a student. A week took 4 s for a teacher with 30 at once, which is the most that
+  hour-long sessions allow, or 8 s if they have 20 portions. At that rate, an absence that affects
+  somewhere from 12,000 to 25,000 sessions would get 422, and has to be sent as shorter ones.
 - A booking reads every session that's neither canceled nor signed off. With 20,000 of those, that took
   about 30 ms. It would get 422 at somewhere from 250,000 to 500,000, by how many portions they have.
 - The service believes the machine's clock. If that's set back, a session that had ended is upcoming
