@@ -44,6 +44,7 @@ pub fn settle_all(
   var settled = List<Settled>(), known = ledger.empty()
   affected = state.affected_by(person, absent, now)
   for done, id in affected {
+    // Each turn leaves the timetable workable, and the ledger up to date for the next.
     invariant only_moves_sessions(old state, state) and known.is_true_of(state)
     invariant every key: Text {
       if affected[..done].has(key) and (old state).sessions.row(key) is some(was) {
@@ -60,6 +61,8 @@ pub fn settle_all(
     // It's canceled for the search, or it would be in its own way.
     set_aside(edit state, edit known, id, was)
     proof moves_add_up(old state, before, state)
+
+    // The hand-over is a second move, which adds to the first in the same way.
     spec between = state
     is_handed_over = hand_over(edit state, edit known, id, was, person, now)
     proof moves_add_up(old state, between, state)
