@@ -182,11 +182,14 @@ student and technique. That the store adds them up is only tested here.
 
 - A change to a teacher's availability or limit rechecks all of their upcoming sessions. That's quick
   for hour-long ones, but with about 10,000 quarter-hour sessions ahead for one teacher, it gets 422.
-- Other writes wait while an absence is settled, which takes up to 2 ms for each of a teacher's
-  sessions. In a full school of that size, 31 days took 1.4 s for a teacher with three students at once,
-  and 0.9 s for a student. A week took 4 s for a teacher with 30 at once, which is the most that
-  hour-long sessions allow, or 8 s if they have 20 portions. At that rate, an absence that affects
-  somewhere from 12,000 to 25,000 sessions would get 422, and has to be sent as shorter ones.
+- Other writes wait while an absence is settled, and after 20 seconds it gets 422 and has to be sent as
+  shorter ones. These times are for 40 mats that are booked day and night:
+  - With hour-long sessions, 31 days took 0.9 s for a student, and 1.4 s for a teacher with three
+    students at once.
+  - A teacher can have at most 30 hour-long sessions at once. A week of that took 4 s, or 8 s with 20
+    portions in each. At those rates, the limit is at somewhere from 12,000 to 25,000 sessions.
+  - With quarter-hour sessions, three days took 0.8 s for a student and 1.6 s for a teacher, so 31 days
+    would be about at the limit.
 - A booking reads every session that's neither canceled nor signed off. With 20,000 of those, that took
   about 30 ms. It would get 422 at somewhere from 250,000 to 500,000, by how many portions they have.
 - The service believes the machine's clock. If that's set back, a session that had ended is upcoming
