@@ -1,7 +1,11 @@
 # Notes
 
 ## Open questions about the spec
-None.
+- **Should a teacher see a student's sessions with other teachers?** The ticket that opened progress to
+  teachers gives them the student's upcoming sessions. Rule 7 forbids that for a session that they have
+  no part in, and the ticket doesn't name that rule, so it stands. A teacher gets all of the student's
+  minutes, but only the sessions that they teach or are the client of. Listing the rest would tell
+  every teacher who each client is and when they come, and would need an exception to rule 7.
 
 ## Rules that must always hold
 1. A teacher is never required at two mats at once, and is there for each session's opening, its
@@ -23,6 +27,8 @@ None.
     started when the absence was recorded.
 11. An absence cancels a session only with `or_cancel`, and only if nobody could stand in when its
     turn came.
+12. Only that student, a current teacher and the admin get a student's progress.
+13. A teacher is shown the same signed-off and remaining minutes as the student is.
 
 ## Other rules
 - A student's *pending* minutes are those of their sessions that are neither canceled nor signed off,
@@ -55,6 +61,12 @@ None.
   off. It stays in their lists as canceled, and nobody is sent a message.
 - A session is upcoming until it ends, and then awaits sign-off. A student's progress gives each
   requirement's pending minutes in those two parts, as `upcoming_minutes` and `awaiting_minutes`.
+- Whoever is a teacher at the time of the request may look up any current student's progress, whatever
+  their availability and absences, and whether or not they've taught that student.
+- A teacher's `upcoming_sessions` has only those that they teach or are the client of. The upcoming and
+  awaiting minutes count all of the student's sessions, so they may be more than the list adds up to.
+  A teacher who keeps asking can tell from them when practice is booked, canceled, handed over, ended
+  or signed off, and how much in each technique. They never name a client.
 - Only a session's own teacher signs it off. Once it has started, nobody can stand in for them, not
   even the admin.
 - A teacher may sign off fewer minutes than a portion had, or 0 for a client who didn't come. Signing
