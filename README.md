@@ -3,8 +3,8 @@
 An HTTP service that books public sessions at a massage school. A client asks for a treatment and a
 window of starts. The service gives the session to the student who most needs the practice, finds a
 mat and a teacher, and staggers the start so that the teacher's observations don't collide. Teachers
-sign off finished work, and students see their remaining hours. When a teacher or a student is
-absent, their sessions go to stand-ins. NOTES.md has the finer rules.
+sign off finished work, and a student's remaining hours are shown to them and to every teacher. When a
+teacher or a student is absent, their sessions go to stand-ins. NOTES.md has the finer rules.
 
 ## Running it
 
@@ -52,7 +52,7 @@ as `next`.
 | `GET /sessions`, `GET /sessions/:id` | its three people, the admin | paged, by start, optionally `from` a time |
 | `POST /sessions/:id/cancel` | its three people, the admin | |
 | `PUT /sessions/:id/sign-off` | its teacher | `minutes`, a list with one number for each portion |
-| `GET /students/:id/progress` | that student, the admin | remaining hours by technique, and upcoming sessions |
+| `GET /students/:id/progress` | that student, any current teacher, the admin | remaining hours by technique, and upcoming sessions; a teacher gets all of the minutes, but only the sessions that they teach or are the client of |
 | `GET`, `PUT /members/:id/availability` | that student or teacher, the admin | `periods`, each with `start` and `end`; replaces the list |
 | `POST /members/:id/absences` | that student or teacher, the admin | `start`, `end`, and optionally `or_cancel`; returns `id`, `start`, `end`, and the affected `sessions`, each with `id`, `start` and an `outcome` of `handed_over` or `canceled`; 409 `no_stand_in` or `too_many_absences` |
 | `GET /members/:id/absences` | that student or teacher, the admin | `absences` that haven't ended, by start |

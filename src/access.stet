@@ -36,9 +36,18 @@ pub spec fn Viewer.may_see(self, found: Session) -> Bool {
     or @id == found.booking.teacher
 }
 
+pub fn Viewer.is_party_or_admin(self, found: Session) -> Bool {
+  found.booking.involves(@id) or is_admin(@role)
+}
+
 // Someone else's records get 404, as if they didn't exist.
 pub fn check_self_or_admin(viewer: Viewer, member_id: Str) {
   if viewer.id != member_id and not is_admin(viewer.role) { fail error.not_found() }
+}
+
+// A student's progress is also open to whoever is a teacher now.
+pub fn check_progress_reader(state: State, viewer: Viewer, student_id: Str) {
+  if not state.teachers.has(viewer.id) { check_self_or_admin(viewer, student_id) }
 }
 
 // The admin may suspend a member or set their password, unless that member is an admin too.
@@ -59,7 +68,7 @@ pub fn session_for(state: State, viewer: Viewer, id: Str) -> Session {
   claim if fails refusal { identical(refusal, error.not_found()) }
 
   found = error.found(state.sessions.get(id))
-  if not found.booking.involves(viewer.id) and not is_admin(viewer.role) { fail error.not_found() }
+  if not viewer.is_party_or_admin(found) { fail error.not_found() }
   found
 }
 

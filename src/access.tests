@@ -25,7 +25,13 @@ fn add_outsiders(school: School) -> Outsiders {
   Outsiders { bo, sam, tom }
 }
 
-fn Outsiders.clients(self) -> List<TestClient> { [@bo.api, @sam.api, @tom.api, anonymous()] }
+fn Outsiders.clients(self, has_teacher: Bool = true) -> List<TestClient> {
+  if has_teacher {
+    [@bo.api, @sam.api, @tom.api, anonymous()]
+  } else {
+    [@bo.api, @sam.api, anonymous()]
+  }
+}
 
 // The worlds compare the replies to all of these.
 fn Outsiders.pry(self, school: School, hidden: Reply) {
@@ -44,26 +50,37 @@ fn Outsiders.pry(self, school: School, hidden: Reply) {
       expect sign_off_as(person.api, hidden, [minutes]).status() == 404
     }
 
-    expect person.api.get("/students/{school.sue.id}/progress").status() == 404
-
     // The admin would be told whether these two have sessions.
     expect person.api.delete("/students/{school.sue.id}").status() == 403
     expect person.api.delete("/teachers/{school.tia.id}").status() == 403
   }
+
+  for person in [@bo, @sam] { expect person.progress_of(school.sue).status() == 404 }
+}
+
+// A teacher is given every current student's minutes. Where the worlds differ in those, a test runs
+// once with no teacher among the outsiders, and once with one. That scene ends with this, before
+// the outsiders try every route.
+fn remove_student(admin: TestClient, student: Person) {
+  wait_until("13:00")
+  expect admin.delete("/students/{student.id}").status() == 204
 }
 
 test "an outsider can't tell that a session was booked, except by asking for its time" {
   set_time_limit(120s)
+  has_teacher = each(false, true)
   two_worlds.run(
     with_server,
     worlds => {
       school = open_school()
       (others, ann) = (add_outsiders(school), sign_up("ann"))
-      hidden = worlds.secretly(ann.api, others.clients(), () => ann.book("10:00", "10:00"))
+      hidden =
+        worlds.secretly(ann.api, others.clients(has_teacher), () => ann.book("10:00", "10:00"))
       others.pry(school, hidden)
 
       // Not even the id of a session that's booked next tells.
       expect others.bo.book("12:00", "12:00").status() == 201
+      if has_teacher { remove_student(school.admin, school.sue) }
     },
     except: ["POST /sessions"],
   )
@@ -90,6 +107,7 @@ test "asking for a time that's taken doesn't tell who took it, or for which trea
 
 test "an outsider can't tell whether a session was canceled or signed off" {
   set_time_limit(120s)
+  has_teacher = each(false, true)
   two_worlds.run(with_server, worlds => {
     school = open_school()
     (others, ann) = (add_outsiders(school), sign_up("ann"))
@@ -97,12 +115,13 @@ test "an outsider can't tell whether a session was canceled or signed off" {
     wait_until("11:00")
     _ = worlds.secretly_either(
       ann.api,
-      others.clients(),
+      others.clients(has_teacher),
       () => cancel_as(school.admin, hidden),
       () => sign_off_as(school.tia.api, hidden, [45]),
     )
 
     others.pry(school, hidden)
+    if has_teacher { remove_student(school.admin, school.sue) }
   })
 }
 
@@ -123,16 +142,18 @@ test "someone else's cursor shows only the caller's own sessions" {
 
 test "someone who was replaced can't tell what becomes of the session" {
   set_time_limit(120s)
+  has_teacher = each(false, true)
   two_worlds.run(
     with_server,
     worlds => {
-      FullSchool { admin, tia, sam, ann, .. } = open_full_school()
+      FullSchool { admin, tia, sam, sue, ann, .. } = open_full_school()
       hidden = ann.book("10:00", "10:00")
       for person in [tia, sam] {
         expect person.be_absent("09:00", "17:00").int_at("sessions.size") == 1
       }
 
-      _ = worlds.secretly(admin, [tia.api, sam.api], () => cancel_as(admin, hidden))
+      replaced: List<TestClient> = if has_teacher { [tia.api, sam.api] } else { [sam.api] }
+      _ = worlds.secretly(admin, replaced, () => cancel_as(admin, hidden))
 
       for person in [tia, sam] {
         expect person.api.get("/sessions").int_at("sessions.size") == 0
@@ -142,6 +163,7 @@ test "someone who was replaced can't tell what becomes of the session" {
       }
 
       expect sam.api.get("/students/{sam.id}/progress").int_at("upcoming_sessions.size") == 0
+      if has_teacher { remove_student(admin, sue) }
     },
     except: ["POST /sessions"],
   )

@@ -1,4 +1,5 @@
-// The route by which a student sees their remaining hours and upcoming sessions.
+// The route by which a student or a teacher sees the student's remaining hours and upcoming
+// sessions.
 import error
 import json { Json }
 import server/http { SignedIn }
@@ -72,17 +73,20 @@ fn show(caller: SignedIn<Text>, id: Str) -> Progress {
 
 fn progress_of(state: State, accounts: Members, viewer: Viewer, id: Str, now: Minute) -> Progress {
   claim succeeds
-    == ((viewer.id == id or viewer.role >= access.admin_role)
+    == ((viewer.id == id
+        or viewer.role >= access.admin_role
+        or state.teachers.row(viewer.id) is not none)
       and state.students.row(id) is not none)
   claim if fails refusal { identical(refusal, error.not_found()) }
 
-  // It lists just the upcoming sessions that the student gives.
+  // It lists just the upcoming sessions that the student gives and the viewer may see.
   claim if succeeds {
     every session_id: Text {
       result.upcoming_sessions.any(shown => shown.id == session_id)
         == (state.sessions.row(session_id) is some(found)
           and found.is_upcoming(now)
-          and found.booking.student == id)
+          and found.booking.student == id
+          and viewer.may_see(found))
     }
   }
 
@@ -108,10 +112,10 @@ fn progress_of(state: State, accounts: Members, viewer: Viewer, id: Str, now: Mi
     }
   }
 
-  access.check_self_or_admin(viewer, id)
+  access.check_progress_reader(state, viewer, id)
   student = error.found(state.students.get(id))
   standings = state.standings(id, state.techniques.all().keys())
-  by_id = state.upcoming_practice(id, now)
+  var by_id = state.upcoming_practice(id, now)
   upcoming = by_id.values()
   prove every technique: Text {
     upcoming.sum(found => found.minutes_in(technique)) == state.upcoming(id, technique, now)
@@ -122,6 +126,9 @@ fn progress_of(state: State, accounts: Members, viewer: Viewer, id: Str, now: Mi
       found => found.practice_ahead(id, technique, now),
     )
   }
+
+  // The minutes count every session, but a teacher is shown only those that they have a part in.
+  by_id.retain((_, found) => viewer.is_party_or_admin(found))
 
   remaining_minutes = standings.sum(standing => standing.remaining())
   Progress {

@@ -1,6 +1,7 @@
-import server/scenarios { Reply }
+import server/scenarios { Reply, anonymous, kill, start }
 import ./scenes {
-  School, cancel_as, open_school, require_minutes, sign_off_as, sign_up, wait_until, with_server,
+  Person, School, add_teacher, cancel_as, on_day, open_school, open_small_school, people_of,
+  periods, record_as, require_minutes, sign_off_as, sign_up, wait_until, with_server,
 }
 
 with scenarios
@@ -57,15 +58,158 @@ test "each minute counts toward its own portion's technique, and a surplus goes 
   })
 }
 
-test "only the student and the admin see a student's progress" {
+data TwoTeachers { school: School, tom: Person, ann: Person }
+
+// There's one mat, and Tia joined before Tom. Sam graduates in 400 days and Sue in 500, and they
+// need ten hours of "foot". Ann has no role.
+fn open_with_two_teachers() -> TwoTeachers {
+  school = open_small_school(600, [1])
+  tom = add_teacher(school.admin, "tom", 2)
+  expect school.enroll(school.sue, 500).status() == 200
+  for person in [tom, school.sue] { person.offer_days([1]) }
+  TwoTeachers { school, tom, ann: sign_up("ann") }
+}
+
+fn book_sam_and_tia(client: Person, clock: Str) -> Reply {
+  booked = client.book(clock, clock)
+  expect people_of(booked) == "sam tia door"
+  booked
+}
+
+test "any teacher gets a student's progress, also after a restart" {
   with_server(() => {
-    school = open_school()
-    path = "/students/{school.sue.id}/progress"
-    expect school.admin.get(path).status() == 200
-    for other in [school.sam, school.tia, sign_up("ann")] {
-      expect other.api.get(path).status() == 404
+    TwoTeachers { school, tom, .. } = open_with_two_teachers()
+    for _ in 0..2 {
+      for teacher in [school.tia, tom] {
+        shown = teacher.progress_of(school.sam)
+        expect shown.status() == 200 and shown.text_at("graduates_at") == "{on_day(400, "09:00")}"
+        expect shown.int_at("remaining_minutes") == 600
+        expect shown.json_at("remaining_hours") == "10.00"
+        expect shown.json_at("upcoming_sessions") == "[]"
+      }
+
+      kill()
+      start([])
+    }
+  })
+}
+
+test "the teacher of all of a student's sessions gets the same reply as the student" {
+  with_server(() => {
+    TwoTeachers { school, ann, .. } = open_with_two_teachers()
+    School { tia, sam, .. } = school
+    (late, early) = (book_sam_and_tia(ann, "12:00"), book_sam_and_tia(ann, "10:00"))
+    shown = tia.progress_of(sam)
+    expect shown.body == sam.progress_of(sam).body
+    expect shown.int_at("requirements.0.upcoming_minutes") == 120
+    expect shown.int_at("remaining_minutes") == 600
+    expect shown.json_at("upcoming_sessions") == "[{early.body},{late.body}]"
+
+    expect cancel_as(ann.api, late).status() == 200
+    expect tia.progress_of(sam).int_at("requirements.0.upcoming_minutes") == 60
+    expect tia.progress_of(sam).json_at("upcoming_sessions") == "[{early.body}]"
+  })
+}
+
+test "every teacher is shown the minutes that were signed off, as the student and the admin are" {
+  with_server(() => {
+    TwoTeachers { school, tom, ann } = open_with_two_teachers()
+    School { admin, tia, sam, .. } = school
+    booked = book_sam_and_tia(ann, "10:00")
+    wait_until("11:00")
+    expect tia.progress_of(sam).int_at("requirements.0.upcoming_minutes") == 0
+    expect tia.progress_of(sam).int_at("requirements.0.awaiting_minutes") == 60
+
+    expect sign_off_as(tia.api, booked, [45]).status() == 200
+    for api in [sam.api, tia.api, tom.api, admin] {
+      shown = api.get("/students/{sam.id}/progress")
+      expect shown.int_at("requirements.0.signed_off_minutes") == 45
+      expect shown.int_at("requirements.0.awaiting_minutes") == 0
+      expect shown.int_at("remaining_minutes") == 555 and shown.json_at("remaining_hours") == "9.25"
+    }
+  })
+}
+
+test "a stand-in is shown the session in the student's progress, and the absent teacher isn't" {
+  with_server(() => {
+    TwoTeachers { school, tom, ann } = open_with_two_teachers()
+    School { tia, sam, .. } = school
+    booked = book_sam_and_tia(ann, "10:00")
+    expect tia.be_absent("09:00", "12:00").text_at("sessions.0.outcome") == "handed_over"
+
+    shown = tom.progress_of(sam)
+    expect shown.body == sam.progress_of(sam).body
+    expect shown.text_at("upcoming_sessions.0.id") == booked.text_at("id")
+    expect tia.progress_of(sam).json_at("upcoming_sessions") == "[]"
+  })
+}
+
+test "a teacher gets all of a student's minutes, but only the sessions that they have a part in" {
+  with_server(() => {
+    TwoTeachers { school, tom, ann } = open_with_two_teachers()
+    School { admin, tia, sam, .. } = school
+    (anns, toms) = (book_sam_and_tia(ann, "10:00"), book_sam_and_tia(tom, "12:00"))
+    tias = tia.book("14:00", "14:00")
+    expect people_of(tias) == "sam tom door"
+
+    own = sam.progress_of(sam)
+    expect own.int_at("requirements.0.upcoming_minutes") == 180
+    expect own.json_at("upcoming_sessions") == "[{anns.body},{toms.body},{tias.body}]"
+    for api in [tia.api, admin] {
+      expect api.get("/students/{sam.id}/progress").body == own.body
     }
 
-    expect school.tia.api.get("/students/{school.tia.id}/progress").status() == 404
+    expect tom.progress_of(sam).body == own.body.replace("{anns.body},", "")
+  })
+}
+
+test "it goes by who is a teacher now, whatever their availability and absences" {
+  with_server(() => {
+    TwoTeachers { school, tom, .. } = open_with_two_teachers()
+    expect tom.api.put("/members/{tom.id}/availability", periods([])).status() == 200
+    expect record_as(tom.api, tom, on_day(0, "09:00"), on_day(2, "09:00")).status() == 201
+    expect tom.progress_of(school.sam).status() == 200
+
+    expect school.admin.delete("/teachers/{tom.id}").status() == 204
+    expect tom.progress_of(school.sam).status() == 404
+    expect school.admin.put("/teachers/{tom.id}", `{"max_students":2}`).status() == 200
+    expect tom.progress_of(school.sam).status() == 200
+  })
+}
+
+test "a client or another student is refused as if there were no such student" {
+  with_server(() => {
+    TwoTeachers { school, ann, .. } = open_with_two_teachers()
+    _ = book_sam_and_tia(ann, "10:00")
+    for other in [ann, school.sue] {
+      refused = other.progress_of(school.sam)
+      expect refused.status() == 404
+      expect refused.body == other.api.get("/students/nobody/progress").body
+    }
+
+    expect anonymous().get("/students/{school.sam.id}/progress").status() == 401
+  })
+}
+
+test "a teacher gets 404 for anyone who isn't a student now" {
+  with_server(() => {
+    TwoTeachers { school, tom, ann } = open_with_two_teachers()
+    School { admin, tia, sue, .. } = school
+    for id in [ann.id, tom.id, tia.id, "nobody"] {
+      expect tia.api.get("/students/{id}/progress").status() == 404
+    }
+
+    expect tia.progress_of(sue).status() == 200
+    expect admin.delete("/students/{sue.id}").status() == 204
+    expect tia.progress_of(sue).status() == 404
+  })
+}
+
+test "a teacher still can't see a student's availability or absences, or the members" {
+  with_server(() => {
+    School { tia, sam, .. } = open_with_two_teachers().school
+    expect tia.api.get("/members/{sam.id}/availability").status() == 404
+    expect tia.api.get(sam.absences_path()).status() == 404
+    expect tia.api.get("/members").status() == 403
   })
 }

@@ -101,6 +101,10 @@ pub fn sign_off_as(api: TestClient, booked: Reply, minutes: [Int]) -> Reply {
   )
 }
 
+pub fn Person.progress_of(self, student: Person) -> Reply {
+  @api.get("/students/{student.id}/progress")
+}
+
 // A time such as "10:30", this many days after the scene's first. So `at` is for day 1.
 pub fn on_day(day: Int, clock: Str) -> Moment {
   (time.parse(at(clock)) else panic("that isn't a time")) + 24h * (day - 1)
