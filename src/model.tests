@@ -192,17 +192,26 @@ fn Model.pending(self, student: Who, technique: Technique) -> Int {
   unsigned.sum(one => one.recipe.minutes_in(technique))
 }
 
-pub fn Model.remaining(self, student: Who, technique: Technique) -> Int {
-  var left = @required[technique]
+// Nobody is shown any others, not even a teacher in a student's progress.
+pub fn Model.sessions_of(self, who: Who) -> List<Held> {
+  @held.filter(one => [one.client, one.place.student, one.place.teacher].has(who))
+}
+
+pub fn Model.signed_off(self, student: Who, technique: Technique) -> Int {
+  var total = 0
   for one in @held.filter(each_one => each_one.place.student == student) {
     var offset = 0
     for index, minutes in one.signed else [] {
-      if technique.is_spelled(one.recipe.minutes[offset]) { left -= minutes }
+      if technique.is_spelled(one.recipe.minutes[offset]) { total += minutes }
       offset += one.recipe.portions[index]
     }
   }
 
-  max(left, 0)
+  total
+}
+
+pub fn Model.remaining(self, student: Who, technique: Technique) -> Int {
+  max(@required[technique] - @signed_off(student, technique), 0)
 }
 
 // Whether the student is covered, their need over sixty days, which all of their days divide, and

@@ -223,19 +223,23 @@ fn expect_listed(reply: Reply, list: Str, held: [Held]) {
 }
 
 fn Run.expect_same_records(self, who: Who) {
-  (person, held) = (@person(who), @model.held)
-  theirs = held.filter(one => [one.client, one.place.student, one.place.teacher].has(who))
-  listed = person.api.get("/sessions?limit=200")
+  listed = @person(who).api.get("/sessions?limit=200")
   if @shuts_out(who, listed) { return }
-  expect_listed(listed, "sessions", theirs)
+  expect_listed(listed, "sessions", @model.sessions_of(who))
+  for student in Who.all { @expect_same_progress(who, student) }
+}
 
-  progress = person.api.get("/students/{person.id}/progress")
-  expect progress.status() == if @model.graduations.has(who) { 200 } else { 404 }
+fn Run.expect_same_progress(self, reader: Who, who: Who) {
+  progress = @person(reader).progress_of(@person(who))
+  may_read = reader == who or @model.limits.has(reader)
+  expect progress.status() == if may_read and @model.graduations.has(who) { 200 } else { 404 }
   if progress.status() == 404 { return }
-  ahead = held.filter(one => one.place.student == who and @model.is_upcoming(one))
+  ahead =
+    @model.sessions_of(reader).filter(one => one.place.student == who and @model.is_upcoming(one))
   expect_listed(progress, "upcoming_sessions", ahead)
   for index, technique in Technique.all {
     path = "requirements.{index}"
+    expect progress.int_at("{path}.signed_off_minutes") == @model.signed_off(who, technique)
     expect progress.int_at("{path}.remaining_minutes") == @model.remaining(who, technique)
     expect progress.int_at("{path}.upcoming_minutes") == @model.upcoming(who, technique)
     expect progress.int_at("{path}.awaiting_minutes") == @model.awaiting(who, technique)
