@@ -125,6 +125,27 @@ test "an outsider can't tell whether a session was canceled or signed off" {
   })
 }
 
+test "a student's progress doesn't tell another teacher who is coming, when or for which treatment" {
+  set_time_limit(120s)
+  two_worlds.run(
+    with_server,
+    worlds => {
+      school = open_school()
+      (others, ann, cy) = (add_outsiders(school), sign_up("ann"), sign_up("cy"))
+      expect school.admin.put("/treatments/soles", foot_treatment).status() == 200
+      _ = worlds.secretly_either(
+        school.sue.api,
+        [others.tom.api],
+        () => ann.book("10:00", "10:00", "feet"),
+        () => cy.book("14:00", "14:00", "soles"),
+      )
+
+      expect others.tom.progress_of(school.sue).int_at("requirements.0.upcoming_minutes") == 60
+    },
+    except: ["POST /sessions"],
+  )
+}
+
 // A cursor isn't signed, so anyone can send one that was made for someone else's list.
 test "someone else's cursor shows only the caller's own sessions" {
   with_server(() => {

@@ -1,3 +1,4 @@
+import tasks
 import server/scenarios { Reply, anonymous, kill, start }
 import ./scenes {
   Person, School, add_teacher, cancel_as, on_day, open_school, open_small_school, people_of,
@@ -141,6 +142,25 @@ test "a stand-in is shown the session in the student's progress, and the absent 
     expect shown.body == sam.progress_of(sam).body
     expect shown.text_at("upcoming_sessions.0.id") == booked.text_at("id")
     expect tia.progress_of(sam).json_at("upcoming_sessions") == "[]"
+  })
+}
+
+test "a look-up that races a hand-over shows the session only to its teacher of that moment" {
+  with_server(() => {
+    TwoTeachers { school, tom, ann } = open_with_two_teachers()
+    School { tia, sam, .. } = school
+    booked = book_sam_and_tia(ann, "10:00")
+    before = sam.progress_of(sam).body
+    replies = simulate(only: [], () => tasks.map_index(3, i => match i {
+      0 => tia.be_absent("09:00", "12:00")
+      1 => tia.progress_of(sam)
+      else => tom.progress_of(sam)
+    }))
+
+    (after, unlisted) = (sam.progress_of(sam).body, before.replace(booked.body, ""))
+    expect replies[0].status() == 201
+    expect replies[1].body == before or replies[1].body == unlisted
+    expect replies[2].body == unlisted or replies[2].body == after
   })
 }
 
