@@ -133,7 +133,7 @@ test "a student's progress doesn't tell another teacher who is coming, when or f
       school = open_school()
       (others, ann, cy) = (add_outsiders(school), sign_up("ann"), sign_up("cy"))
       expect school.admin.put("/treatments/soles", foot_treatment).status() == 200
-      _ = worlds.secretly_either(
+      hidden = worlds.secretly_either(
         school.sue.api,
         [others.tom.api],
         () => ann.book("10:00", "10:00", "feet"),
@@ -141,6 +141,7 @@ test "a student's progress doesn't tell another teacher who is coming, when or f
       )
 
       expect others.tom.progress_of(school.sue).int_at("requirements.0.upcoming_minutes") == 60
+      expect sign_off_as(others.tom.api, hidden, [60]).status() == 404
     },
     except: ["POST /sessions"],
   )
