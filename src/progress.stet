@@ -130,14 +130,18 @@ fn progress_of(state: State, accounts: Members, viewer: Viewer, id: Str, now: Mi
   // The minutes count every session, but a teacher is shown only those that they have a part in.
   by_id.retain((_, found) => viewer.is_party_or_admin(found))
 
+  listed =
+    by_id.map((session_id, found) => session_view.of(state, accounts, viewer, session_id, found))
+  prove every session_id: Text {
+    listed.any(shown => shown.id == session_id) == by_id.has(session_id)
+  }
+
   remaining_minutes = standings.sum(standing => standing.remaining())
   Progress {
     graduates_at: spans.moment(student.graduates_at),
     remaining_minutes,
     remaining_hours: hours(remaining_minutes),
     requirements: standings.map(standing => view(standing, upcoming)),
-    upcoming_sessions: by_id.map(
-      (session_id, found) => session_view.of(state, accounts, viewer, session_id, found)
-    ),
+    upcoming_sessions: listed,
   }
 }
