@@ -77,6 +77,21 @@ fn fall_ill(person: Person, day: Moment) {
   if booked_count(person) > 0 { panic("they kept a session") }
 }
 
+// Between them, the teachers are shown each of the student's sessions once.
+fn look_up(student: Person, teachers: [Person]) {
+  var listed = 0
+  timed(
+    "every teacher's look at a student's progress",
+    () => for teacher in teachers {
+      listed += teacher.api.get("/students/{student.id}/progress").body
+        .utf8_lossy()
+        .count(`"status":"booked"`)
+    },
+  )
+
+  if listed != booked_count(student) { panic("a session was left out, or shown to an outsider") }
+}
+
 fn main() {
   var server = start()
   (admin, day) = (enter("/login", "head"), time.date(Clock.now() + 48h).start_of_day())
@@ -106,6 +121,8 @@ fn main() {
     "a teacher's availability",
     () => people[0].put("/members/{people[0].id}/availability", availability(day)),
   )
+
+  look_up(people[people.size - 1], people[..teacher_count])
 
   // The neediest student goes first, since the first teacher's absence would cancel their sessions.
   for person in [people[people.size - 1], people[0]] { fall_ill(person, day) }
