@@ -116,9 +116,12 @@ change, which is one second, or 20 for recording an absence.
 - No route can record minutes in any other way. Each portion of a signed-off session has one record,
   for its student and its own technique, and there are no others.
 - A student's progress gives each technique's requirement less their recorded minutes in it, or 0, and
-  the total of those, with hours rounded up. (\*) It lists just their upcoming sessions.
+  the total of those, with hours rounded up. Those and the signed-off minutes are the same whoever
+  asks, so a teacher is shown what the student is. (\*)
+- It lists just their upcoming sessions. For a teacher, it lists just those of them that they teach or
+  are the client of.
 - It shows each of their pending minutes once, as upcoming until its session ends, and then as
-  awaiting sign-off. (\*)
+  awaiting sign-off, even if that session isn't listed. (\*)
 
 (\*) These suppose that the running total which the store keeps for a student and a technique is the
 sum of those records. It's proved that each record is handed to the store once, in full, under its own
@@ -133,14 +136,15 @@ student and technique. That the store adds them up is only tested here.
 
 **Privacy**
 - A session is only ever rendered for its three people or the admin, whether alone, in a list, in a
-  student's progress or in the reply to a write. Only that student and the admin get a student's
-  progress.
-- Looking up someone else's session or progress is refused in just the same way as one that doesn't
-  exist.
-- These cover the one function that renders a session. They don't cover a cursor, a count, the words
-  of another refusal or the time that a reply takes, or say that a list leaves nothing out. Nor
-  do they cover the reply to an absence, which has the id, start and outcome of each session that was
-  that person's until then.
+  student's progress or in the reply to a write.
+- A current student's progress is given to that student, any current teacher and the admin, and to
+  nobody else.
+- Looking up a session or progress that the caller may not see is refused in just the same way as one
+  that doesn't exist.
+- These cover the one function that renders a session. They don't cover a cursor, a count, a student's
+  minutes, the words of another refusal or the time that a reply takes, or say that a list leaves
+  nothing out. Nor do they cover the reply to an absence, which has the id, start and outcome of each
+  session that was that person's until then.
 
 ### Checked on every change, which is refused if it fails
 
@@ -155,20 +159,23 @@ student and technique. That the store adds them up is only tested here.
 ### Only tested
 
 - The whole server agrees with a minute-by-minute model on each session's exact start, student,
-  teacher and mat, so on ties and stand-ins too, and on everyone's lists and remaining minutes.
-  Meanwhile the model's school changes in every way that it can, members are suspended or absent, days
-  run out, and the server crashes.
+  teacher and mat, so on ties and stand-ins too, on everyone's lists, and on what each member gets of
+  anyone's progress. Meanwhile the model's school changes in every way that it can, members are
+  suspended or absent, days run out, and the server crashes.
 - An outsider gets the same replies, cursors and refusals whether or not someone else's session was
-  booked, whoever booked it, and however it ended. The exception is a request to book, which doesn't
-  tell two other clients or treatments apart. NOTES.md says what it can still give away.
+  booked, whoever booked it, and however it ended. There are two exceptions. A request to book doesn't
+  tell two other clients or treatments apart. Nor do the minutes that a teacher sees in a student's
+  progress, if the treatments have the same minutes in each technique. NOTES.md says what each can
+  still give away.
 - A client is held to 100 bookings ahead, and what a reply shows of a session is what was stored.
 - A suspended member's tokens and logins are refused, also after a restart, and no booking, login or
   role that races the suspension outlasts it. A student, a teacher or an admin can't be suspended.
 - Only the admin suspends a member or sets a password. A new one has the rules for joining, and ends
   the member's tokens.
 - Only that person and the admin can use someone's absences, which keep to their limits. Someone who
-  was replaced can't tell what becomes of the session. An absence is saved with all of its sessions or
-  not at all, whatever fails, and no booking that races it stays with the absent person.
+  was replaced can't tell what becomes of the session, except that a teacher still sees its student's
+  minutes. An absence is saved with all of its sessions or not at all, whatever fails, and no booking
+  that races it stays with the absent person.
 - Simultaneous requests don't collide, even when one changes the school, and a confirmed booking
   outlasts a crash or a failing disk.
 - A school with 40 mats, 20 teachers and 300 students fills a day. The widest search ends in time
@@ -192,6 +199,8 @@ student and technique. That the store adds them up is only tested here.
     would be about at the limit.
 - A booking reads every session that's neither canceled nor signed off. With 20,000 of those, that took
   about 30 ms. It would get 422 at somewhere from 250,000 to 500,000, by how many portions they have.
+- A student's progress isn't paged. With 7,200 upcoming sessions of 20 portions each, it was 11 MB and
+  took 90 ms, for the student or their teacher.
 - The service believes the machine's clock. If that's set back, a session that had ended is upcoming
   again, so its client can cancel it before it's signed off. If its mat has gone, its student and
   teacher can't change their availability until it's over or canceled.
