@@ -70,81 +70,82 @@ as `next`.
 
 ### Proved
 
-The proofs take the store's word for what it saves and finds, and sign-in's for who is calling. It's
-only tested that the school's setup and people's availability and absences are stored as they were
-sent, that a route goes by the current time, and that a request ends before the server's limit on a
-change, which is one second, or 20 for recording an absence.
+The proofs suppose that the store saves and finds records correctly, and that sign-in knows who is
+calling. These gaps are shared by the rules below, and are only tested:
+- The school's setup, and people's availability and absences, are stored as they were sent.
+- Each route works on the person who was meant, and goes by the current time.
+- A valid booking, hand-over or sign-off also passes the checks on every change, which are listed
+  further down, and ends within the server's time limit. That's one second, or 20 for an absence.
+- The store's running total of a student's minutes in a technique is the sum of what was signed off.
+  The rules marked (\*) rely on that. It's proved that the store is given the right minutes to add.
 
 **The timetable**
-- No route can make two sessions need the same teacher, student, client or mat in the same minute.
-  Two sessions count as clashing only for that reason, or if one's teacher is giving or getting the
+- No two sessions need the same teacher, student, client or mat in the same minute, unless one was
+  canceled.
+- Two sessions clash only for that reason, or because one's teacher would be giving or getting the
   other while they overlap.
-- No route can add or hand over a session that's over its teacher's limit, outside its student's or
+- No session is booked or handed over if it's over its teacher's limit, outside its student's or
   teacher's availability, past its student's graduation, or on a mat that the school doesn't have.
-- No route can move a session, change its client, its mat or its portions, remove it, or undo its
-  cancellation. Its teacher or student is replaced only before it starts, and only if that person has
-  an absence that overlaps it.
+- A session keeps its time, client, mat and portions. It's never removed, and a canceled one stays
+  canceled. Its teacher or student is replaced only before it starts, and only if that person has an
+  absence that overlaps it.
 
 **Booking**
 - A session is saved with the treatment that was asked for, and a start that's in the client's window
   and still ahead. Its teacher is booked for exactly its opening, its close and its assessed portions.
-- It goes to a student who has minutes remaining in its techniques. It goes to a covered one, whose
-  pending minutes already reach those, only if no uncovered one could take it anywhere in the window.
-  Otherwise, nobody who could take it needs more minutes a day. Pending minutes don't lower that
-  need. (\*)
-- If any stored student with minutes remaining, covered or not, could give it in that window with some
-  teacher and mat, and the client has fewer than 100 bookings ahead, counting canceled ones, the
-  scheduler books it. (\*) That the route accepts a valid window, and that the store's own checks for
-  a clash and a suspended client then let the session through, is only tested.
+- It goes to a student who is free for it, and has minutes remaining in one of its techniques. (\*)
+- A student is *covered* if their sessions that are booked but not yet signed off would finish all of
+  those techniques. A covered student gets it only if no uncovered one could take it anywhere in the
+  window. (\*)
+- Apart from that, nobody who could take it needs more minutes a day before graduation. Only signed-off
+  minutes lower that need. (\*)
+- If some student with minutes remaining, covered or not, could give it in the window with some teacher
+  and mat, the search finds a session. That's for a client with fewer than 100 bookings ahead,
+  counting canceled ones. (\*) That a valid window is accepted is only tested.
 
 **Absences**
-- No route can give someone a session to teach or practice that overlaps their absence, or record an
-  absence and leave them such a session that's booked and hasn't started.
-- The step that settles an absence replaces just that person in each session that it affects, or
-  cancels the session, and that only with `or_cancel`. It changes no other session.
+- Nobody is given a session to teach or practice that overlaps their absence. Recording an absence
+  leaves them no such session, unless it has started.
+- Settling an absence replaces just that person in each session that it affects. It may cancel the
+  session instead, but only with `or_cancel`. It changes no other session.
 - The search for one session's stand-in finds one if anyone could take it as things then stand, and
-  only someone who could. No student who could take it outranks the one that it finds, by the rules for
-  booking and the session's own portions. (\*)
-- It's only tested that each session gets that search in its turn before it's canceled, that the
-  teacher is the first to have joined, that the route passes on `or_cancel`, that a refusal changes
-  nothing, and that the reply says what was done.
+  only someone who could. A stand-in student is ranked as for a booking. (\*)
+- The rest is only tested: that a session is canceled only after that search fails, that `or_cancel` is
+  the one that was sent, that the stand-in teacher is the first free one to have joined, that a refusal
+  changes nothing, and that the reply says what was done.
 
 **Minutes**
-- A sign-off is accepted just when it's from the session's teacher, who is still a teacher, the session
-  has ended and wasn't canceled, and each portion has a number no greater than its length. It stores
-  that number for every portion, in place of any earlier one.
-- No route can record minutes in any other way. Each portion of a signed-off session has one record,
-  for its student and its own technique, and there are no others.
-- A student's progress gives each technique's requirement less their recorded minutes in it, or 0, and
-  the total of those, with hours rounded up. Those and the signed-off minutes are the same whoever
-  asks, so a teacher is shown what the student is. (\*)
-- It lists just their upcoming sessions. For a teacher, it lists just those of them that they teach or
-  are the client of.
-- It shows each of their pending minutes once, as upcoming until its session ends, and then as
-  awaiting sign-off, even if that session isn't listed. (\*)
-
-(\*) These suppose that the running total which the store keeps for a student and a technique is the
-sum of those records. It's proved that each record is handed to the store once, in full, under its own
-student and technique. That the store adds them up is only tested here.
+- Only a session's teacher can sign it off, while they're still a teacher. The session must have ended
+  and not been canceled, and each portion needs a number no greater than its length. A sign-off that
+  meets all of that stores each portion's number, in place of any earlier one.
+- Minutes are recorded in no other way. Each signed-off portion is recorded once, for the session's
+  student and the portion's own technique.
+- A student's progress gives what remains in each technique: its requirement less their signed-off
+  minutes, and never below 0. It gives the total too, and rounds hours up. The remaining and signed-off
+  minutes are the same whoever asks, so a teacher is shown what the student is. (\*)
+- Progress lists all of the student's upcoming sessions, and no others. A teacher gets only those that
+  they teach or are the client of. Their order is only tested.
+- Progress shows each booked minute that isn't signed off just once: as upcoming until its session
+  ends, and then as awaiting sign-off. That includes the sessions that a teacher isn't shown. (\*)
 
 **Members**
-- No route can make someone a student or a teacher and leave them any availability or absences from
-  before. That a change of graduation or limit keeps those is only tested.
-- The step that cancels a suspended member's bookings cancels each booked session that hasn't started
-  in which they're the client, and changes no other. That the route runs it for the right member, and
-  shuts them out in the same change, is only tested.
+- Someone who becomes a student or a teacher starts with no availability and no absences. That a change
+  of graduation or limit keeps those is only tested.
+- Canceling a suspended member's bookings cancels each session in which they're the client and that
+  hasn't started, and changes no other. That a suspension does this, and shuts them out in the same
+  change, is only tested.
 
 **Privacy**
-- A session is only ever rendered for its three people or the admin, whether alone, in a list, in a
-  student's progress or in the reply to a write.
+- A session's details are shown only to its client, its student, its teacher and the admin, whether
+  alone, in a list, in a student's progress or in the reply to a write.
 - A current student's progress is given to that student, any current teacher and the admin, and to
   nobody else.
 - Looking up a session or progress that the caller may not see is refused in just the same way as one
   that doesn't exist.
-- These cover the one function that renders a session. They don't cover a cursor, a count, a student's
-  minutes, the words of another refusal or the time that a reply takes, or say that a list leaves
-  nothing out. Nor do they cover the reply to an absence, which has the id, start and outcome of each
-  session that was that person's until then.
+- It isn't proved that nothing else hints at a session, such as a page's cursor, a student's minutes,
+  the words of another refusal or the time that a reply takes. The reply to an absence does give the id,
+  start and outcome of each session that was that person's until then.
+- That `GET /sessions` leaves none of the caller's sessions out is only tested.
 
 ### Checked on every change, which is refused if it fails
 
