@@ -1,16 +1,13 @@
 import tasks
 import server/scenarios { Reply, TestClient, anonymous, as_user }
 import ./scenes {
-  log_in_as_admin, open_small_school, sign_off_as, sign_up, try_login, wait_until, with_server,
+  log_in_as_admin, open_small_school, set_password_as, sign_off_as, sign_up, try_login, wait_until,
+  with_server,
 }
 
 with scenarios
 
 const fresh = "a new long password"
-
-fn set_password_as(api: TestClient, id: Str, password: Str) -> Reply {
-  api.put("/members/{id}/password", json.object().put("password", password).finish())
-}
 
 test "a teacher who gets a new password can sign off again, and only with that one" {
   with_server(() => {

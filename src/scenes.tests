@@ -24,6 +24,18 @@ pub fn try_login(name: Str, password: Str) -> Reply {
   anonymous().post("/login", json.object().put("name", name).put("password", password).finish())
 }
 
+// This adds an admin, unless the name is in use.
+pub fn restart_with_admin(name: Str) {
+  scenarios.start(["ADMIN_NAME={name}", "ADMIN_PASSWORD={name} password"])
+}
+
+pub fn suspend_as(api: TestClient, id: Str) -> Reply { api.put("/members/{id}/suspension", "") }
+pub fn lift_as(api: TestClient, id: Str) -> Reply { api.delete("/members/{id}/suspension") }
+
+pub fn set_password_as(api: TestClient, id: Str, password: Str) -> Reply {
+  api.put("/members/{id}/password", json.object().put("password", password).finish())
+}
+
 pub fn require_minutes(admin: TestClient, technique: Str, minutes: Int) {
   expect admin.put("/techniques/{technique}", "\{\"required_minutes\":{minutes}}").status() == 200
 }

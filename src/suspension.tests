@@ -1,14 +1,11 @@
 import tasks
 import server/scenarios { Reply, TestClient, as_user, kill, start }
 import ./scenes {
-  Person, School, cancel_as, log_in, open_small_school, sign_off_as, sign_up, try_login, wait_until,
-  with_server,
+  Person, School, cancel_as, lift_as, log_in, open_small_school, sign_off_as, sign_up, suspend_as,
+  try_login, wait_until, with_server,
 }
 
 with scenarios
-
-fn suspend_as(api: TestClient, id: Str) -> Reply { api.put("/members/{id}/suspension", "") }
-fn lift_as(api: TestClient, id: Str) -> Reply { api.delete("/members/{id}/suspension") }
 
 fn statuses(api: TestClient) -> List<Text> {
   listed = api.get("/sessions?limit=200")
