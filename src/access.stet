@@ -52,6 +52,9 @@ pub fn check_progress_reader(state: State, viewer: Viewer, student_id: Str) {
 
 // The admin may suspend a member or set their password, unless that member is an admin too.
 pub fn member_to_manage(viewer: Viewer, accounts: Members, id: Str) -> Member {
+  claim succeeds
+    == (viewer.role >= admin_role and accounts.get(id) is some(other) and other.role < viewer.role)
+
   if not is_admin(viewer.role) { fail error.forbidden() }
   member = error.found(accounts.get(id))
   if is_admin(member.role) {

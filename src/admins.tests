@@ -1,8 +1,8 @@
 // What one admin may do to another's account.
-import server/scenarios { Reply, as_user }
+import server/scenarios { Reply, TestClient, as_user, start }
 import ./scenes {
-  add_mat, lift_as, log_in, open_small_school, restart_with_admin, set_password_as, suspend_as,
-  try_login, with_server,
+  add_mat, lift_as, log_in, open_small_school, restart_with_admin, set_password_as, sign_up,
+  suspend_as, try_login, with_server,
 }
 
 with scenarios
@@ -55,4 +55,96 @@ test "a later admin suspends an earlier one, which no restart undoes" {
     again = log_in("head").api
     expect is_protected(lift_as(again, boss.id)) and is_protected(suspend_as(again, chief.id))
   })
+}
+
+type Name = head | boss | chief | ann
+
+type Action = suspend | lift | set_password
+type Step = restart(Name) | act(by: Name, Action, on: Name)
+
+// `api` has the token that they were last given, which is live unless they're suspended.
+data Account { id: Text, password: Text, api: TestClient, is_suspended: Bool = false }
+
+// `admins` is in the order that they were added.
+data Run { accounts: Map<Name, Account> = Map(), admins: List<Name> = [] }
+
+fn Run.log_in(edit self, name: Name, password: Str) {
+  reply = try_login(name.name, password)
+  api = as_user(name.name).with_login(reply)
+  @accounts[name] = Account { id: reply.text_at("id"), password, api }
+}
+
+fn Run.restart(edit self, name: Name, password: Str) {
+  start(["ADMIN_NAME={name}", "ADMIN_PASSWORD={password}"])
+  if @accounts.has(name) {
+    expect try_login(name.name, password).status() == 401
+  } else {
+    @admins.push(name)
+    @log_in(name, password)
+  }
+}
+
+fn Run.act(edit self, by: Name, action: Action, on: Name, password: Str) {
+  (actor, target) = (copy @accounts.get(by) else return, copy @accounts.get(on) else return)
+  reply = match action {
+    :suspend => suspend_as(actor.api, target.id)
+    :lift => lift_as(actor.api, target.id)
+    :set_password => set_password_as(actor.api, target.id, password)
+  }
+
+  if actor.is_suspended or not @admins.has(by) {
+    expect reply.status() == if actor.is_suspended { 401 } else { 403 }
+  } else if @admins[(@admins.find(by) else panic("they're an admin"))..].has(on) {
+    expect is_protected(reply)
+  } else {
+    expect reply.status() == 204
+    expect (target.api.get("/me").status() == 200) == (action is :lift and not target.is_suspended)
+    match action {
+      :suspend => @accounts[on].is_suspended = true
+      :lift => @log_in(on, target.password)
+      :set_password if target.is_suspended => @accounts[on].password = password
+      :set_password => @log_in(on, password)
+    }
+  }
+}
+
+fn Run.expect_same_accounts(self) {
+  for name, account in @accounts {
+    (me, login) = (account.api.get("/me"), try_login(name.name, account.password))
+    expect (me.status(), login.status())
+      == if account.is_suspended { (401, 403) } else { (200, 200) }
+    if not account.is_suspended { expect me.json_at("admin") == "{@admins.has(name)}" }
+  }
+}
+
+// It begins with two admins, and with Ann as a client, so a restart with her name adds nobody.
+fn play(steps: [Step]) {
+  with_server(() => {
+    var run = Run { admins: [:head, :boss] }
+    restart_with_admin("boss")
+    _ = sign_up("ann")
+    for name in [Name.head, Name.boss, Name.ann] { run.log_in(name, "{name} password") }
+    for index, step in steps {
+      password = "password of step {index}"
+      match step {
+        :restart(name) => run.restart(name, password)
+        :act(by, action, on) => run.act(by, action, on, password)
+      }
+
+      run.expect_same_accounts()
+    }
+  })
+}
+
+type Steps = List<Step> where it.size <= 12
+
+test "an admin manages all but themselves and later admins, whatever has happened before" (
+  steps: Steps,
+) {
+  play(steps)
+}
+
+test "every member tries everything on every other, among three admins" {
+  step: Step = :act(each(Name.all), each(Action.all), each(Name.all))
+  play([:restart(:chief), :restart(:head), step])
 }
