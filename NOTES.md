@@ -29,6 +29,8 @@
     turn came.
 12. Only that student, a current teacher and the admin get a student's progress.
 13. A teacher is shown the same signed-off and remaining minutes as the student is.
+14. No admin can suspend an admin whom they don't outrank, or lift their suspension, or set their
+    password.
 
 ## Other rules
 - A student's *pending* minutes are those of their sessions that are neither canceled nor signed off,
@@ -103,8 +105,11 @@
   Both get 409.
 - A password that the admin sets has the same rules as one for joining. It ends that member's tokens,
   and doesn't lift a suspension.
-- Suspending, lifting and setting a password get 404 for an unknown member, and 409 for an admin's
-  account. That includes a second admin, who's added by starting with another `ADMIN_NAME`.
+- An admin outranks every admin who was added before them, except that those from before there were
+  ranks are equals. The `role` in the reply to a login is 0 for anyone else, and an admin's rank.
+- An admin may suspend, lift or set the password of an admin whom they outrank, under the rules for any
+  member. Those get 409 `is_admin` for their own account or any other admin's, and 404 for an unknown
+  member. In all else, admins are alike, so "the admin" means any of them.
 - Accounts, techniques and sessions are never removed. To retire a technique, require 0 minutes of it.
 - A treatment has at most 20 portions and 8 hours, a person at most 500 periods of availability and
   100 absences that haven't ended, and a client at most 100 bookings that haven't started, including

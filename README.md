@@ -36,6 +36,22 @@ call "$ann" POST /sessions "{\"treatment\": \"feet\", \"earliest_start\": \"${da
 call "$sam" GET /students/$(id "$sam")/progress
 ```
 
+### If an admin's password is lost or leaked
+
+A restart with an existing admin's name changes nothing, whatever `ADMIN_PASSWORD` is. A restart with a
+new name adds an admin who outranks all of the earlier ones. So:
+
+1. Restart with an `ADMIN_NAME` that no member has, and a new `ADMIN_PASSWORD`. If the name is taken,
+   nobody is added, and the log says so.
+2. Log in as the new admin, and find the old one's id in `GET /members`.
+3. Give the old account a new password, with `PUT /members/:id/password`. That ends its tokens, and
+   it's still an admin's.
+4. To shut it out altogether, also send `PUT /members/:id/suspension`. That cancels its bookings as a
+   client. If it's a student or a teacher, remove that role first.
+
+Whoever had a leaked password could also have set other members' passwords, including those of the
+admins whom that account outranks. Set those again if you're in doubt.
+
 ## Routes
 
 Times are RFC 3339 in whole minutes, with any offset, and come back in UTC. An error is
@@ -58,8 +74,8 @@ as `next`.
 | `GET /members/:id/absences` | that student or teacher, the admin | `absences` that haven't ended, by start |
 | `DELETE /members/:id/absences/:absence` | that student or teacher, the admin | they can be booked again, and no session comes back |
 | `GET /members` | the admin | paged; like `GET /me`, it says who is `suspended` |
-| `PUT`, `DELETE /members/:id/suspension` | the admin | shuts a member out and cancels their bookings ahead, or lets them back in |
-| `PUT /members/:id/password` | the admin | `password`; ends that member's tokens |
+| `PUT`, `DELETE /members/:id/suspension` | the admin | shuts a member out and cancels their bookings ahead, or lets them back in; 409 `is_admin` for an admin whom the caller doesn't outrank |
+| `PUT /members/:id/password` | the admin | `password`; ends that member's tokens; 409 `is_admin` as for a suspension |
 | `PUT /techniques/:name` | the admin | `required_minutes` |
 | `PUT`, `DELETE /treatments/:name` | the admin | `opening_minutes`, `closing_minutes`, and `portions`, each with `technique`, `minutes` and optionally `assessed` |
 | `GET /mats`; `PUT`, `DELETE /mats/:name` | the admin | |
@@ -134,6 +150,9 @@ calling. These gaps are shared by the rules below, and are only tested:
 - Canceling a suspended member's bookings cancels each session in which they're the client and that
   hasn't started, and changes no other. That a suspension does this, and shuts them out in the same
   change, is only tested.
+- The check for suspending, lifting and setting a password passes just for an admin whose rank is above
+  that member's. The rank that's worked out for a new admin is above everyone's. That those routes make
+  the check, and that a restart gives that rank, is only tested.
 
 **Privacy**
 - A session's details are shown only to its client, its student, its teacher and the admin, whether
@@ -170,7 +189,9 @@ calling. These gaps are shared by the rules below, and are only tested:
   still give away.
 - A client is held to 100 bookings ahead, and what a reply shows of a session is what was stored.
 - A suspended member's tokens and logins are refused, also after a restart, and no booking, login or
-  role that races the suspension outlasts it. A student, a teacher or an admin can't be suspended.
+  role that races the suspension outlasts it. A student or a teacher can't be suspended.
+- Through any run of restarts, suspensions and new passwords, an admin can manage just the admins who
+  were added before them, and a restart with a name that's in use changes nothing.
 - Only the admin suspends a member or sets a password. A new one has the rules for joining, and ends
   the member's tokens.
 - Only that person and the admin can use someone's absences, which keep to their limits. Someone who

@@ -9,9 +9,17 @@ import ./session { Session }
 import ./spans { Minute }
 import ./state { State }
 
+// The first admin has this role. An admin with a higher one outranks them, and is otherwise alike.
 pub const admin_role = 1
 
 pub fn is_admin(role: Int) -> Bool { role >= admin_role }
+
+pub fn role_for_new_admin(everyone: [Member]) -> Int {
+  claim result >= admin_role and every member in everyone { member.role < result }
+
+  highest = everyone.map(member => member.role).max() else return admin_role
+  max(highest + 1, admin_role)
+}
 
 // Who is asking. Only the two functions below make one, so a handler can't make up another person.
 pub type Viewer { pub readonly id: Text, pub readonly role: Int }
@@ -50,15 +58,15 @@ pub fn check_progress_reader(state: State, viewer: Viewer, student_id: Str) {
   if not state.teachers.has(viewer.id) { check_self_or_admin(viewer, student_id) }
 }
 
-// The admin may suspend a member or set their password, unless that member is an admin too.
+// An admin may suspend a member or set their password, if they outrank that member.
 pub fn member_to_manage(viewer: Viewer, accounts: Members, id: Str) -> Member {
   claim succeeds
     == (viewer.role >= admin_role and accounts.get(id) is some(other) and other.role < viewer.role)
 
   if not is_admin(viewer.role) { fail error.forbidden() }
   member = error.found(accounts.get(id))
-  if is_admin(member.role) {
-    fail error.conflict("that can't be done to an admin's account", code: "is_admin")
+  if member.role >= viewer.role {
+    fail error.conflict("only a later admin can do that to an admin's account", code: "is_admin")
   }
 
   member

@@ -1,4 +1,5 @@
 // What one admin may do to another's account.
+import tasks
 import server/scenarios { Reply, TestClient, as_user, start }
 import ./scenes {
   add_mat, lift_as, log_in, open_small_school, restart_with_admin, set_password_as, sign_up,
@@ -147,4 +148,40 @@ test "an admin manages all but themselves and later admins, whatever has happene
 test "every member tries everything on every other, among three admins" {
   step: Step = :act(each(Name.all), each(Action.all), each(Name.all))
   play([:restart(:chief), :restart(:head), step])
+}
+
+test "an admin who teaches is shut out by a new password, and is suspended only without that role" {
+  with_server(() => {
+    head = log_in("head")
+    expect head.api.put("/teachers/{head.id}", `{"max_students":1}`).status() == 200
+    restart_with_admin("boss")
+    boss = log_in("boss").api
+    expect suspend_as(boss, head.id).text_at("error") == "has_role"
+    expect set_password_as(boss, head.id, "abc").text_at("error") == "bad_password"
+    expect set_password_as(boss, head.id, fresh).status() == 204
+    expect head.api.get("/me").status() == 401
+
+    expect boss.delete("/teachers/{head.id}").status() == 204
+    expect suspend_as(boss, head.id).status() == 204
+  })
+}
+
+test "an admin can't save their account by racing the one who shuts them out" {
+  with_server(() => {
+    head = log_in("head")
+    restart_with_admin("boss")
+    boss = log_in("boss")
+    replies = simulate(only: [], () => tasks.map_index(4, i => match i {
+      0 => suspend_as(boss.api, head.id)
+      1 => suspend_as(head.api, boss.id)
+      2 => lift_as(head.api, head.id)
+      else => try_login("head", "head password")
+    }))
+
+    expect replies[0].status() == 204 and boss.api.get("/me").status() == 200
+    expect head.api.get("/me").status() == 401
+    if replies[3].status() == 200 {
+      expect as_user("head").with_login(replies[3]).get("/me").status() == 401
+    }
+  })
 }
