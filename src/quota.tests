@@ -1,0 +1,79 @@
+// Which sessions use up a client's 100 bookings.
+import json
+import server/scenarios { Reply, kill, start }
+import ./scenes {
+  Person, School, cancel_as, lift_as, log_in, on_day, open_small_school, record_as, sign_up,
+  suspend_as, with_server,
+}
+
+with scenarios
+
+fn open_for_400_days() -> School {
+  school = open_small_school(600, [])
+  period = json.object().put("start", on_day(1, "00:00")).put("end", on_day(400, "09:00")).finish()
+  for person in [school.tia, school.sam] {
+    expect person.api.put("/members/{person.id}/availability", "\{\"periods\":[{period}]}").status()
+      == 200
+  }
+
+  school
+}
+
+// Books this time on as many days, from the scene's second on.
+fn Person.book_series(self, clock: Str, count: Int, days_apart: Int = 1) -> List<Reply> {
+  List.filled_by(count, index => {
+    first = on_day(1 + index * days_apart, clock)
+    body = json.object().put("treatment", "feet").put("earliest_start", first)
+    booked = @api.post("/sessions", body.put("latest_start", first).finish())
+    expect booked.status() == 201
+    booked
+  })
+}
+
+fn Person.is_at_limit(self) -> Bool {
+  refused = @book_on(2, "20:00")
+  refused.status() == 409 and refused.text_at("error") == "too_many_bookings"
+}
+
+test "a session that its student, its teacher or the admin cancels can be booked again" {
+  set_time_limit(120s)
+  with_server(() => {
+    (School { admin, tia, sam, .. }, ann) = (open_for_400_days(), sign_up("ann"))
+    for booked in ann.book_series("10:00", 52, days_apart: 7) {
+      expect cancel_as(sam.api, booked).body == booked.body.replace(`"booked"`, `"canceled"`)
+    }
+
+    noons = ann.book_series("12:00", 52, days_apart: 7)
+    _ = ann.book_series("14:00", 48, days_apart: 7)
+    expect ann.is_at_limit()
+    expect cancel_as(ann.api, noons[0]).status() == 200 and ann.is_at_limit()
+
+    expect cancel_as(admin, noons[1]).status() == 200
+    kill()
+    start([])
+    _ = ann.book_series("16:00", 1)
+    expect ann.is_at_limit()
+
+    expect cancel_as(tia.api, noons[2]).status() == 200
+    _ = ann.book_series("18:00", 1)
+    expect ann.is_at_limit()
+  })
+}
+
+test "a session that an absence or a suspension cancels can be booked again" {
+  set_time_limit(120s)
+  with_server(() => {
+    (School { admin, tia, .. }, ann) = (open_for_400_days(), sign_up("ann"))
+    _ = ann.book_series("10:00", 100)
+    absence = record_as(tia.api, tia, on_day(1, "00:00"), on_day(2, "00:00"), or_cancel: true)
+    expect absence.int_at("sessions.size") == 1
+    expect absence.text_at("sessions.0.outcome") == "canceled"
+    expect ann.book_on(101, "10:00").status() == 201 and ann.is_at_limit()
+
+    expect suspend_as(admin, ann.id).status() == 204 and lift_as(admin, ann.id).status() == 204
+    expect tia.delete_absence(absence).status() == 204
+    again = log_in("ann")
+    _ = again.book_series("10:00", 100)
+    expect again.is_at_limit()
+  })
+}
