@@ -48,6 +48,7 @@ pub data Held {
   recipe: Recipe,
   place: Place,
   is_canceled: Bool = false,
+  is_canceled_by_client: Bool = false,
   signed: List<Int>? = none,
 }
 
@@ -175,6 +176,11 @@ fn removal_status(was_there: Bool) -> Int {
 }
 
 pub fn Model.is_upcoming(self, one: Held) -> Bool { not one.is_canceled and one.end() > @now }
+
+pub fn Model.has_too_many_bookings(self, client: Who) -> Bool {
+  ahead = @held.filter(one => one.client == client and @now < one.place.start)
+  ahead.count(one => one.is_pending() or one.is_canceled_by_client) >= 100
+}
 
 pub fn Model.upcoming(self, student: Who, technique: Technique) -> Int {
   ahead = @held.filter(one => one.place.student == student and @is_upcoming(one))

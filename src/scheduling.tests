@@ -53,7 +53,8 @@ const opening: List<Change> = [
 ]
 
 // `booked` has the reply for each of the model's sessions, and `statuses` those to the changes.
-// `outcomes` says what became of each session that an absence reached.
+// `outcomes` says what became of each session that an absence reached, and of each booking that was
+// over its client's limit.
 data Run {
   admin: TestClient,
   people: List<Person>,
@@ -111,6 +112,10 @@ fn Run.change(edit self, change: Change) {
 fn Run.book(edit self, client: Who, offer: Offer, earliest: Int, patience: Int) {
   reply = @person(client).book(clock(earliest), clock(earliest + patience), offer.name)
   if @shuts_out(client, reply) { return }
+  is_over_limit = reply.contains("too_many_bookings")
+  expect is_over_limit == @model.has_too_many_bookings(client)
+  if is_over_limit { return @outcomes.push(reply.text_at("error")) }
+
   recipe = @model.menu.get(offer) else {
     expect reply.text_at("error") == "unknown_treatment"
     return
@@ -145,14 +150,27 @@ fn expect_shown(reply: Reply, path: Str, one: Held) {
   }
 }
 
-fn Run.cancel(edit self, index: Int) {
+type Party = client | student | teacher | admin
+
+fn Run.cancel(edit self, index: Int, by: Party) {
   one = @model.held.get(index) else return
-  reply = cancel_as(@person(one.client).api, @booked[index])
-  if @shuts_out(one.client, reply) { return }
+  member: Who? = match by {
+    :client => one.client
+    :student => one.place.student
+    :teacher => one.place.teacher
+    :admin => none
+  }
+
+  reply = cancel_as(member.map(who => @person(who).api) else @admin, @booked[index])
+  if member is some(who) and @shuts_out(who, reply) { return }
   status = reply.status()
   is_over = one.is_canceled or one.signed is not none
-  expect status == if is_over { 409 } else if one.place.start <= @model.now { 403 } else { 200 }
-  if status == 200 { @model.held[index].is_canceled = true }
+  is_late = by is not :admin and one.place.start <= @model.now
+  expect status == if is_over { 409 } else if is_late { 403 } else { 200 }
+  if status == 200 {
+    @model.held[index].is_canceled = true
+    @model.held[index].is_canceled_by_client = by is :client
+  }
 }
 
 // Each portion gets a different share, so that minutes under the wrong one would show.
@@ -252,7 +270,7 @@ type Few = Int where 0 <= it <= 4
 // Times count from now, and sessions count back from the latest that was booked.
 type Step =
   | book(Who, Offer, ahead: Small, patience: Small)
-  | cancel(back: Small)
+  | cancel(back: Small, by: Party)
   | sign_off(back: Small, share: Small)
   | pass(minutes: Small)
   | crash
@@ -271,7 +289,7 @@ fn Run.take_step(edit self, step: Step) {
   (now, latest) = (@model.now, @model.held.size - 1)
   match step {
     :book(client, offer, ahead, patience) => @book(client, offer, now + 1 + 2 * ahead, patience)
-    :cancel(back) => @cancel(latest - back)
+    :cancel(back, by) => @cancel(latest - back, by)
     :sign_off(back, share) => @sign_off(latest - back, share)
     :pass(minutes) => if minutes > 0 {
       @model.now += minutes
@@ -336,7 +354,7 @@ fn busy_round(edit rng: random.Rng) -> List<Step> {
     steps.push(:book(client, offer, rng.below(21), rng.below(21)))
   }
 
-  steps.push(:cancel(rng.below(8)))
+  steps.push(:cancel(rng.below(8), :client))
   for back in 4..10 { steps.push(:sign_off(back, rng.below(21))) }
   steps + [:pass(rng.below(21))]
 }
@@ -431,6 +449,33 @@ test "the server agrees with the model through a busy day on which people are ab
     }
 
     expect outcomes.any(outcome => outcome.starts_with("canceled"))
+  })
+}
+
+fn some_cancellation(edit rng: random.Rng) -> List<Step> {
+  match rng.below(6) {
+    0 => [:set_suspended(:ann, true), :set_suspended(:ann, false)]
+    1 | 2 => [:be_absent(:tia, 0, 20, true), :come_back(:tia)]
+    else => [:cancel(rng.below(2), pick(edit rng, Party.all))]
+  }
+}
+
+// Ann begins by canceling 97 sessions at minute 41, which the last rounds reach.
+test "the server agrees with the model on a client who is close to her limit" {
+  set_time_limit(120s)
+  var rng = random.new(each(1..=4)), steps: List<Step> = [:set_limit(:tom, 0), :set_limit(:ty, 0)]
+  for _ in 0..97 { steps += [:book(:ann, :short, 20, 0), :cancel(0, :client)] }
+  for round in 0..45 {
+    for _ in 0..2 { steps.push(:book(:ann, :short, rng.below(21), 20)) }
+    steps += some_cancellation(edit rng)
+    steps.push(if round % 15 == 0 { :crash } else { :pass(1) })
+  }
+
+  with_server(() => {
+    run = compare(steps)
+    for outcome in ["too_many_bookings", "canceled by a teacher"] {
+      expect run.outcomes.has(outcome)
+    }
   })
 }
 
