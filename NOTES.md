@@ -31,6 +31,8 @@
 13. A teacher is shown the same signed-off and remaining minutes as the student is.
 14. No admin can suspend an admin whom they don't outrank, or lift their suspension, or set their
     password.
+15. A client is refused for too many bookings only when 100 of theirs that haven't started are booked,
+    or were canceled by them, or were canceled before the service recorded who cancels.
 
 ## Other rules
 - A student's *pending* minutes are those of their sessions that are neither canceled nor signed off,
@@ -111,7 +113,9 @@
   member. Those get 409 `is_admin` for their own account or any other admin's, and 404 for an unknown
   member. In all else, admins are alike, so "the admin" means any of them.
 - Accounts, techniques and sessions are never removed. To retire a technique, require 0 minutes of it.
-- A treatment has at most 20 portions and 8 hours, a person at most 500 periods of availability and
-  100 absences that haven't ended, and a client at most 100 bookings that haven't started, including
-  canceled ones.
+- A treatment has at most 20 portions and 8 hours, and a person at most 500 periods of availability
+  and 100 absences that haven't ended.
+- A client has at most 100 bookings that haven't started, including those that they canceled. One that
+  anyone else, an absence or a suspension canceled doesn't count, even if the client is the admin who
+  recorded that absence. A session is shown in the same way whoever canceled it.
 - A technique's, a treatment's or a mat's name has 1 to 60 lower-case letters, digits or hyphens.

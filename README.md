@@ -64,7 +64,7 @@ as `next`.
 | `POST /join`, `POST /login` | anyone | `name`, `password`; returns `id` and a bearer `token` |
 | `GET /techniques`, `GET /treatments`, `GET /healthz` | anyone | |
 | `GET /me`, `POST /logout` | a member | |
-| `POST /sessions` | a member | `treatment`, `earliest_start`, and optionally `latest_start`; 409 `no_opening` if nothing fits |
+| `POST /sessions` | a member | `treatment`, `earliest_start`, and optionally `latest_start`; 409 `no_opening` if nothing fits, or `too_many_bookings` |
 | `GET /sessions`, `GET /sessions/:id` | its three people, the admin | paged, by start, optionally `from` a time |
 | `POST /sessions/:id/cancel` | its three people, the admin | |
 | `PUT /sessions/:id/sign-off` | its teacher | `minutes`, a list with one number for each portion |
@@ -116,8 +116,11 @@ calling. These gaps are shared by the rules below, and are only tested:
 - Apart from that, nobody who could take it needs more minutes a day before graduation. Only signed-off
   minutes lower that need. (\*)
 - If some student with minutes remaining, covered or not, could give it in the window with some teacher
-  and mat, the search finds a session. That's for a client with fewer than 100 bookings ahead,
-  counting canceled ones. (\*) That a valid window is accepted is only tested.
+  and mat, the search finds a session. That's for a client who isn't at their limit. (\*) That a valid
+  window is accepted is only tested.
+- A booking gets `too_many_bookings` just when its client has 100 sessions ahead that are booked, or
+  are canceled and count against them. A new cancellation counts against them only if they made it, and
+  never if it came from an absence or a suspension. That their own does count is only tested.
 
 **Absences**
 - Nobody is given a session to teach or practice that overlaps their absence. Recording an absence
@@ -187,7 +190,7 @@ calling. These gaps are shared by the rules below, and are only tested:
   tell two other clients or treatments apart. Nor do the minutes that a teacher sees in a student's
   progress, if the treatments have the same minutes in each technique. NOTES.md says what each can
   still give away.
-- A client is held to 100 bookings ahead, and what a reply shows of a session is what was stored.
+- What a reply shows of a session is what was stored.
 - A suspended member's tokens and logins are refused, also after a restart, and no booking, login or
   role that races the suspension outlasts it. A student or a teacher can't be suspended.
 - Through any run of restarts, suspensions and new passwords, an admin can manage just the admins who

@@ -48,6 +48,8 @@ pub fn Viewer.is_party_or_admin(self, found: Session) -> Bool {
   found.booking.involves(@id) or is_admin(@role)
 }
 
+pub fn Viewer.is_client_of(self, found: Session) -> Bool { @id == found.booking.client }
+
 // Someone else's records get 404, as if they didn't exist.
 pub fn check_self_or_admin(viewer: Viewer, member_id: Str) {
   if viewer.id != member_id and not is_admin(viewer.role) { fail error.not_found() }

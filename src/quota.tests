@@ -1,5 +1,6 @@
 // Which sessions use up a client's 100 bookings.
 import json
+import tasks
 import server/scenarios { Reply, kill, start }
 import ./scenes {
   Person, School, cancel_as, lift_as, log_in, on_day, open_small_school, record_as, sign_up,
@@ -75,5 +76,29 @@ test "a session that an absence or a suspension cancels can be booked again" {
     again = log_in("ann")
     _ = again.book_series("10:00", 100)
     expect again.is_at_limit()
+  })
+}
+
+test "an admin's own cancellation counts against them, but not one by an absence that they record" {
+  set_time_limit(120s)
+  with_server(() => {
+    (tia, head) = (open_for_400_days().tia, log_in("head"))
+    booked = head.book_series("10:00", 100)
+    expect cancel_as(head.api, booked[1]).status() == 200 and head.is_at_limit()
+
+    absence = record_as(head.api, tia, on_day(1, "10:00"), on_day(1, "11:00"), or_cancel: true)
+    expect absence.text_at("sessions.0.outcome") == "canceled"
+    _ = head.book_series("12:00", 1)
+    expect head.is_at_limit()
+  })
+}
+
+test "of two bookings at once, just one takes the place that the school gave back" {
+  set_time_limit(120s)
+  with_server(() => {
+    (sam, ann) = (open_for_400_days().sam, sign_up("ann"))
+    expect cancel_as(sam.api, ann.book_series("10:00", 100)[0]).status() == 200
+    replies = simulate(only: [], () => tasks.map_index(2, day => ann.book_on(1 + day, "12:00")))
+    expect replies.map(reply => reply.status()).sorted() == [201, 409]
   })
 }

@@ -15,11 +15,21 @@ import ./treatment { Treatment }
 // The client will take any start in `starts`.
 pub data Wish { client: Text, treatment: Text, starts: Span }
 
-// Canceled sessions count toward this, since they're stored too.
+// Those that the client canceled count toward this, since they're stored too.
 const max_future_bookings = 100
 
 spec fn counts_toward_quota(found: Session, client: Text, now: Minute) -> Int {
-  if found.booking.client == client and found.booking.slot.span.start > now { 1 } else { 0 }
+  counts = match found.status {
+    :booked => true
+    :canceled => not found.is_called_off
+    :signed_off => false
+  }
+
+  if counts and found.booking.client == client and found.booking.slot.span.start > now {
+    1
+  } else {
+    0
+  }
 }
 
 spec fn future_bookings(state: State, client: Text, now: Minute) -> Int {
@@ -27,16 +37,21 @@ spec fn future_bookings(state: State, client: Text, now: Minute) -> Int {
 }
 
 fn check_quota(state: State, client: Str, now: Minute) {
-  claim if future_bookings(state, client, now) < 100 { succeeds }
+  claim succeeds == (future_bookings(state, client, now) < 100)
 
-  future = state.sessions.all_by(it => it.person).under(client).after((client, now)).to_map()
-  proof totals.at_most(
-    SpecMap.of(future),
+  // The index only finds these sessions, but the proof needs each one tested.
+  var future = state.sessions.all_by(it => it.quota).after((client, now)).under(client).to_map()
+  future.retain((_, found) => {
+    found.uses_quota() and found.booking.client == client and found.start() > now
+  })
+
+  prove every entry in future.entry_list() { counts_toward_quota(entry.value, client, now) == 1 }
+  proof totals.misses_nothing(
+    future,
     state.sessions.contents(),
     found => counts_toward_quota(found, client, now),
   )
-  if future.values().count(found => found.booking.client == client and found.start() > now)
-      >= max_future_bookings {
+  if future.size >= max_future_bookings {
     fail error.conflict("you have too many bookings ahead", code: "too_many_bookings")
   }
 }
@@ -44,6 +59,10 @@ fn check_quota(state: State, client: Str, now: Minute) {
 pub fn book(edit state: State, id: Str, wish: Wish, now: Minute) -> Session {
   claim if succeeds and (old state).has_no_clash() { state.has_no_clash() }
   claim if succeeds { commitments.adds_only_supported(old state, state) }
+
+  // A client is refused for having too many bookings just when they have 100.
+  claim (fails refusal and refusal.code == "too_many_bookings")
+    == (future_bookings(old state, wish.client, now) >= 100)
 
   // The session is the treatment and the time that the client asked for, and its teacher is there
   // whenever the treatment needs them.

@@ -7,7 +7,24 @@ import ./treatment { Portions }
 pub type Status = booked | canceled | signed_off
 
 // `portions` is a copy of the treatment's, as they were when the session was booked.
-pub data Session { booking: Booking, treatment: Text, portions: Portions, status: Status = :booked }
+// A session is called off if it's canceled by anyone but its client, by an absence or by a
+// suspension. That's false of any that was canceled before this was recorded.
+pub data Session {
+  booking: Booking,
+  treatment: Text,
+  portions: Portions,
+  status: Status = :booked,
+  is_called_off: Bool = false,
+}
+
+pub fn Session.called_off(take self) -> Session {
+  Session { ..self, status: :canceled, is_called_off: true }
+}
+
+// Whether it counts toward its client's limit on bookings, until it starts.
+pub fn Session.uses_quota(self) -> Bool {
+  @status is :booked or (@status is :canceled and not @is_called_off)
+}
 
 pub fn Session.start(self) -> Minute { @booking.slot.span.start }
 
@@ -67,6 +84,7 @@ pub data SessionIndexes {
   // By one person, and then by start. A proof can follow a range in these, but not in `person`,
   // which has several keys for a row.
   visits: store.Index<(Text, Minute)>,    // by client, until it's canceled or signed off
+  quota: store.Index<(Text, Minute)>,     // by client, unless it was called off or signed off
   practice: store.Index<(Text, Minute)>,  // by student, until it's canceled or signed off
   teaching: store.Index<(Text, Minute)>,  // by teacher, unless it was canceled
 }
@@ -87,6 +105,8 @@ pub SessionIndexes is store.Indexes<Text, Session> {
       @visits.add((session.booking.client, start))
       @practice.add((session.booking.student, start))
     }
+
+    if session.uses_quota() { @quota.add((session.booking.client, start)) }
   }
 }
 

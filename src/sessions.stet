@@ -98,7 +98,7 @@ fn cancel(caller: SignedIn<Text>, request: Request, id: Str) -> Response {
       fail error.forbidden("only the admin can cancel a session that has begun", code: "has_begun")
     }
 
-    found.status = :canceled
+    if viewer.is_client_of(found) { found.status = :canceled } else { found = found.called_off() }
     state.sessions.put(id, found)
     http.json_of(200, session_view.of(state, tx.members, viewer, id, found))
   })

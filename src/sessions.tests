@@ -189,7 +189,7 @@ test "only the admin can cancel a session that has begun" {
   })
 }
 
-test "a client has at most 100 bookings ahead, canceled or not" {
+test "a client has at most 100 bookings ahead, including those that they canceled" {
   with_server(() => {
     _ = open_school()
     ann = sign_up("ann")

@@ -471,7 +471,9 @@ pub State is saved_state.Stored {
     is_as_booked = sessions.all_changes(before.sessions, (_, old_row, new_row) => {
       was = old_row else return new_row?.status == :booked
       new_row is some(new)
-        and (new == Session { ..was, status: new.status } or after.is_hand_over(was, new, now))
+        and (new == Session { ..was, status: new.status }
+          or new == was.called_off()
+          or after.is_hand_over(was, new, now))
         and was.status is :booked
     })
 
@@ -491,6 +493,15 @@ pub State is saved_state.Stored {
     kept_may_end =
       tx.keeps_rule("a session is canceled or signed off only by those who may", may_end)
     proved require kept_may_end
+
+    spares_client = sessions.all_changes(before.sessions, (_, _, new_row) => {
+      new = new_row else return true
+      new.status is not :canceled or new.is_called_off or new.booking.client == tx.user_id
+    })
+
+    kept_client_spared =
+      tx.keeps_rule("only a client's own cancellation counts against them", spares_client)
+    proved require kept_client_spared
 
     is_earned = credits.all_changes(before.credits, ((session_id, index), _, new_row) => {
       credit = new_row else return false

@@ -224,11 +224,29 @@ test "a canceled session doesn't come back" {
     == "a session stays as it was booked, and ends only once"
 }
 
+fn call_off(edit state: State) {
+  expect state.sessions.update("a", found => { found = found.called_off() })
+}
+
 test "an outsider can't cancel a session" {
   before = with_one_session()
-  expect broken_rule(before, each("tia", "head"), state => set_status(edit state, :canceled)) == ""
-  expect broken_rule(before, "ann", state => set_status(edit state, :canceled))
+  expect broken_rule(before, each("tia", "head"), call_off) == ""
+  expect broken_rule(before, "ann", call_off)
     == "a session is canceled or signed off only by those who may"
+}
+
+test "only a client's own cancellation counts against them" {
+  (before, other) = (with_one_session(), each("tia", "student 1000", "head"))
+  expect broken_rule(before, "client 1000", state => set_status(edit state, :canceled)) == ""
+  expect broken_rule(before, other, state => set_status(edit state, :canceled))
+    == "only a client's own cancellation counts against them"
+}
+
+test "a client's cancellation can't be turned into the school's" {
+  var before = with_one_session()
+  set_status(edit before, :canceled)
+  expect broken_rule(before, "head", call_off)
+    == "a session stays as it was booked, and ends only once"
 }
 
 test "only its teacher signs off a session" {
