@@ -195,6 +195,8 @@ calling. These gaps are shared by the rules below, and are only tested:
   role that races the suspension outlasts it. A student or a teacher can't be suspended.
 - Through any run of restarts, suspensions and new passwords, an admin can manage just the admins who
   were added before them, and a restart with a name that's in use changes nothing.
+- In data from before admins had ranks, the admins are equals, and canceled sessions still count against
+  their clients.
 - Only the admin suspends a member or sets a password. A new one has the rules for joining, and ends
   the member's tokens.
 - Only that person and the admin can use someone's absences, which keep to their limits. Someone who

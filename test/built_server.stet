@@ -4,11 +4,11 @@ import json
 import settings
 import web
 
-pub fn start() -> exec.Child {
+pub fn start(admin_name: Setting = "head", password: Setting = "head password") -> exec.Child {
   program = settings.program("PROGRAM") else panic("PROGRAM isn't set")
   admin: List<exec.EnvVar> = [
-    exec.EnvVar { name: "ADMIN_NAME", value: "head" },
-    exec.EnvVar { name: "ADMIN_PASSWORD", value: "head password" },
+    exec.EnvVar { name: "ADMIN_NAME", value: admin_name },
+    exec.EnvVar { name: "ADMIN_PASSWORD", value: password },
   ]
 
   options = exec.Start { output: :pipe, settings: admin, overrides: exec.any_environment() }
@@ -30,6 +30,18 @@ pub fn enter(path: Url, name: Str) -> Person {
 
 pub fn Person.put(self, path: Url, body: Str) {
   _ = @api.request(path, web.Request { method: "PUT", body: :bytes("application/json", body) })
+}
+
+// Returns the reply's status, followed by its error's code if it has one.
+pub fn Person.answer(self, method: Literal, path: Url, body: Str = "") -> Text {
+  request = web.Request { method, body: :bytes("application/json", body) }
+  :response(reply) = @api.send(path, request) else panic("a request got no reply")
+  if reply.status < 400 { return "{reply.status}" }
+  "{reply.status} {json.parse(reply.body).at("error").text()}"
+}
+
+pub fn expect_answer(answer: Str, expected: Literal) {
+  if answer != expected { panic("the answer was {answer}, and not {expected}") }
 }
 
 // Returns false if there's no opening.
