@@ -1,8 +1,8 @@
 import tasks
-import server/scenarios { Reply, TestClient, anonymous, as_user }
+import server/scenarios { Reply, TestClient, anonymous, as_user, kill, start }
 import ./scenes {
-  log_in_as_admin, open_small_school, set_password_as, sign_off_as, sign_up, try_login, wait_until,
-  with_server,
+  Person, log_in_as_admin, open_small_school, set_password_as, sign_off_as, sign_up, try_login,
+  wait_until, with_server,
 }
 
 with scenarios
@@ -93,5 +93,35 @@ test "a login with the old password that races the new one doesn't outlast it" {
     if replies[1].status() == 200 {
       expect as_user("bob").with_login(replies[1]).get("/me").status() == 401
     }
+  })
+}
+
+fn join_as(name: Str) -> Reply {
+  anonymous().post("/join", json.object().put("name", name).put("password", fresh).finish())
+}
+
+test "a Thai client joins under her whole name, and is shown by it" {
+  name = "ประภัสสรา ศรีสวัสดิ์วงศ์ไพศาล"
+  with_server(() => {
+    admin = open_small_school(600, [1]).admin
+    expect join_as(name).status() == 200
+    kill()
+    start([])
+    login = try_login(name, fresh)
+    client = Person { id: login.text_at("id"), api: as_user("client").with_login(login) }
+    expect client.book("10:00", "10:00").text_at("client.name") == name
+    expect admin.get("/members").text_at("members.4.name") == name
+  })
+}
+
+test "a name has at most 254 bytes, isn't empty, has no slash and isn't taken" {
+  with_server(() => {
+    for name in ["ก".repeat(84), "a".repeat(254)] { expect join_as(name).status() == 200 }
+    refused = join_as("ก".repeat(85))
+    expect refused.status() == 400 and refused.text_at("error") == "bad_name"
+    expect refused.text_at("message").contains("254")
+
+    for name in ["", "a/b"] { expect join_as(name).status() == 400 }
+    expect join_as("Head").status() == 409
   })
 }
