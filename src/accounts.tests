@@ -125,3 +125,37 @@ test "a name has at most 254 bytes, isn't empty, has no slash and isn't taken" {
     expect join_as("Head").status() == 409
   })
 }
+
+// They take 1, 2, 2, 3 and 4 bytes. The third takes 3 in lower case, which is how names are
+// compared.
+const letters: List<Text> = ["a", "é", "Ⱥ", "ก", "𠮷"]
+
+test "a name's length is judged by its bytes, in any script, and a refusal gives the limit" {
+  letter = each(letters)
+  with_server(() => {
+    for size in [4, 64, 65, 128, 253, 254, 255, 256, 1_024, 1_025, 60_000] {
+      name = letter.repeat(size / letter.size) + "x".repeat(size % letter.size)
+      joined = join_as(name)
+      if size <= 254 {
+        expect joined.text_at("name") == name and try_login(name, fresh).status() == 200
+      } else {
+        expect joined.status() == 400 and joined.text_at("error") == "bad_name"
+        expect joined.text_at("message").contains("254")
+      }
+    }
+  })
+}
+
+test "the other rules for names hold at any length" {
+  stem = "ก".repeat(each(1, 75))
+  with_server(() => {
+    for flawed in ["{stem}/b", "{stem}/b@example.com", " {stem}", "{stem} ", "{stem}\u{200b}b"] {
+      refused = join_as(flawed)
+      expect refused.status() == 400 and refused.text_at("error") == "bad_name"
+      expect not refused.text_at("message").contains("254")
+    }
+
+    expect join_as("{stem}é").status() == 200
+    for same in ["{stem}É", "{stem}e\u{301}"] { expect join_as(same).status() == 409 }
+  })
+}
