@@ -118,4 +118,7 @@
 - A client has at most 100 bookings that haven't started, including those that they canceled. One that
   anyone else, an absence or a suspension canceled doesn't count, even if the client is the admin who
   recorded that absence. A session is shown in the same way whoever canceled it.
+- A member's name has 1 to 254 bytes of UTF-8, which is 84 Thai characters. A longer one gets 400
+  `bad_name`, with that limit in the message. It has no slash, no invisible character and no space at
+  either end, and it's taken if it differs from another only in case.
 - A technique's, a treatment's or a mat's name has 1 to 60 lower-case letters, digits or hyphens.

@@ -61,7 +61,7 @@ as `next`.
 
 | Route | Who | Body or result |
 |-|-|-|
-| `POST /join`, `POST /login` | anyone | `name`, `password`; returns `id` and a bearer `token` |
+| `POST /join`, `POST /login` | anyone | `name` (at most 254 bytes), `password`; returns `id` and a bearer `token` |
 | `GET /techniques`, `GET /treatments`, `GET /healthz` | anyone | |
 | `GET /me`, `POST /logout` | a member | |
 | `POST /sessions` | a member | `treatment`, `earliest_start`, and optionally `latest_start`; 409 `no_opening` if nothing fits, or `too_many_bookings` |

@@ -19,8 +19,18 @@ pub fn add_routes(edit router: http.Router<Text>) {
   })
 }
 
+// With `:custom`, the library allows a name this many bytes, but its refusal doesn't say so.
+pub const options = members.Options { names: :custom }
+const max_name_bytes = 254
+
 // server/members limits the rate of these two itself.
 fn join(_: Anyone<NoLimit>, request: Request) -> Response {
+  error.check(
+    members.login_in(request, "name").name.size <= max_name_bytes,
+    "a name can have at most {max_name_bytes} bytes of UTF-8",
+    code: "bad_name",
+  )
+
   members.sign_up_by_name(request, database)
 }
 
