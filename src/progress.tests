@@ -233,3 +233,40 @@ test "a teacher still can't see a student's availability or absences, or the mem
     expect tia.api.get("/members").status() == 403
   })
 }
+
+test "a former student and the admin get the hours, and nobody else does" {
+  with_server(() => {
+    (school, ann) = (open_small_school(600, [1, 2]), sign_up("ann"))
+    School { admin, tia, sam, sue } = school
+    booked = ann.book("10:00", "10:00")
+    wait_until("11:00")
+    expect sign_off_as(tia.api, booked, [45]).status() == 200
+    expect admin.delete("/students/{sam.id}").status() == 204
+    for api in [sam.api, admin] {
+      shown = api.get("/students/{sam.id}/progress")
+      expect shown.status() == 200 and shown.int_at("requirements.0.signed_off_minutes") == 45
+      expect shown.int_at("remaining_minutes") == 555 and shown.json_at("remaining_hours") == "9.25"
+      expect shown.json_at("upcoming_sessions") == "[]" and not shown.contains("graduates_at")
+    }
+
+    for other in [tia, ann] {
+      refused = other.progress_of(sam)
+      expect refused.status() == 404
+      expect refused.body == other.api.get("/students/nobody/progress").body
+    }
+
+    refused = ann.book_on(2, "10:00")
+    expect refused.status() == 409 and refused.text_at("error") == "no_opening"
+
+    expect school.enroll(sue, 500).status() == 200
+    expect admin.delete("/students/{sue.id}").status() == 204
+    for api in [sue.api, admin] {
+      expect api.get("/students/{sue.id}/progress").status() == 404
+    }
+
+    expect school.enroll(sam, 300).status() == 200
+    again = tia.progress_of(sam)
+    expect again.int_at("requirements.0.signed_off_minutes") == 45
+    expect again.text_at("graduates_at") == "{on_day(300, "09:00")}"
+  })
+}
