@@ -216,6 +216,10 @@ pub fn Model.signed_off(self, student: Who, technique: Technique) -> Int {
   total
 }
 
+pub fn Model.is_former_student(self, who: Who) -> Bool {
+  not @graduations.has(who) and Technique.all.sum(technique => @signed_off(who, technique)) >= 1
+}
+
 pub fn Model.remaining(self, student: Who, technique: Technique) -> Int {
   max(@required[technique] - @signed_off(student, technique), 0)
 }

@@ -72,11 +72,18 @@ fn show(caller: SignedIn<Text>, id: Str) -> Progress {
 }
 
 fn progress_of(state: State, accounts: Members, viewer: Viewer, id: Str, now: Minute) -> Progress {
-  claim succeeds
-    == ((viewer.id == id
-        or viewer.role >= access.admin_role
-        or state.teachers.row(viewer.id) is not none)
-      and state.students.row(id) is not none)
+  spec is_student = state.students.row(id) is not none
+  spec may_read = viewer.id == id
+    or viewer.role >= access.admin_role
+    or (is_student and state.teachers.row(viewer.id) is not none)
+  claim if succeeds { may_read }
+  claim if is_student and may_read { succeeds }
+
+  // Anyone else has progress just if they have a signed-off minute.
+  claim if not is_student and may_read and state.has_true_totals() {
+    succeeds == any (name, _) in state.techniques.entries() { state.signed_off(id, name) > 0 }
+  }
+
   claim if fails refusal { identical(refusal, error.not_found()) }
 
   // It lists just the upcoming sessions that the student gives and the viewer may see.

@@ -66,6 +66,9 @@ data Run {
 
 fn Run.person(self, who: Who) -> Person { @people[Int(who)] }
 
+// The admin's, if there's no member.
+fn Run.api_of(self, member: Who?) -> TestClient { member.map(who => @person(who).api) else @admin }
+
 fn Run.send(self, change: Change) -> Reply {
   match change {
     :require_minutes(technique, minutes) =>
@@ -161,7 +164,7 @@ fn Run.cancel(edit self, index: Int, by: Party) {
     :admin => none
   }
 
-  reply = cancel_as(member.map(who => @person(who).api) else @admin, @booked[index])
+  reply = cancel_as(@api_of(member), @booked[index])
   if member is some(who) and @shuts_out(who, reply) { return }
   status = reply.status()
   is_over = one.is_canceled or one.signed is not none
@@ -247,13 +250,21 @@ fn Run.expect_same_records(self, who: Who) {
   for student in Who.all { @expect_same_progress(who, student) }
 }
 
-fn Run.expect_same_progress(self, reader: Who, who: Who) {
-  progress = @person(reader).progress_of(@person(who))
-  may_read = reader == who or @model.limits.has(reader)
-  expect progress.status() == if may_read and @model.graduations.has(who) { 200 } else { 404 }
-  if progress.status() == 404 { return }
-  ahead =
-    @model.sessions_of(reader).filter(one => one.place.student == who and @model.is_upcoming(one))
+// The reader is none for the admin.
+fn Run.expect_same_progress(self, reader: Who?, who: Who) {
+  progress = @api_of(reader).get("/students/{@person(who).id}/progress")
+  (is_student, is_own_or_admin) = (@model.graduations.has(who), reader is none or reader == who)
+  may_read = if is_student {
+    is_own_or_admin or (reader is some(member) and @model.limits.has(member))
+  } else {
+    is_own_or_admin and @model.is_former_student(who)
+  }
+
+  expect progress.status() == if may_read { 200 } else { 404 }
+  if not may_read { return }
+  expect progress.contains("graduates_at") == is_student
+  visible = @model.sessions_of(reader else who)
+  ahead = visible.filter(one => one.place.student == who and @model.is_upcoming(one))
   expect_listed(progress, "upcoming_sessions", ahead)
   for index, technique in Technique.all {
     path = "requirements.{index}"
@@ -334,7 +345,11 @@ fn compare(steps: [Step]) -> Run {
 
   wait_until("10:00")
   for step in steps { run.take_step(step) }
-  for who in Who.all { run.expect_same_records(who) }
+  for who in Who.all {
+    run.expect_same_records(who)
+    run.expect_same_progress(none, who)
+  }
+
   expect_listed(run.admin.get("/sessions?limit=200"), "sessions", run.model.held)
   run
 }
@@ -449,6 +464,21 @@ test "the server agrees with the model through a busy day on which people are ab
     }
 
     expect outcomes.any(outcome => outcome.starts_with("canceled"))
+  })
+}
+
+// Some are signed off only after they've left, and some for no minutes at all.
+test "the server agrees with the model after a busy day at whose end the students leave" {
+  set_time_limit(120s)
+  var rng = random.new(each(1..=4)), steps = List<Step>()
+  for _ in 0..8 { steps += busy_round(edit rng) }
+  for _ in 0..6 { steps.push(:pass(20)) }
+  for student in [Who.sol, Who.sam, Who.sid, Who.sue] { steps.push(:remove_student(student)) }
+  for back in 0..6 { steps.push(:sign_off(back, rng.below(2) * rng.below(21))) }
+  steps += [:set_limit(:sam, 1), :require_minutes(:foot, rng.below(21)), :crash]
+  with_server(() => {
+    left = compare(steps).model
+    expect Who.all.any(who => left.is_former_student(who))
   })
 }
 
