@@ -27,12 +27,14 @@
     started when the absence was recorded.
 11. An absence cancels a session only with `or_cancel`, and only if nobody could stand in when its
     turn came.
-12. Only that student, a current teacher and the admin get a student's progress.
+12. Only that student, a current teacher and the admin get a current student's progress.
 13. A teacher is shown the same signed-off and remaining minutes as the student is.
 14. No admin can suspend an admin whom they don't outrank, or lift their suspension, or set their
     password.
 15. A client is refused for too many bookings only when 100 of theirs that haven't started are booked,
     or were canceled by them, or were canceled before the service recorded who cancels.
+16. Only that person and the admin get a former student's progress, and leaving changes none of their
+    signed-off minutes.
 
 ## Other rules
 - A student's *pending* minutes are those of their sessions that are neither canceled nor signed off,
@@ -67,6 +69,9 @@
   requirement's pending minutes in those two parts, as `upcoming_minutes` and `awaiting_minutes`.
 - Whoever is a teacher at the time of the request may look up any current student's progress, whatever
   their availability and absences, and whether or not they've taught that student.
+- A member who isn't a student, but has at least one signed-off minute, is a *former student*, even if
+  they're now a teacher. Their progress goes by today's requirements, and has no `graduates_at`.
+  Everyone but them and the admin gets 404 for it, as for an unknown id. They're given no practice.
 - A teacher's `upcoming_sessions` has only those that they teach or are the client of. The upcoming and
   awaiting minutes count all of the student's sessions, so they may be more than the list adds up to.
   A teacher who keeps asking can tell from them when practice is booked, canceled, handed over, ended

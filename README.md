@@ -68,7 +68,7 @@ as `next`.
 | `GET /sessions`, `GET /sessions/:id` | its three people, the admin | paged, by start, optionally `from` a time |
 | `POST /sessions/:id/cancel` | its three people, the admin | |
 | `PUT /sessions/:id/sign-off` | its teacher | `minutes`, a list with one number for each portion |
-| `GET /students/:id/progress` | that student, any current teacher, the admin | remaining hours by technique, and upcoming sessions; a teacher gets all of the minutes, but only the sessions that they teach or are the client of |
+| `GET /students/:id/progress` | that student, any current teacher, the admin | remaining hours by technique, and upcoming sessions; a teacher gets all of the minutes, but only the sessions that they teach or are the client of. A former student's is only for them and the admin, and has no `graduates_at` |
 | `GET`, `PUT /members/:id/availability` | that student or teacher, the admin | `periods`, each with `start` and `end`; replaces the list |
 | `POST /members/:id/absences` | that student or teacher, the admin | `start`, `end`, and optionally `or_cancel`; returns `id`, `start`, `end`, and the affected `sessions`, each with `id`, `start` and an `outcome` of `handed_over` or `canceled`; 409 `no_stand_in` or `too_many_absences` |
 | `GET /members/:id/absences` | that student or teacher, the admin | `absences` that haven't ended, by start |
@@ -138,7 +138,7 @@ calling. These gaps are shared by the rules below, and are only tested:
   and not been canceled, and each portion needs a number no greater than its length. A sign-off that
   meets all of that stores each portion's number, in place of any earlier one.
 - Minutes are recorded in no other way. Each signed-off portion is recorded once, for the session's
-  student and the portion's own technique.
+  student and the portion's own technique. Enrolling or removing a student changes none of them.
 - A student's progress gives what remains in each technique: its requirement less their signed-off
   minutes, and never below 0. It gives the total too, and rounds hours up. The remaining and signed-off
   minutes are the same whoever asks, so a teacher is shown what the student is. (\*)
@@ -162,6 +162,8 @@ calling. These gaps are shared by the rules below, and are only tested:
   alone, in a list, in a student's progress or in the reply to a write.
 - A current student's progress is given to that student, any current teacher and the admin, and to
   nobody else.
+- Anyone else's progress is given only to them and the admin. They get it just if that person has a
+  signed-off minute. (\*) That it has no `graduates_at` is only tested.
 - Looking up a session or progress that the caller may not see is refused in just the same way as one
   that doesn't exist.
 - It isn't proved that nothing else hints at a session, such as a page's cursor, a student's minutes,

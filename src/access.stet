@@ -55,9 +55,10 @@ pub fn check_self_or_admin(viewer: Viewer, member_id: Str) {
   if viewer.id != member_id and not is_admin(viewer.role) { fail error.not_found() }
 }
 
-// A student's progress is also open to whoever is a teacher now.
+// A current student's progress is also open to whoever is a teacher now.
 pub fn check_progress_reader(state: State, viewer: Viewer, student_id: Str) {
-  if not state.teachers.has(viewer.id) { check_self_or_admin(viewer, student_id) }
+  if state.teachers.has(viewer.id) and state.students.has(student_id) { return }
+  check_self_or_admin(viewer, student_id)
 }
 
 // An admin may suspend a member or set their password, if they outrank that member.

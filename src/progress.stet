@@ -52,8 +52,9 @@ fn view(standing: Standing, upcoming: [Session]) -> RequirementView {
   }
 }
 
+// A former student has no `graduates_at`.
 data Progress is Json {
-  graduates_at: Moment,
+  graduates_at: Moment?,
   remaining_minutes: Int,
   remaining_hours: Hours,
   requirements: List<RequirementView>,
@@ -69,6 +70,14 @@ fn show(caller: SignedIn<Text>, id: Str) -> Progress {
     id,
     spans.minute_of(Clock.now()),
   )
+}
+
+// It's none for a former student, and anyone who is neither gets 404.
+fn graduation_of(state: State, id: Str) -> Moment? {
+  if state.students.get(id) is some(student) { return spans.moment(student.graduates_at) }
+  standings = state.standings(id, state.techniques.all().keys())
+  if standings.all(standing => standing.signed_off == 0) { fail error.not_found() }
+  none
 }
 
 fn progress_of(state: State, accounts: Members, viewer: Viewer, id: Str, now: Minute) -> Progress {
@@ -120,7 +129,7 @@ fn progress_of(state: State, accounts: Members, viewer: Viewer, id: Str, now: Mi
   }
 
   access.check_progress_reader(state, viewer, id)
-  student = error.found(state.students.get(id))
+  graduates_at = graduation_of(state, id)
   standings = state.standings(id, state.techniques.all().keys())
   var by_id = state.upcoming_practice(id, now)
   upcoming = by_id.values()
@@ -145,7 +154,7 @@ fn progress_of(state: State, accounts: Members, viewer: Viewer, id: Str, now: Mi
 
   remaining_minutes = standings.sum(standing => standing.remaining())
   Progress {
-    graduates_at: spans.moment(student.graduates_at),
+    graduates_at,
     remaining_minutes,
     remaining_hours: hours(remaining_minutes),
     requirements: standings.map(standing => view(standing, upcoming)),

@@ -270,3 +270,25 @@ test "a former student and the admin get the hours, and nobody else does" {
     expect again.text_at("graduates_at") == "{on_day(300, "09:00")}"
   })
 }
+
+test "one signed-off minute makes a former student, even after they've left, and none doesn't" {
+  with_server(() => {
+    School { admin, tia, sam, .. } = open_small_school(600, [1])
+    booked = sign_up("ann").book("10:00", "10:00")
+    wait_until("11:00")
+    expect admin.delete("/students/{sam.id}").status() == 204
+    expect sam.progress_of(sam).status() == 404
+    for (minutes, status) in [(0, 404), (1, 200), (0, 404), (1, 200)] {
+      expect sign_off_as(tia.api, booked, [minutes]).status() == 200
+      expect sam.progress_of(sam).status() == status
+    }
+
+    // It goes by today's requirements, and a retired technique's minutes are still theirs.
+    require_minutes(admin, "foot", 0)
+    require_minutes(admin, "back", 90)
+    expect admin.put("/teachers/{sam.id}", `{"max_students":1}`).status() == 200
+    expect sam.progress_of(sam).int_at("remaining_minutes") == 90
+    expect sam.progress_of(sam).int_at("requirements.1.signed_off_minutes") == 1
+    expect tia.progress_of(sam).status() == 404
+  })
+}

@@ -519,6 +519,11 @@ pub State is saved_state.Stored {
       tx.keeps_rule("minutes count only as the teacher signs off finished work", is_earned)
     proved require kept_earned
 
+    keeps_minutes = students.all_changes(before.students, (_, _, _) => false)
+      or credits.all_changes(before.credits, (_, _, _) => false)
+    kept_minutes = tx.keeps_rule("enrolling or leaving changes no minutes", keeps_minutes)
+    proved require kept_minutes
+
     // A request may break the rest, and gets 409 with the rule's message.
     tx.guard_rule(
       "an upcoming session keeps what it was booked with",

@@ -278,6 +278,21 @@ test "minutes count only as the teacher signs off finished work" {
   expect not allows_credit(before, "tia", 1060, 0, Credit { ..credit, minutes: 61 })
 }
 
+// The admin teaches this session, so no other rule stops them.
+test "enrolling or leaving changes no minutes" {
+  var before = State {}
+  before.students.put("student 1000", Student { graduates_at: 3000 })
+  before.sessions.put("a", Session { ..session_of(hour_with("head", 1000)), status: :signed_off })
+  before.credits.put(("a", 0), Credit { student: "student 1000", technique: "foot", minutes: 60 })
+  (minutes, broken) = each((60, ""), (0, "enrolling or leaving changes no minutes"))
+  expect broken == broken_rule(before, "head", 1060, state => {
+    state.students.remove("student 1000")
+    if minutes != 60 {
+      expect state.credits.update(("a", 0), row => { row.minutes = minutes })
+    }
+  })
+}
+
 type Pupil = sam | samantha
 type Skill = foot | back
 type Few = Int where 0 <= it <= 3
