@@ -210,14 +210,21 @@ calling. These gaps are shared by the rules below, and are only tested:
 - A school with 40 mats, 20 teachers and 300 students fills a day. The widest search ends in time
   however busy those mats are, with up to 1,000 students and sessions as short as 15 minutes. On a
   nearly full day with 450 students, it took 60 ms when it was last measured.
+- With 10,080 sessions ahead for one teacher, a change to a limit, a graduation or someone's
+  availability ends in time, with up to 240 sessions at once, 20 portions and 500 periods.
 - A week's absence goes through when that school's mats are all booked day and night with hour-long
   sessions. In slow/absent_week.stet, a student's 168 sessions took 0.15 s, and the 1,008 of a teacher
   with six students at once took 0.6 s.
 
 ## Known limits
 
-- A change to a teacher's availability or limit rechecks all of their upcoming sessions. That's quick
-  for hour-long ones, but with about 10,000 quarter-hour sessions ahead for one teacher, it gets 422.
+- A change to a teacher's availability or limit rechecks all of their upcoming sessions, and other
+  writes wait for it. These sizes were measured with hour-long sessions, 30 at once:
+  - With 10,080 ahead, either change took 0.01 s. With 400,000, a limit took 0.8 s and availability 0.3 s.
+  - A limit got 413 `over_memory` at 450,000, and availability did at 500,000. A slower machine would
+    give 422 `over_cpu` sooner.
+  - With 20 portions in each session and 500 periods for each person, 10,080 took 0.04 s and 125,000
+    took 0.6 s. Both changes got 413 at 150,000.
 - Other writes wait while an absence is settled, and after 20 seconds it gets 422 and has to be sent as
   shorter ones. These times are for 40 mats that are booked day and night:
   - With hour-long sessions, 31 days took 0.9 s for a student, and 1.4 s for a teacher with three

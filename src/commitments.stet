@@ -11,19 +11,25 @@ import ./session { Session }
 pub fn is_supported(state: State, booked: Booking) -> Bool {
   claim result == state.supports(booked, 0)
 
-  span = booked.slot.span
-  student = state.students.get(booked.student) else return false
   teacher = state.teachers.get(booked.teacher) else return false
-  state.mats.has(booked.mat)
-    and span.end <= student.graduates_at
-    and state.available(booked.student).any(free => free.covers(span))
-    and state.available(booked.teacher).any(free => free.covers(span))
+  has_mat_and_people(state, booked)
     and not booking.load_exceeds(
       teachers_bookings(state, booked),
       booked.teacher,
-      span,
+      booked.slot.span,
       teacher.max_students,
     )
+}
+
+// The same without the teacher's limit, so it reads no other session.
+fn has_mat_and_people(state: State, booked: Booking) -> Bool {
+  span = booked.slot.span
+  student = state.students.get(booked.student) else return false
+  state.teachers.has(booked.teacher)
+    and state.mats.has(booked.mat)
+    and span.end <= student.graduates_at
+    and state.available(booked.student).any(free => free.covers(span))
+    and state.available(booked.teacher).any(free => free.covers(span))
 }
 
 // Has every booking of the same teacher that overlaps this one.
@@ -129,8 +135,9 @@ pub fn are_kept(before: State, after: State, now: Minute) -> Bool {
     result == all_are_supported(after, now)
   }
 
+  teachers = changed_keys(before.teachers, after.teachers)
   people = changed_keys(before.students, after.students)
-    + changed_keys(before.teachers, after.teachers)
+    + teachers
     + changed_keys(before.availability, after.availability)
   mats = changed_keys(before.mats, after.mats)
   prove if adds_only_supported(before, after) {
@@ -142,6 +149,7 @@ pub fn are_kept(before: State, after: State, now: Minute) -> Bool {
   }
 
   people.all(id => are_kept_for(after, id, now))
+    and teachers.all(id => not is_over_limit(after, id, now))
     and mats.all(name => after.mats.has(name) or not is_mat_booked(after, name, now))
 }
 
@@ -195,12 +203,45 @@ fn are_kept_for(state: State, person: Str, now: Minute) -> Bool {
     if state.sessions.row(id) is some(found)
         and found.is_upcoming(now)
         and (found.booking.student == person or found.booking.teacher == person) {
-      state.supports(found.booking, 0)
+      has_mat_and_people(state, found.booking)
     }
   }
 
-  state.upcoming_practice(person, now).all((_, found) => is_supported(state, found.booking))
-    and state.upcoming_teaching(person, now).all((_, found) => is_supported(state, found.booking))
+  state.upcoming_practice(person, now).all((_, found) => has_mat_and_people(state, found.booking))
+    and state.upcoming_teaching(person, now)
+      .all((_, found) => has_mat_and_people(state, found.booking))
+}
+
+// Whether the teacher is over their limit during any upcoming session. It reads their sessions just
+// once, since looking up the neighbors of each is too slow when there are thousands.
+fn is_over_limit(state: State, teacher: Str, now: Minute) -> Bool {
+  claim result
+    == (state.teachers.row(teacher) is some(row) and any id: Text {
+      state.sessions.row(id) is some(found)
+        and found.is_upcoming(now)
+        and found.booking.teacher == teacher
+        and any minute in found.booking.slot.span.start..found.booking.slot.span.end {
+          state.load(teacher, minute) > row.max_students
+        }
+    })
+
+  limit = state.teachers.get(teacher)?.max_students else return false
+
+  // A session that's under way may overlap one that began twice the longest time ago.
+  var near = taught_between(state, teacher, now - 2 * treatment.max_minutes, Int.max_value())
+  near.retain((_, found) => found.status is not :canceled and found.booking.teacher == teacher)
+  taught = near.map((_, found) => found.booking.slot.span)
+  prove every minute: Minute {
+    if minute > now - treatment.max_minutes {
+      spans.running(taught, minute) == state.load(teacher, minute)
+    }
+  } by {
+    totals.misses_nothing(near, state.sessions.contents(), found => found.load_on(teacher, minute))
+  }
+
+  spans.crowded_starts(taught, limit).any(minute => {
+    near.any((_, found) => found.is_upcoming(now) and found.booking.slot.span.has(minute))
+  })
 }
 
 fn is_mat_booked(state: State, mat: Str, now: Minute) -> Bool {

@@ -2,7 +2,8 @@ import json
 import tasks
 import server/scenarios { Reply }
 import ./scenes {
-  School, at, cancel_as, open_school, sign_off_as, sign_up, wait_until, with_server,
+  School, at, cancel_as, foot_treatment, log_in, open_school, sign_off_as, sign_up, wait_until,
+  with_server,
 }
 
 with scenarios
@@ -105,5 +106,24 @@ test "nobody is both a student and a teacher" {
       == 409
     expect admin.delete("/students/{sue.id}").status() == 204
     expect admin.put("/teachers/{sue.id}", `{"max_students":1}`).status() == 200
+  })
+}
+
+test "a limit has to allow for the minutes that have passed of a session that's under way" {
+  with_server(() => {
+    School { admin, tia, .. } = open_school()
+    whole_day = foot_treatment.replace(":60", ":480")
+    expect admin.put("/treatments/day", whole_day).status() == 200
+    for person in [tia, log_in("sam"), log_in("sue")] { person.offer_days([1], "00:00", "23:00") }
+
+    // They overlap for half an hour, and the first began nearly 16 hours before the second ends.
+    for (client, start) in [("ann", "00:00"), ("bo", "07:30")] {
+      expect sign_up(client).book(start, start, "day").status() == 201
+    }
+
+    for (clock, status) in [("15:29", 409), ("15:30", 200)] {
+      wait_until(clock)
+      expect admin.put("/teachers/{tia.id}", `{"max_students":1}`).status() == status
+    }
   })
 }

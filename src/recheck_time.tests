@@ -1,5 +1,6 @@
 // A change to someone's role or availability rechecks their upcoming sessions, and the server gives
-// up on it after a second. These tests allow a quarter of that, as search_time.tests does.
+// up on it after a second. These tests allow half of that, counted in steps. Up to 100 ms of it
+// goes on comparing the sessions, which a test's tables have all just been given.
 import tasks
 import server/saved_state
 import ./access
@@ -63,7 +64,7 @@ fn saves(edit state: State, make_edit: fn(edit State)) -> Bool {
   before = copy state
   var after = copy state
   make_edit(edit after)
-  is_allowed = tasks.isolated(limits: tasks.Limits { cpu: :total(250ms) }, () => {
+  is_allowed = tasks.isolated(limits: tasks.Limits { cpu: :total(500ms) }, () => {
     var tx = saved_state.fake_tx("head", spans.moment(0), access.admin_role)
     saved_state.run_rules(before, after, edit tx)
     tx.broken_rule is none

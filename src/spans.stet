@@ -87,6 +87,62 @@ pub fn without(spans: [Span], gap: Span) -> List<Span> {
   left
 }
 
+pub spec fn running(spans: [Span], minute: Minute) -> Int {
+  spans.count(span => span.start <= minute < span.end)
+}
+
+// The starts at which more than `limit` of the spans are running.
+pub fn crowded_starts(spans: [Span], limit: Int) -> List<Minute> {
+  claim every minute in result { running(spans, minute) > limit }
+
+  // A span that's ever crowded has one of them.
+  claim every span in spans {
+    if any minute in span.start..span.end { running(spans, minute) > limit } {
+      result.any(start => span.has(start))
+    }
+  } by {
+    running_peaks_at_a_start(spans, span, limit)
+  }
+
+  starts = spans.map(span => span.start).sorted()
+  ends = spans.map(span => span.end).sorted()
+  prove every minute: Minute {
+    running(spans, minute)
+      == starts.count(start => start <= minute) - ends.count(end => end <= minute)
+  } by {
+    running_is_begun_less_ended(spans, minute)
+  }
+
+  crowded =
+    starts.filter(start => count_through(starts, start) - count_through(ends, start) > limit)
+  prove every span in spans {
+    if running(spans, span.start) > limit { crowded.has(span.start) }
+  }
+
+  crowded
+}
+
+proof fn running_is_begun_less_ended(spans: [Span], minute: Minute) {
+  claim running(spans, minute)
+    == spans.count(span => span.start <= minute) - spans.count(span => span.end <= minute)
+
+  if spans.size > 0 { running_is_begun_less_ended(spans[..spans.size - 1], minute) }
+}
+
+proof fn running_peaks_at_a_start(spans: [Span], span: Span, limit: Int) {
+  claim if any minute in span.start..span.end { running(spans, minute) > limit } {
+    running(spans, span.start) > limit or any other in spans {
+      span.has(other.start) and running(spans, other.start) > limit
+    }
+  }
+}
+
+fn count_through(in_order: [Minute], last: Minute) -> Int {
+  claim if in_order.is_sorted() { result == in_order.count(minute => minute <= last) }
+
+  in_order.partition_point(minute => minute <= last)
+}
+
 // A span as it's sent and received.
 pub data Period { start: Moment, end: Moment } where start < end, "must end after it starts"
 pub Period is Json
