@@ -1,11 +1,7 @@
 # Notes
 
 ## Open questions about the spec
-- **Should a teacher see a student's sessions with other teachers?** The ticket that opened progress to
-  teachers gives them the student's upcoming sessions. Rule 7 forbids that for a session that they have
-  no part in, and the ticket doesn't name that rule, so it stands. A teacher gets all of the student's
-  minutes, but only the sessions that they teach or are the client of. Listing the rest would tell
-  every teacher who each client is and when they come, and would need an exception to rule 7.
+None.
 
 ## Rules that must always hold
 1. A teacher is never required at two mats at once, and is there for each session's opening, its

@@ -243,3 +243,10 @@ calling. These gaps are shared by the rules below, and are only tested:
 - Anyone can join, so a suspended person can join again under another name.
 - The admin chooses a member's new password, and the member can't change it. So the admin could log in
   as anyone whose password they set, and sign off sessions as that teacher.
+- Two names can look alike, such as `head` with a Latin and with a Cyrillic `e`. The list of members
+  has little else to tell them apart, so check the id with the person before giving a role.
+- A teacher can change an old sign-off at any time, and it leaves no trace of the earlier minutes.
+- An absence settles its sessions one at a time, so it may cancel a session that another choice of
+  stand-ins would have saved. Without `or_cancel`, it's refused instead.
+- Sessions that the school cancels are stored for good and count toward no limit, so a client and a
+  student who keeps canceling for them can add any number.
