@@ -1,6 +1,6 @@
 // What one admin may do to another's account.
 import tasks
-import server/scenarios { Reply, TestClient, as_user, start }
+import server/scenarios { Reply, TestClient, as_user, checkpoint, start }
 import ./scenes {
   add_mat, lift_as, log_in, open_small_school, restart_with_admin, set_password_as, sign_up,
   suspend_as, try_login, with_server,
@@ -76,7 +76,10 @@ fn Run.log_in(edit self, name: Name, password: Str) {
 }
 
 fn Run.restart(edit self, name: Name, password: Str) {
+  since = checkpoint()
   start(["ADMIN_NAME={name}", "ADMIN_PASSWORD={password}"])
+  expect since.was_logged("no working admin")
+    == (@accounts.get(name) is some(known) and (known.is_suspended or not @admins.has(name)))
   if @accounts.has(name) {
     expect try_login(name.name, password).status() == 401
   } else {
@@ -183,5 +186,15 @@ test "an admin can't save their account by racing the one who shuts them out" {
     if replies[3].status() == 200 {
       expect as_user("head").with_login(replies[3]).get("/me").status() == 401
     }
+  })
+}
+
+test "an ordinary restart doesn't warn that the admin is missing" {
+  name = each("head", "boss@example.com")
+  with_server(() => {
+    restart_with_admin("boss@example.com")
+    since = checkpoint()
+    restart_with_admin(name)
+    expect not since.was_logged("no working admin")
   })
 }
