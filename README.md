@@ -42,7 +42,7 @@ A restart with an existing admin's name changes nothing, whatever `ADMIN_PASSWOR
 new name adds an admin who outranks all of the earlier ones. So:
 
 1. Restart with an `ADMIN_NAME` that no member has, and a new `ADMIN_PASSWORD`. If the name is taken,
-   nobody is added, and the log says so.
+   nobody is added.
 2. Log in as the new admin, and find the old one's id in `GET /members`.
 3. Give the old account a new password, with `PUT /members/:id/password`. That ends its tokens, and
    it's still an admin's.
@@ -118,9 +118,10 @@ calling. These gaps are shared by the rules below, and are only tested:
 - If some student with minutes remaining, covered or not, could give it in the window with some teacher
   and mat, the search finds a session. That's for a client who isn't at their limit. (\*) That a valid
   window is accepted is only tested.
-- A booking gets `too_many_bookings` just when its client has 100 sessions ahead that are booked, or
-  are canceled and count against them. A new cancellation counts against them only if they made it, and
-  never if it came from an absence or a suspension. That their own does count is only tested.
+- A booking with a valid window gets `too_many_bookings` just when its client has 100 sessions ahead
+  that are booked, or are canceled and count against them. A new cancellation counts against them only
+  if they made it, and never if it came from an absence or a suspension. That their own does count is
+  only tested.
 
 **Absences**
 - Nobody is given a session to teach or practice that overlaps their absence. Recording an absence

@@ -7,5 +7,5 @@ limits src/main.stet
   // `including` lets an operator link a subfolder to another disk, which they name in MORE_DATA.
   may edit ($DATA or data) including $MORE_DATA
   nobody may use saved_state.Tx.skip_proof
-  // Without these, the library also refuses any change to an account that its maker doesn't outrank.
+  // These would get around the library's own check that an admin outranks whoever they manage.
   nobody may use members.allowed_by_app, members.set_role

@@ -42,6 +42,15 @@ fn sign_in(request: http.SignInRequest) -> auth.SignIn<Text> {
   members.identify_caller(request, database.members())
 }
 
+// A name that's in use adds nobody. The library then warns unless that member has the role that it
+// was given, so it's given the lowest admin's.
+fn add_admin() {
+  everyone = database.members()
+  is_taken = Env.get("ADMIN_NAME") is some(name) and everyone.by_name(name) is not none
+  role = if is_taken { access.admin_role } else { access.role_for_new_admin(everyone.list().items) }
+  members.add_admin_from_env("ADMIN_NAME", "ADMIN_PASSWORD", database, role: role)
+}
+
 pub fn main() {
   system.private_file_modes()  // so that this machine's other users can't read what it saves
   host = settings.host("HOST") else "127.0.0.1"
@@ -55,8 +64,7 @@ pub fn main() {
   // Check the settings first, since opening the data may upgrade it, and that can't be undone.
   http_config.validate(host)
   with saved_state.Store = database.open(saved_state.Options { members: accounts.options }) {
-    role = access.role_for_new_admin(database.members().list().items)
-    members.add_admin_from_env("ADMIN_NAME", "ADMIN_PASSWORD", database, role: role)
+    add_admin()
     cores.each(config.core_count(port), _ => {
       http.serve(
         host,
