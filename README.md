@@ -221,7 +221,8 @@ calling. These gaps are shared by the rules below, and are only tested:
 
 - A change to a teacher's availability or limit rechecks all of their upcoming sessions, and other
   writes wait for it. These sizes were measured with hour-long sessions, 30 at once:
-  - With 10,080 ahead, either change took 0.01 s. With 400,000, a limit took 0.8 s and availability 0.3 s.
+  - With 10,080 ahead, as in slow/busy_teacher.stet, either change took 0.01 to 0.03 s.
+  - With 400,000, a limit took 0.8 s and availability 0.3 s.
   - A limit got 413 `over_memory` at 450,000, and availability did at 500,000. A slower machine would
     give 422 `over_cpu` sooner.
   - With 20 portions in each session and 500 periods for each person, 10,080 took 0.04 s and 125,000

@@ -1,8 +1,13 @@
 // Gives one teacher 30 sessions at once for two weeks, and then changes her limit and availability.
+// Booking them takes about a minute, so the gate only runs src/recheck_time.tests. To run this:
+//
+//     stet build
+//     DATA=$(mktemp -d) PROGRAM=$PWD/tmp/main PORT=8099 URL=http://127.0.0.1:8099 \
+//       stet run slow/busy_teacher.stet
 import exec
 import json
 import time
-import ./built_server { Person, enter, expect_answer, start, timed }
+import /test/built_server { Person, enter, expect_answer, start, timed }
 
 const mat_count = 30
 const student_count = 40
