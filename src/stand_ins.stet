@@ -62,9 +62,10 @@ pub fn settle_all(
     set_aside(edit state, edit known, id, was)
     proof moves_add_up(old state, before, state)
 
-    // The hand-over is a second move, which adds to the first in the same way.
     spec between = state
     is_handed_over = hand_over(edit state, edit known, id, was, person, now)
+
+    // The hand-over is a second move, which adds to the first in the same way.
     proof moves_add_up(old state, between, state)
     if not is_handed_over and not or_cancel {
       fail error.conflict("nobody can stand in for the session at {start}", code: "no_stand_in")
