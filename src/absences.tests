@@ -1,6 +1,6 @@
 import server/scenarios { Reply, kill, start }
 import ./scenes {
-  Person, at, on_day, open_full_school, people_of, record_as, wait_until, with_server,
+  Person, at, on_day, open_full_school, people_of, record_as, wait_until, with_server, workdays,
 }
 
 with scenarios
@@ -119,7 +119,7 @@ test "a new role clears someone's absences, but new availability, graduation or 
     graduation = `{"graduates_at":"2030-01-01T00:00:00Z"}`
     expect sid.be_absent("09:00", "17:00").status() == 201
     expect admin.put("/students/{sid.id}", graduation).status() == 200
-    sid.offer_days([2])
+    expect sid.set_available(workdays([2])).status() == 200
     expect listed_ids(sid).size == 1
 
     expect admin.delete("/students/{sid.id}").status() == 204

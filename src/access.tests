@@ -3,8 +3,8 @@
 import server/scenarios { Reply, TestClient, anonymous }
 import server/two_worlds
 import ./scenes {
-  FullSchool, Person, School, add_teacher, at, cancel_as, foot_treatment, open_full_school,
-  open_school, periods, require_minutes, sign_off_as, sign_up, wait_until, with_server,
+  FullSchool, Person, School, add_teacher, at, between, cancel_as, foot_treatment, open_full_school,
+  open_school, require_minutes, sign_off_as, sign_up, wait_until, with_server,
 }
 
 with scenarios
@@ -16,10 +16,8 @@ data Outsiders { bo: Person, sam: Person, tom: Person }
 fn add_outsiders(school: School) -> Outsiders {
   (bo, sam, tom) = (sign_up("bo"), school.sam, add_teacher(school.admin, "tom", 2))
   require_minutes(school.admin, "foot", 600)
-  times = periods([("08:00", "10:00"), ("19:00", "20:00")])
-  for person in [sam, tom] {
-    expect person.api.put("/members/{person.id}/availability", times).status() == 200
-  }
+  times = between("08:00", "10:00") + between("19:00", "20:00")
+  for person in [sam, tom] { expect person.set_available(times).status() == 200 }
 
   for start in ["08:00", "09:00", "19:00"] { expect bo.book(start, start).status() == 201 }
   Outsiders { bo, sam, tom }
@@ -184,7 +182,7 @@ test "someone who was replaced can't tell what becomes of the session" {
         expect person.api.get(person.absences_path()).status() == 200
       }
 
-      expect sam.api.get("/students/{sam.id}/progress").int_at("upcoming_sessions.size") == 0
+      expect sam.progress_of(sam).int_at("upcoming_sessions.size") == 0
       if has_teacher { remove_student(admin, sue) }
     },
     except: ["POST /sessions"],

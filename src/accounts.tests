@@ -1,8 +1,8 @@
 import tasks
 import server/scenarios { Reply, TestClient, anonymous, as_user, kill, start }
 import ./scenes {
-  Person, log_in_as_admin, open_small_school, set_password_as, sign_off_as, sign_up, try_login,
-  wait_until, with_server,
+  Person, log_in_as_admin, open_small_school, set_password_as, sign_off_as, sign_up, try_join,
+  try_login, wait_until, with_server,
 }
 
 with scenarios
@@ -12,7 +12,7 @@ const fresh = "a new long password"
 test "a teacher who gets a new password can sign off again, and only with that one" {
   with_server(() => {
     school = open_small_school(600, [1])
-    (admin, tia, booked) = (school.admin, school.tia, sign_up("ann").book_on(1, "10:00"))
+    (admin, tia, booked) = (school.admin, school.tia, sign_up("ann").book("10:00", "10:30"))
     wait_until("11:00")
     expect set_password_as(admin, tia.id, "abc").status() == 400
     expect tia.api.get("/me").status() == 200
@@ -53,11 +53,6 @@ test "a new password doesn't lift a suspension" {
   })
 }
 
-fn join_as_bart(password: Str) -> Reply {
-  anonymous()
-    .post("/join", json.object().put("name", "Barthélemy").put("password", password).finish())
-}
-
 test "the admin can set just the passwords that the member could have joined with" {
   longest = "kj4 x9qz".repeat(512)
   lengths: List<Text> = ["", "kj4 x9q", "kj4 x9qz", longest, longest + "!"]
@@ -71,9 +66,9 @@ test "the admin can set just the passwords that the member could have joined wit
   odd: List<Text> = ["password", "        ", " kj4 x9qz ", "kj4\u{0}x9qz", "e\u{301}kj4 x9"]
   password = each(lengths + names + odd)
   with_server(() => {
-    joined = join_as_bart(password)
-    id = (if joined.status() == 200 { joined } else { join_as_bart(fresh) }).text_at("id")
-    set = set_password_as(log_in_as_admin(), id, password)
+    joined = try_join("Barthélemy", password)
+    account = if joined.status() == 200 { joined } else { try_join("Barthélemy", fresh) }
+    set = set_password_as(log_in_as_admin(), account.text_at("id"), password)
     if joined.status() == 200 {
       expect set.status() == 204 and try_login("Barthélemy", password).status() == 200
     } else {
@@ -96,15 +91,11 @@ test "a login with the old password that races the new one doesn't outlast it" {
   })
 }
 
-fn join_as(name: Str) -> Reply {
-  anonymous().post("/join", json.object().put("name", name).put("password", fresh).finish())
-}
-
 test "a Thai client joins under her whole name, and is shown by it" {
   name = "ประภัสสรา ศรีสวัสดิ์วงศ์ไพศาล"
   with_server(() => {
     admin = open_small_school(600, [1]).admin
-    expect join_as(name).status() == 200
+    expect try_join(name, fresh).status() == 200
     kill()
     start([])
     login = try_login(name, fresh)
@@ -116,13 +107,13 @@ test "a Thai client joins under her whole name, and is shown by it" {
 
 test "a name has at most 254 bytes, isn't empty, has no slash and isn't taken" {
   with_server(() => {
-    for name in ["ก".repeat(84), "a".repeat(254)] { expect join_as(name).status() == 200 }
-    refused = join_as("ก".repeat(85))
+    for name in ["ก".repeat(84), "a".repeat(254)] { expect try_join(name, fresh).status() == 200 }
+    refused = try_join("ก".repeat(85), fresh)
     expect refused.status() == 400 and refused.text_at("error") == "bad_name"
     expect refused.text_at("message").contains("254")
 
-    for name in ["", "a/b"] { expect join_as(name).status() == 400 }
-    expect join_as("Head").status() == 409
+    for name in ["", "a/b"] { expect try_join(name, fresh).status() == 400 }
+    expect try_join("Head", fresh).status() == 409
   })
 }
 
@@ -135,7 +126,7 @@ test "a name's length is judged by its bytes, in any script, and a refusal gives
   with_server(() => {
     for size in [4, 64, 65, 128, 253, 254, 255, 256, 1_024, 1_025, 60_000] {
       name = letter.repeat(size / letter.size) + "x".repeat(size % letter.size)
-      joined = join_as(name)
+      joined = try_join(name, fresh)
       if size <= 254 {
         expect joined.text_at("name") == name and try_login(name, fresh).status() == 200
       } else {
@@ -150,12 +141,12 @@ test "the other rules for names hold at any length" {
   stem = "ก".repeat(each(1, 75))
   with_server(() => {
     for flawed in ["{stem}/b", "{stem}/b@example.com", " {stem}", "{stem} ", "{stem}\u{200b}b"] {
-      refused = join_as(flawed)
+      refused = try_join(flawed, fresh)
       expect refused.status() == 400 and refused.text_at("error") == "bad_name"
       expect not refused.text_at("message").contains("254")
     }
 
-    expect join_as("{stem}é").status() == 200
-    for same in ["{stem}É", "{stem}e\u{301}"] { expect join_as(same).status() == 409 }
+    expect try_join("{stem}é", fresh).status() == 200
+    for same in ["{stem}É", "{stem}e\u{301}"] { expect try_join(same, fresh).status() == 409 }
   })
 }

@@ -1,5 +1,7 @@
 import server/scenarios
-import ./scenes { add_student, add_teacher, log_in_as_admin, periods, sign_up, with_server }
+import ./scenes {
+  add_student, add_teacher, between, log_in_as_admin, periods, sign_up, with_server,
+}
 
 with scenarios
 
@@ -9,12 +11,13 @@ test "periods that touch are joined, and a new list replaces the old one" {
     path = "/members/{sam.id}/availability"
     expect sam.api.get(path).body == periods([])
 
-    sent = periods([("15:00", "16:00"), ("11:00", "12:00"), ("10:00", "11:00")])
+    sent =
+      periods(between("15:00", "16:00") + between("11:00", "12:00") + between("10:00", "11:00"))
     expect sam.api.put(path, sent).status() == 200
-    expect sam.api.get(path).body == periods([("10:00", "12:00"), ("15:00", "16:00")])
+    expect sam.api.get(path).body == periods(between("10:00", "12:00") + between("15:00", "16:00"))
 
-    expect sam.api.put(path, periods([("13:00", "14:00")])).status() == 200
-    expect sam.api.get(path).body == periods([("13:00", "14:00")])
+    expect sam.api.put(path, periods(between("13:00", "14:00"))).status() == 200
+    expect sam.api.get(path).body == periods(between("13:00", "14:00"))
   })
 }
 
@@ -22,7 +25,7 @@ test "only a student or a teacher has availability, which they or the admin may 
   with_server(() => {
     admin = log_in_as_admin()
     (tia, ann) = (add_teacher(admin, "tia", 2), sign_up("ann"))
-    body = periods([("10:00", "12:00")])
+    body = periods(between("10:00", "12:00"))
     expect admin.put("/members/{tia.id}/availability", body).status() == 200
     expect ann.api.put("/members/{tia.id}/availability", body).status() == 404
     expect ann.api.get("/members/{tia.id}/availability").status() == 404
@@ -34,7 +37,7 @@ test "a period has to end after it starts" {
   with_server(() => {
     tia = add_teacher(log_in_as_admin(), "tia", 2)
     for end in ["10:00", "09:59"] {
-      expect tia.api.put("/members/{tia.id}/availability", periods([("10:00", end)])).status()
+      expect tia.api.put("/members/{tia.id}/availability", periods(between("10:00", end))).status()
         == 400
     }
   })

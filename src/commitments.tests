@@ -2,8 +2,8 @@ import json
 import tasks
 import server/scenarios { Reply }
 import ./scenes {
-  School, at, cancel_as, foot_treatment, log_in, open_school, sign_off_as, sign_up, wait_until,
-  with_server,
+  School, at, between, cancel_as, foot_treatment, log_in, open_school, sign_off_as, sign_up,
+  wait_until, with_server,
 }
 
 with scenarios
@@ -24,8 +24,8 @@ fn make(school: School, change: Change) -> Reply {
     :remove_student => admin.delete("/students/{sue.id}")
     :graduate_early =>
       admin.put("/students/{sue.id}", json.object().put("graduates_at", at("11:09")).finish())
-    :student_away => sue.set_available("10:11", "18:00")
-    :teacher_away => tia.set_available("10:00", "11:09")
+    :student_away => sue.set_available(between("10:11", "18:00"))
+    :teacher_away => tia.set_available(between("10:00", "11:09"))
     :lower_limit => admin.put("/teachers/{tia.id}", `{"max_students":1}`)
   }
 }
@@ -55,13 +55,13 @@ test "of a booking and a change that would undercut it, sent at once, just one g
   change = each(Change.all)
   with_server(() => {
     school = open_school()
-    expect school.sam.set_available("10:00", "11:00").status() == 200
+    expect school.sam.set_available(between("10:00", "11:00")).status() == 200
     expect school.admin.put("/mats/alcove", "").status() == 200
     expect school.admin.delete("/mats/window").status() == 204
     (ann, bo) = (sign_up("ann"), sign_up("bo"))
 
     // Sam gives Bo's session, which leaves only Sue and the mat by the door for Ann's.
-    expect school.sue.set_available("10:10", "18:00").status() == 200
+    expect school.sue.set_available(between("10:10", "18:00")).status() == 200
     expect bo.book("10:00", "10:00").text_at("student.name") == "sam"
     replies = simulate(only: [], () => tasks.map_index(2, i => {
       if i == 0 { ann.book("10:10", "10:10") } else { make(school, change) }
@@ -81,7 +81,7 @@ test "a change that leaves room for the sessions goes through" {
     expect school.admin.delete("/mats/window").status() == 204
     expect school.admin.put("/teachers/{school.tia.id}", `{"max_students":1}`).status() == 200
     for person in [school.sue, school.tia] {
-      expect person.set_available("10:00", "11:00").status() == 200
+      expect person.set_available(between("10:00", "11:00")).status() == 200
     }
   })
 }
@@ -114,7 +114,9 @@ test "a limit has to allow for the minutes that have passed of a session that's 
     School { admin, tia, .. } = open_school()
     whole_day = foot_treatment.replace(":60", ":480")
     expect admin.put("/treatments/day", whole_day).status() == 200
-    for person in [tia, log_in("sam"), log_in("sue")] { person.offer_days([1], "00:00", "23:00") }
+    for person in [tia, log_in("sam"), log_in("sue")] {
+      expect person.set_available(between("00:00", "23:00")).status() == 200
+    }
 
     // They overlap for half an hour, and the first began nearly 16 hours before the second ends.
     for (client, start) in [("ann", "00:00"), ("bo", "07:30")] {

@@ -4,8 +4,8 @@ import server/access_test { Customer }
 import server/request_search
 import server/scenarios { wait }
 import ./scenes {
-  add_mat, add_teacher, at, log_in, log_in_as_admin, open_school, require_minutes, sign_off_as,
-  sign_up, wait_until, with_server,
+  add_mat, add_teacher, at, between, log_in, log_in_as_admin, open_school, require_minutes,
+  sign_off_as, sign_up, wait_until, with_server,
 }
 
 with scenarios
@@ -28,13 +28,13 @@ fn set_up_customer(name: Str) -> Customer {
   (admin, tia, sue) = (log_in_as_admin(), log_in("tia"), log_in("sue"))
   require_minutes(admin, "foot", 600)
   expect admin.put("/treatments/feet", two_halves).status() == 200
-  expect sue.set_available("10:00", "18:00").status() == 200
+  expect sue.set_available(between("10:00", "18:00")).status() == 200
   (client, spare) = (sign_up(name), log_in(name).api)
   finished = client.book("10:00", "17:00")
   wait((time.parse(finished.text_at("end")) else panic("that's a time")) + 1s - Clock.now())
   expect sign_off_as(tia.api, finished, [30, 20]).status() == 200
   expect client.book("15:00", "17:00").status() == 201
-  expect sue.api.get("/students/{sue.id}/progress").status() == 200
+  expect sue.progress_of(sue).status() == 200
   expect client.api.get("/sessions?from={at("10:00")}").status() == 200
 
   expect sue.be_absent("19:00", "20:00").status() == 201

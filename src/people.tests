@@ -1,7 +1,7 @@
 import server/scenarios
 import ./scenes {
-  School, add_student, add_teacher, log_in_as_admin, open_small_school, periods, sign_up,
-  with_server,
+  School, add_student, add_teacher, between, log_in_as_admin, open_small_school, periods, sign_up,
+  with_server, workdays,
 }
 
 with scenarios
@@ -28,20 +28,20 @@ test "a new teacher isn't booked at the times that they offered as a student" {
     (school, ann) = (open_small_school(600, [1]), sign_up("ann"))
     School { admin, tia, sam, sue } = school
     expect school.enroll(sue, 500).status() == 200
-    sue.offer_days([1])
-    tia.offer_days([])
+    expect sue.set_available(workdays([1])).status() == 200
+    expect tia.set_available([]).status() == 200
 
     expect admin.delete("/students/{sam.id}").status() == 204
     expect admin.put("/teachers/{sam.id}", `{"max_students":2}`).status() == 200
-    refused = ann.book_on(1, "10:00")
+    refused = ann.book("10:00", "10:30")
     expect refused.status() == 409 and refused.text_at("error") == "no_opening"
     expect sam.api.get("/members/{sam.id}/availability").body == periods([])
 
     expect school.enroll(sue, 450).status() == 200
-    expect sue.api.get("/members/{sue.id}/availability").body == periods([("09:00", "17:00")])
+    expect sue.api.get("/members/{sue.id}/availability").body == periods(between("09:00", "17:00"))
 
-    sam.offer_days([1])
-    booked = ann.book_on(1, "10:00")
+    expect sam.set_available(workdays([1])).status() == 200
+    booked = ann.book("10:00", "10:30")
     expect booked.text_at("student.name") == "sue" and booked.text_at("teacher.name") == "sam"
   })
 }
@@ -51,7 +51,7 @@ test "a teacher's availability outlasts a change of limit, but not leaving and c
     School { admin, tia, .. } = open_small_school(600, [1])
     (role, times) = ("/teachers/{tia.id}", "/members/{tia.id}/availability")
     expect admin.put(role, `{"max_students":3}`).status() == 200
-    expect tia.api.get(times).body == periods([("09:00", "17:00")])
+    expect tia.api.get(times).body == periods(between("09:00", "17:00"))
 
     expect admin.delete(role).status() == 204
     expect admin.put(role, `{"max_students":3}`).status() == 200

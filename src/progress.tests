@@ -2,55 +2,49 @@ import tasks
 import server/scenarios { Reply, anonymous, kill, start }
 import ./scenes {
   Person, School, add_teacher, cancel_as, on_day, open_school, open_small_school, people_of,
-  periods, record_as, require_minutes, sign_off_as, sign_up, wait_until, with_server,
+  record_as, require_minutes, sign_off_as, sign_up, wait_until, with_server, workdays,
 }
 
 with scenarios
 
-fn sues_progress(school: School) -> Reply {
-  school.sue.api.get("/students/{school.sue.id}/progress")
-}
-
 test "a session is upcoming until it ends, and counts only once it's signed off" {
   with_server(() => {
-    school = open_school()
+    School { admin, tia, sue, .. } = open_school()
     ann = sign_up("ann")
     expect cancel_as(ann.api, ann.book("12:00", "12:00")).status() == 200
     booked = ann.book("10:00", "10:00")
-    expect school.sue.book("15:00", "15:00").status() == 201  // As a client, she isn't practicing.
+    expect sue.book("15:00", "15:00").status() == 201  // As a client, she isn't practicing.
 
     wait_until("10:59")
-    expect sues_progress(school).json_at("upcoming_sessions") == "[{booked.body}]"
-    expect sues_progress(school).int_at("requirements.0.upcoming_minutes") == 60
+    expect sue.progress_of(sue).json_at("upcoming_sessions") == "[{booked.body}]"
+    expect sue.progress_of(sue).int_at("requirements.0.upcoming_minutes") == 60
 
     wait_until("11:00")
-    expect sues_progress(school).int_at("upcoming_sessions.size") == 0
-    expect sues_progress(school).json_at("remaining_hours") == "2.00"
+    expect sue.progress_of(sue).int_at("upcoming_sessions.size") == 0
+    expect sue.progress_of(sue).json_at("remaining_hours") == "2.00"
 
-    for _ in 0..2 {
-      expect sign_off_as(school.tia.api, booked, [45]).status() == 200
-    }
+    for _ in 0..2 { expect sign_off_as(tia.api, booked, [45]).status() == 200 }
 
-    expect sues_progress(school).json_at("remaining_hours") == "1.25"
+    expect sue.progress_of(sue).json_at("remaining_hours") == "1.25"
   })
 }
 
 test "each minute counts toward its own portion's technique, and a surplus goes nowhere else" {
   with_server(() => {
-    school = open_school()
-    require_minutes(school.admin, "back", 15)
+    School { admin, tia, sue, .. } = open_school()
+    require_minutes(admin, "back", 15)
     mixed =
       `{"opening_minutes":5,"closing_minutes":5,"portions":[{"technique":"back","minutes":20},`
         + `{"technique":"foot","minutes":30},{"technique":"back","minutes":10,"assessed":true}]}`
-    expect school.admin.put("/treatments/mixed", mixed).status() == 200
+    expect admin.put("/treatments/mixed", mixed).status() == 200
     booked = sign_up("ann").book("10:00", "10:00", "mixed")
 
     // The session keeps the portions that it was booked with.
-    expect school.admin.delete("/treatments/mixed").status() == 204
+    expect admin.delete("/treatments/mixed").status() == 204
     wait_until("11:00")
-    expect sign_off_as(school.tia.api, booked, [20, 25, 10]).status() == 200
+    expect sign_off_as(tia.api, booked, [20, 25, 10]).status() == 200
 
-    shown = sues_progress(school)
+    shown = sue.progress_of(sue)
     expect shown.text_at("requirements.0.technique") == "back"
     expect shown.int_at("requirements.0.signed_off_minutes") == 30
     expect shown.int_at("requirements.0.remaining_minutes") == 0
@@ -67,14 +61,8 @@ fn open_with_two_teachers() -> TwoTeachers {
   school = open_small_school(600, [1])
   tom = add_teacher(school.admin, "tom", 2)
   expect school.enroll(school.sue, 500).status() == 200
-  for person in [tom, school.sue] { person.offer_days([1]) }
+  for person in [tom, school.sue] { expect person.set_available(workdays([1])).status() == 200 }
   TwoTeachers { school, tom, ann: sign_up("ann") }
-}
-
-fn book_sam_and_tia(client: Person, clock: Str) -> Reply {
-  booked = client.book(clock, clock)
-  expect people_of(booked) == "sam tia door"
-  booked
 }
 
 test "any teacher gets a student's progress, also after a restart" {
@@ -99,7 +87,7 @@ test "the teacher of all of a student's sessions gets the same reply as the stud
   with_server(() => {
     TwoTeachers { school, ann, .. } = open_with_two_teachers()
     School { tia, sam, .. } = school
-    (late, early) = (book_sam_and_tia(ann, "12:00"), book_sam_and_tia(ann, "10:00"))
+    (late, early) = (ann.book_with("12:00", "sam tia door"), ann.book_with("10:00", "sam tia door"))
     shown = tia.progress_of(sam)
     expect shown.body == sam.progress_of(sam).body
     expect shown.int_at("requirements.0.upcoming_minutes") == 120
@@ -116,7 +104,7 @@ test "every teacher is shown the minutes that were signed off, as the student an
   with_server(() => {
     TwoTeachers { school, tom, ann } = open_with_two_teachers()
     School { admin, tia, sam, .. } = school
-    booked = book_sam_and_tia(ann, "10:00")
+    booked = ann.book_with("10:00", "sam tia door")
     wait_until("11:00")
     expect tia.progress_of(sam).int_at("requirements.0.upcoming_minutes") == 0
     expect tia.progress_of(sam).int_at("requirements.0.awaiting_minutes") == 60
@@ -135,7 +123,7 @@ test "a stand-in is shown the session in the student's progress, and the absent 
   with_server(() => {
     TwoTeachers { school, tom, ann } = open_with_two_teachers()
     School { tia, sam, .. } = school
-    booked = book_sam_and_tia(ann, "10:00")
+    booked = ann.book_with("10:00", "sam tia door")
     expect tia.be_absent("09:00", "12:00").text_at("sessions.0.outcome") == "handed_over"
 
     shown = tom.progress_of(sam)
@@ -149,7 +137,7 @@ test "a look-up that races a hand-over shows the session only to its teacher of 
   with_server(() => {
     TwoTeachers { school, tom, ann } = open_with_two_teachers()
     School { tia, sam, .. } = school
-    booked = book_sam_and_tia(ann, "10:00")
+    booked = ann.book_with("10:00", "sam tia door")
     before = sam.progress_of(sam).body
     replies = simulate(only: [], () => tasks.map_index(3, i => match i {
       0 => tia.be_absent("09:00", "12:00")
@@ -168,7 +156,7 @@ test "a teacher gets all of a student's minutes, but only the sessions that they
   with_server(() => {
     TwoTeachers { school, tom, ann } = open_with_two_teachers()
     School { admin, tia, sam, .. } = school
-    (anns, toms) = (book_sam_and_tia(ann, "10:00"), book_sam_and_tia(tom, "12:00"))
+    (anns, toms) = (ann.book_with("10:00", "sam tia door"), tom.book_with("12:00", "sam tia door"))
     tias = tia.book("14:00", "14:00")
     expect people_of(tias) == "sam tom door"
 
@@ -186,7 +174,7 @@ test "a teacher gets all of a student's minutes, but only the sessions that they
 test "it goes by who is a teacher now, whatever their availability and absences" {
   with_server(() => {
     TwoTeachers { school, tom, .. } = open_with_two_teachers()
-    expect tom.api.put("/members/{tom.id}/availability", periods([])).status() == 200
+    expect tom.set_available([]).status() == 200
     expect record_as(tom.api, tom, on_day(0, "09:00"), on_day(2, "09:00")).status() == 201
     expect tom.progress_of(school.sam).status() == 200
 
@@ -200,7 +188,7 @@ test "it goes by who is a teacher now, whatever their availability and absences"
 test "a client or another student is refused as if there were no such student" {
   with_server(() => {
     TwoTeachers { school, ann, .. } = open_with_two_teachers()
-    _ = book_sam_and_tia(ann, "10:00")
+    _ = ann.book_with("10:00", "sam tia door")
     for other in [ann, school.sue] {
       refused = other.progress_of(school.sam)
       expect refused.status() == 404
@@ -255,7 +243,7 @@ test "a former student and the admin get the hours, and nobody else does" {
       expect refused.body == other.api.get("/students/nobody/progress").body
     }
 
-    refused = ann.book_on(2, "10:00")
+    refused = ann.book("10:00", "10:30", day: 2)
     expect refused.status() == 409 and refused.text_at("error") == "no_opening"
 
     expect school.enroll(sue, 500).status() == 200

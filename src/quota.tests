@@ -1,5 +1,4 @@
 // Which sessions use up a client's 100 bookings.
-import json
 import tasks
 import server/scenarios { Reply, kill, start }
 import ./scenes {
@@ -11,10 +10,8 @@ with scenarios
 
 fn open_for_400_days() -> School {
   school = open_small_school(600, [])
-  period = json.object().put("start", on_day(1, "00:00")).put("end", on_day(400, "09:00")).finish()
   for person in [school.tia, school.sam] {
-    expect person.api.put("/members/{person.id}/availability", "\{\"periods\":[{period}]}").status()
-      == 200
+    expect person.set_available([(on_day(1, "00:00"), on_day(400, "09:00"))]).status() == 200
   }
 
   school
@@ -23,16 +20,14 @@ fn open_for_400_days() -> School {
 // Books this time on as many days, from the scene's second on.
 fn Person.book_series(self, clock: Str, count: Int, days_apart: Int = 1) -> List<Reply> {
   List.filled_by(count, index => {
-    first = on_day(1 + index * days_apart, clock)
-    body = json.object().put("treatment", "feet").put("earliest_start", first)
-    booked = @api.post("/sessions", body.put("latest_start", first).finish())
+    booked = @book(clock, clock, day: 1 + index * days_apart)
     expect booked.status() == 201
     booked
   })
 }
 
 fn Person.is_at_limit(self) -> Bool {
-  refused = @book_on(2, "20:00")
+  refused = @book("20:00", "20:30", day: 2)
   refused.status() == 409 and refused.text_at("error") == "too_many_bookings"
 }
 
@@ -69,7 +64,7 @@ test "a session that an absence or a suspension cancels can be booked again" {
     absence = record_as(tia.api, tia, on_day(1, "00:00"), on_day(2, "00:00"), or_cancel: true)
     expect absence.int_at("sessions.size") == 1
     expect absence.text_at("sessions.0.outcome") == "canceled"
-    expect ann.book_on(101, "10:00").status() == 201 and ann.is_at_limit()
+    expect ann.book("10:00", "10:30", day: 101).status() == 201 and ann.is_at_limit()
 
     expect suspend_as(admin, ann.id).status() == 204 and lift_as(admin, ann.id).status() == 204
     expect tia.delete_absence(absence).status() == 204
@@ -98,7 +93,8 @@ test "of two bookings at once, just one takes the place that the school gave bac
   with_server(() => {
     (sam, ann) = (open_for_400_days().sam, sign_up("ann"))
     expect cancel_as(sam.api, ann.book_series("10:00", 100)[0]).status() == 200
-    replies = simulate(only: [], () => tasks.map_index(2, day => ann.book_on(1 + day, "12:00")))
+    replies =
+      simulate(only: [], () => tasks.map_index(2, day => ann.book("12:00", "12:30", day: 1 + day)))
     expect replies.map(reply => reply.status()).sorted() == [201, 409]
   })
 }

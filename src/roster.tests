@@ -1,6 +1,9 @@
 // Who gets a session when students already have some.
 import server/scenarios { wait }
-import ./scenes { at, cancel_as, open_small_school, sign_off_as, sign_up, wait_until, with_server }
+import ./scenes {
+  at, between, cancel_as, open_small_school, sign_off_as, sign_up, wait_until, with_server,
+  workdays,
+}
 
 with scenarios
 
@@ -9,22 +12,22 @@ test "a student whose need is booked up still takes a client, but only if no cla
     school = open_small_school(120, [1, 300])
     (ann, bob) = (sign_up("ann"), sign_up("bob"))
     for start in ["10:00", "12:00"] {
-      expect bob.book_on(300, start).text_at("student.name") == "sam"
+      expect bob.book(start, start, day: 300).text_at("student.name") == "sam"
     }
 
-    first = ann.book_on(1, "10:00")
+    first = ann.book("10:00", "10:30")
     expect first.status() == 201
     expect first.text_at("student.name") == "sam" and first.text_at("start") == at("10:00")
 
     // Sam is needier, and is free at 12:00.
     expect school.enroll(school.sue, 500).status() == 200
-    school.sue.offer_days([1], "14:00")
+    expect school.sue.set_available(between("14:00", "17:00")).status() == 200
     second = ann.book("12:00", "14:00")
     expect second.text_at("student.name") == "sue" and second.text_at("start") == at("14:00")
-    expect ann.book_on(1, "15:00").text_at("student.name") == "sue"
+    expect ann.book("15:00", "15:30").text_at("student.name") == "sue"
 
     // Now both are covered.
-    expect ann.book_on(1, "16:00").text_at("student.name") == "sam"
+    expect ann.book("16:00", "16:30").text_at("student.name") == "sam"
   })
 }
 
@@ -32,24 +35,24 @@ test "a session that awaits sign-off holds its student's place, until it's signe
   with_server(() => {
     (school, ann) = (open_small_school(60, [1, 2]), sign_up("ann"))
     expect school.enroll(school.sue, 500).status() == 200
-    school.sue.offer_days([1, 2])
-    ended = ann.book_on(1, "10:00")
+    expect school.sue.set_available(workdays([1, 2])).status() == 200
+    ended = ann.book("10:00", "10:30")
     expect ended.text_at("student.name") == "sam"
     wait_until("11:00")
 
-    next = ann.book_on(2, "10:00")
+    next = ann.book("10:00", "10:30", day: 2)
     expect next.text_at("student.name") == "sue"
     expect cancel_as(ann.api, next).status() == 200
 
-    path = "/students/{school.sam.id}/progress"
-    progress = school.sam.api.get(path)
+    sam = school.sam
+    progress = sam.progress_of(sam)
     expect progress.int_at("requirements.0.awaiting_minutes") == 60
     expect progress.int_at("requirements.0.upcoming_minutes") == 0
     expect progress.int_at("requirements.0.remaining_minutes") == 60
 
     expect sign_off_as(school.tia.api, ended, [0]).status() == 200
-    expect school.sam.api.get(path).int_at("requirements.0.awaiting_minutes") == 0
-    expect ann.book_on(2, "10:00").text_at("student.name") == "sam"
+    expect sam.progress_of(sam).int_at("requirements.0.awaiting_minutes") == 0
+    expect ann.book("10:00", "10:30", day: 2).text_at("student.name") == "sam"
   })
 }
 
@@ -57,21 +60,21 @@ test "students with equal needs take turns, however long ago the unsigned sessio
   with_server(() => {
     (school, ann) = (open_small_school(600, [1, 9]), sign_up("ann"))
     expect school.enroll(school.sue, 400).status() == 200
-    school.sue.offer_days([1, 9])
-    expect ann.book_on(1, "10:00").text_at("student.name") == "sam"
+    expect school.sue.set_available(workdays([1, 9])).status() == 200
+    expect ann.book("10:00", "10:30").text_at("student.name") == "sam"
     wait(7 * 24h)
-    expect ann.book_on(9, "10:00").text_at("student.name") == "sue"
+    expect ann.book("10:00", "10:30", day: 9).text_at("student.name") == "sue"
   })
 }
 
 test "a student with nothing remaining gets no session" {
   with_server(() => {
     (school, ann) = (open_small_school(60, [1]), sign_up("ann"))
-    booked = ann.book_on(1, "10:00")
+    booked = ann.book("10:00", "10:30")
     wait_until("11:00")
     expect sign_off_as(school.tia.api, booked, [60]).status() == 200
 
-    refused = ann.book_on(1, "12:00")
+    refused = ann.book("12:00", "12:30")
     expect refused.status() == 409 and refused.text_at("error") == "no_opening"
   })
 }

@@ -20,9 +20,12 @@ pub fn sign_up(name: Str) -> Person { enter("/join", name) }
 pub fn log_in(name: Str) -> Person { enter("/login", name) }
 pub fn log_in_as_admin() -> TestClient { log_in("head").api }
 
-pub fn try_login(name: Str, password: Str) -> Reply {
-  anonymous().post("/login", json.object().put("name", name).put("password", password).finish())
+fn try_enter(path: Str, name: Str, password: Str) -> Reply {
+  anonymous().post(path, json.object().put("name", name).put("password", password).finish())
 }
+
+pub fn try_join(name: Str, password: Str) -> Reply { try_enter("/join", name, password) }
+pub fn try_login(name: Str, password: Str) -> Reply { try_enter("/login", name, password) }
 
 // This adds an admin, unless the name is in use.
 pub fn restart_with_admin(name: Str) {
@@ -63,19 +66,31 @@ pub fn add_teacher(admin: TestClient, name: Str, max_students: Int) -> Person {
 // A time such as "10:30" on the scene's second day, as the server writes it.
 pub fn at(clock: Str) -> Text { "2027-03-02T{clock}:00.000Z" }
 
-pub fn periods(times: [(Str, Str)]) -> Text {
-  items =
-    times.map(((start, end)) => json.object().put("start", at(start)).put("end", at(end)).finish())
-  "\{\"periods\":[{items.join(",")}]}"
-}
-
-pub fn Person.set_available(self, start: Str, end: Str) -> Reply {
-  @api.put("/members/{@id}/availability", periods([(start, end)]))
+// A time such as "10:30", this many days after the scene's first. So `at` is for day 1.
+pub fn on_day(day: Int, clock: Str) -> Moment {
+  (time.parse(at(clock)) else panic("that isn't a time")) + 24h * (day - 1)
 }
 
 // Waits until the middle of that minute.
-pub fn wait_until(clock: Str) {
-  wait((time.parse(at(clock)) else panic("that isn't a time")) + 30s - Clock.now())
+pub fn wait_until(clock: Str) { wait(on_day(1, clock) + 30s - Clock.now()) }
+
+// Periods, each with its start and its end.
+pub type Times = List<(Moment, Moment)>
+
+pub fn between(start: Str, end: Str, days: [Int] = [1]) -> Times {
+  days.map(day => (on_day(day, start), on_day(day, end)))
+}
+
+pub fn workdays(days: [Int]) -> Times { between("09:00", "17:00", days) }
+
+// Someone's availability, as it's sent and received.
+pub fn periods(times: Times) -> Text {
+  items = times.map(((start, end)) => json.object().put("start", start).put("end", end).finish())
+  "\{\"periods\":[{items.join(",")}]}"
+}
+
+pub fn Person.set_available(self, times: Times) -> Reply {
+  @api.put("/members/{@id}/availability", periods(times))
 }
 
 pub data School { admin: TestClient, tia: Person, sam: Person, sue: Person }
@@ -91,15 +106,33 @@ pub fn open_school() -> School {
   tia = add_teacher(admin, "tia", 2)
   (sam, sue) = (add_student(admin, "sam", "2027-04-01"), add_student(admin, "sue", "2027-03-11"))
   for person in [tia, sam, sue] {
-    expect person.set_available("10:00", "18:00").status() == 200
+    expect person.set_available(between("10:00", "18:00")).status() == 200
   }
 
   School { admin, tia, sam, sue }
 }
 
-pub fn Person.book(self, earliest: Str, latest: Str, treatment: Str = "feet") -> Reply {
-  body = json.object().put("treatment", treatment).put("earliest_start", at(earliest))
-  @api.post("/sessions", body.put("latest_start", at(latest)).finish())
+pub fn Person.book(
+  self,
+  earliest: Str,
+  latest: Str,
+  treatment: Str = "feet",
+  day: Int = 1,
+) -> Reply {
+  body = json.object().put("treatment", treatment).put("earliest_start", on_day(day, earliest))
+  @api.post("/sessions", body.put("latest_start", on_day(day, latest)).finish())
+}
+
+// A session's student, teacher and mat, as in "sam tia a".
+pub fn people_of(shown: Reply) -> Text {
+  ["student.name", "teacher.name", "mat"].map(field => shown.text_at(field)).join(" ")
+}
+
+// Books one exact start, which has to go to this student, teacher and mat.
+pub fn Person.book_with(self, clock: Str, people: Str) -> Reply {
+  booked = @book(clock, clock)
+  expect people_of(booked) == people
+  booked
 }
 
 pub fn cancel_as(api: TestClient, booked: Reply) -> Reply {
@@ -115,25 +148,6 @@ pub fn sign_off_as(api: TestClient, booked: Reply, minutes: [Int]) -> Reply {
 
 pub fn Person.progress_of(self, student: Person) -> Reply {
   @api.get("/students/{student.id}/progress")
-}
-
-// A time such as "10:30", this many days after the scene's first. So `at` is for day 1.
-pub fn on_day(day: Int, clock: Str) -> Moment {
-  (time.parse(at(clock)) else panic("that isn't a time")) + 24h * (day - 1)
-}
-
-pub fn Person.offer_days(self, days: [Int], start: Str = "09:00", end: Str = "17:00") {
-  items = days.map(day => {
-    json.object().put("start", on_day(day, start)).put("end", on_day(day, end)).finish()
-  })
-
-  body = "\{\"periods\":[{items.join(",")}]}"
-  expect @api.put("/members/{@id}/availability", body).status() == 200
-}
-
-pub fn Person.book_on(self, day: Int, start: Str) -> Reply {
-  body = json.object().put("treatment", "feet").put("earliest_start", on_day(day, start))
-  @api.post("/sessions", body.finish())
 }
 
 pub fn School.enroll(self, student: Person, graduation_day: Int) -> Reply {
@@ -157,7 +171,10 @@ pub fn open_small_school(required_minutes: Int, days: [Int]) -> School {
   }
 
   expect school.enroll(school.sam, 400).status() == 200
-  for person in [school.tia, school.sam] { person.offer_days(days) }
+  for person in [school.tia, school.sam] {
+    expect person.set_available(workdays(days)).status() == 200
+  }
+
   school
 }
 
@@ -193,7 +210,7 @@ pub fn open_full_school() -> FullSchool {
   }
 
   for person in [school.tia, school.tom, school.sam, school.sue, school.sid] {
-    person.offer_days([1])
+    expect person.set_available(workdays([1])).status() == 200
   }
 
   school
@@ -219,9 +236,4 @@ pub fn Person.be_absent(self, start: Str, end: Str, or_cancel: Bool = false) -> 
 
 pub fn Person.delete_absence(self, recorded: Reply) -> Reply {
   @api.delete("{@absences_path()}/{recorded.text_at("id")}")
-}
-
-// A session's student, teacher and mat, as in "sam tia a".
-pub fn people_of(shown: Reply) -> Text {
-  ["student.name", "teacher.name", "mat"].map(field => shown.text_at(field)).join(" ")
 }

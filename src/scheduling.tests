@@ -5,8 +5,8 @@ import time
 import server/scenarios { Reply, TestClient, kill, start }
 import ./model { Change, Held, Mat, Model, Offer, Place, Recipe, Technique, Who }
 import ./scenes {
-  Person, at, cancel_as, log_in, log_in_as_admin, record_as, sign_off_as, sign_up, wait_until,
-  with_server,
+  Person, at, cancel_as, log_in, log_in_as_admin, record_as, require_minutes, sign_off_as, sign_up,
+  wait_until, with_server,
 }
 
 with scenarios
@@ -86,12 +86,7 @@ fn Run.send(self, change: Change) -> Reply {
       @admin.put("/teachers/{@person(who).id}", json.object().put("max_students", limit).finish())
     :remove_teacher(who) => @admin.delete("/teachers/{@person(who).id}")
     :set_available(who, periods) => {
-      items = periods.map(((from, until)) => {
-        json.object().put("start", moment(from)).put("end", moment(until)).finish()
-      })
-
-      body = "\{\"periods\":[{items.join(",")}]}"
-      @person(who).api.put("/members/{@person(who).id}/availability", body)
+      @person(who).set_available(periods.map(((from, until)) => (moment(from), moment(until))))
     }
     :suspend(who) => @admin.put("/members/{@person(who).id}/suspension", "")
     :lift(who) => @admin.delete("/members/{@person(who).id}/suspension")

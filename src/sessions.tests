@@ -1,8 +1,8 @@
 import tasks
 import server/scenarios { Reply }
 import ./scenes {
-  Person, add_student, add_teacher, at, cancel_as, open_school, periods, require_minutes, sign_up,
-  wait_until, with_server,
+  Person, add_student, add_teacher, at, between, cancel_as, open_school, periods, require_minutes,
+  sign_up, wait_until, with_server,
 }
 
 with scenarios
@@ -38,7 +38,7 @@ test "a session shows its treatment, its portions and each time that the teacher
     booked = sign_up("ann").book("10:00", "10:00", "mixed")
     expect booked.text_at("treatment") == "mixed" and booked.json_at("portions") == portions
     expect "\{\"periods\":{booked.json_at("observations")}}"
-      == periods([("10:00", "10:05"), ("10:20", "10:35"), ("10:57", "11:00")])
+      == periods(between("10:00", "10:05") + between("10:20", "10:35") + between("10:57", "11:00"))
   })
 }
 
@@ -57,7 +57,9 @@ test "the neediest student keeps getting sessions until those would finish the r
 test "students with equal needs take turns" {
   with_server(() => {
     school = open_school()
-    expect add_student(school.admin, "sid", "2027-03-11").set_available("10:00", "18:00").status()
+    expect add_student(school.admin, "sid", "2027-03-11")
+        .set_available(between("10:00", "18:00"))
+        .status()
       == 200
     ann = sign_up("ann")
     students =

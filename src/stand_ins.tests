@@ -1,18 +1,11 @@
 import tasks
 import server/scenarios { Reply, kill, start }
 import ./scenes {
-  FullSchool, Person, at, cancel_as, on_day, open_full_school, people_of, periods, record_as,
+  FullSchool, at, between, cancel_as, on_day, open_full_school, people_of, periods, record_as,
   require_minutes, sign_off_as, sign_up, wait_until, with_server,
 }
 
 with scenarios
-
-// Books one exact start, which has to go to this student, teacher and mat.
-fn book(client: Person, clock: Str, people: Str) -> Reply {
-  booked = client.book(clock, clock)
-  expect people_of(booked) == people
-  booked
-}
 
 fn path_of(booked: Reply) -> Text { "/sessions/{booked.text_at("id")}" }
 
@@ -39,7 +32,7 @@ test "a teacher's sessions go to a colleague, and are otherwise as they were" {
   with_server(() => {
     school = open_full_school()
     FullSchool { admin, tia, tom, ann, bob, .. } = school
-    (anns, bobs) = (book(ann, "10:00", "sam tia a"), book(bob, "10:05", "sue tia b"))
+    (anns, bobs) = (ann.book_with("10:00", "sam tia a"), bob.book_with("10:05", "sue tia b"))
     expect_settled(tia.be_absent("09:00", "12:00"), [(anns, "handed_over"), (bobs, "handed_over")])
 
     for _ in 0..2 {
@@ -55,9 +48,9 @@ test "a teacher's sessions go to a colleague, and are otherwise as they were" {
     }
 
     expect tia.api.get("/sessions").int_at("sessions.size") == 0
-    expect admin.get("/members/{tia.id}/availability").body == periods([("09:00", "17:00")])
-    expect tia.set_available("09:00", "17:00").status() == 200
-    _ = (book(sign_up("cat"), "11:30", "sam tom a"), book(ann, "12:00", "sue tia b"))
+    expect admin.get("/members/{tia.id}/availability").body == periods(between("09:00", "17:00"))
+    expect tia.set_available(between("09:00", "17:00")).status() == 200
+    _ = (sign_up("cat").book_with("11:30", "sam tom a"), ann.book_with("12:00", "sue tia b"))
     expect cancel_as(tom.api, anns).status() == 200
   })
 }
@@ -66,8 +59,8 @@ test "a session with no stand-in refuses the whole absence, unless it may be can
   with_server(() => {
     school = open_full_school()
     FullSchool { admin, tia, ann, bob, .. } = school
-    (anns, _) = (book(ann, "10:00", "sam tia a"), book(bob, "10:00", "sue tom b"))
-    cats = book(sign_up("cat"), "09:00", "sam tia a")
+    (anns, _) = (ann.book_with("10:00", "sam tia a"), bob.book_with("10:00", "sue tom b"))
+    cats = sign_up("cat").book_with("09:00", "sam tia a")
     before = admin.get("/sessions").body
 
     expect_no_stand_in(tia.be_absent("09:00", "17:00"), "10:00")
@@ -84,7 +77,8 @@ test "sessions are settled earliest first, and not in the order that they were b
   with_server(() => {
     school = open_full_school()
     expect school.admin.put("/teachers/{school.tom.id}", `{"max_students":1}`).status() == 200
-    (bobs, anns) = (book(school.bob, "10:05", "sam tia a"), book(school.ann, "10:00", "sue tia b"))
+    (bobs, anns) =
+      (school.bob.book_with("10:05", "sam tia a"), school.ann.book_with("10:00", "sue tia b"))
     recorded = school.tia.be_absent("09:00", "12:00", or_cancel: true)
     expect_settled(recorded, [(anns, "handed_over"), (bobs, "canceled")])
     expect school.shows(anns) == "booked sue tom b" and school.shows(bobs) == "canceled sam tia a"
@@ -96,8 +90,8 @@ test "a session that covers its stand-in sends the next one to another student" 
     school = open_full_school()
     FullSchool { admin, sam, sue, sid, ann, .. } = school
     require_minutes(admin, "foot", 120)
-    (first, second) = (book(ann, "10:00", "sam tia a"), book(ann, "12:00", "sam tia a"))
-    _ = book(ann, "14:00", "sue tia a")
+    (first, second) = (ann.book_with("10:00", "sam tia a"), ann.book_with("12:00", "sam tia a"))
+    _ = ann.book_with("14:00", "sue tia a")
 
     expect_settled(sam.be_absent("09:00", "17:00"), [
       (first, "handed_over"),
@@ -116,7 +110,7 @@ test "a session is handed over again and again, even once its treatment has gone
   with_server(() => {
     school = open_full_school()
     FullSchool { admin, sam, sue, sid, ann, .. } = school
-    anns = book(ann, "10:00", "sam tia a")
+    anns = ann.book_with("10:00", "sam tia a")
     expect admin.delete("/treatments/feet").status() == 204
 
     sams = sam.be_absent("09:00", "17:00")
@@ -136,13 +130,13 @@ test "an absence affects a session that it overlaps at all, unless that person i
   with_server(() => {
     school = open_full_school()
     FullSchool { tia, tom, ann, .. } = school
-    anns = book(ann, "10:00", "sam tia a")
+    anns = ann.book_with("10:00", "sam tia a")
     expect_settled(tia.be_absent("09:00", "10:00"), [])
     expect_settled(tia.be_absent("11:00", "12:00"), [])
     expect_settled(tia.be_absent("10:30", "10:31"), [(anns, "handed_over")])
     expect school.shows(anns) == "booked sam tom a"
 
-    toms = book(tom, "14:00", "sam tia a")
+    toms = tom.book_with("14:00", "sam tia a")
     expect_no_stand_in(tia.be_absent("14:00", "15:00"), "14:00")
     expect_settled(tom.be_absent("14:00", "15:00"), [])
     expect school.shows(toms) == "booked sam tia a"
@@ -153,26 +147,26 @@ test "a session that's under way stays, and the stand-in signs off the one that'
   with_server(() => {
     school = open_full_school()
     FullSchool { admin, tia, tom, sam, ann, bob, .. } = school
-    (anns, bobs) = (book(ann, "10:00", "sam tia a"), book(bob, "12:00", "sam tia a"))
+    (anns, bobs) = (ann.book_with("10:00", "sam tia a"), bob.book_with("12:00", "sam tia a"))
     wait_until("10:00")
     recorded = record_as(admin, tia, on_day(1, "09:00"), on_day(2, "17:00"))
     expect_settled(recorded, [(bobs, "handed_over")])
 
     // The absence doesn't make her availability undercut the session that she still has.
-    expect tia.set_available("09:00", "11:00").status() == 200
+    expect tia.set_available(between("09:00", "11:00")).status() == 200
     wait_until("11:00")
     expect sign_off_as(tia.api, anns, [60]).status() == 200
     wait_until("13:00")
     expect sign_off_as(tia.api, bobs, [60]).status() == 404
     expect sign_off_as(tom.api, bobs, [60]).status() == 200
-    expect sam.api.get("/students/{sam.id}/progress").int_at("remaining_minutes") == 480
+    expect sam.progress_of(sam).int_at("remaining_minutes") == 480
   })
 }
 
 test "a session that nobody needs any more gets a stand-in teacher, but no student" {
   with_server(() => {
     school = open_full_school()
-    anns = book(school.ann, "10:00", "sam tia a")
+    anns = school.ann.book_with("10:00", "sam tia a")
     require_minutes(school.admin, "foot", 0)
     expect_settled(school.tia.be_absent("09:00", "17:00"), [(anns, "handed_over")])
     expect_no_stand_in(school.sam.be_absent("09:00", "17:00"), "10:00")
@@ -201,7 +195,7 @@ test "a booking that races an absence doesn't stay with the absent person" {
 test "of two teachers who would stand in for each other, just one gets to be absent" {
   with_server(() => {
     school = open_full_school()
-    (anns, teachers) = (book(school.ann, "10:00", "sam tia a"), [school.tia, school.tom])
+    (anns, teachers) = (school.ann.book_with("10:00", "sam tia a"), [school.tia, school.tom])
     replies =
       simulate(only: [], () => tasks.map_index(2, i => teachers[i].be_absent("09:00", "17:00")))
     expect (replies[0].status(), replies[1].status(), school.shows(anns)[..]) is (
@@ -216,8 +210,8 @@ test "whatever fails, an absence is recorded just when all of its sessions are s
   with_server(() => {
     school = open_full_school()
     FullSchool { tia, ann, bob, .. } = school
-    (early, late) = (book(ann, "09:00", "sam tia a"), book(ann, "10:00", "sam tia a"))
-    _ = book(bob, "10:00", "sue tom b")
+    (early, late) = (ann.book_with("09:00", "sam tia a"), ann.book_with("10:00", "sam tia a"))
+    _ = bob.book_with("10:00", "sue tom b")
     reply = simulate(() => tia.be_absent("09:00", "17:00", or_cancel: true))
 
     recorded = tia.api.get(tia.absences_path()).int_at("absences.size")

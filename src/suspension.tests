@@ -1,8 +1,8 @@
 import tasks
 import server/scenarios { Reply, TestClient, as_user, kill, start }
 import ./scenes {
-  Person, School, cancel_as, lift_as, log_in, open_small_school, sign_off_as, sign_up, suspend_as,
-  try_login, wait_until, with_server,
+  School, lift_as, log_in, open_small_school, sign_off_as, sign_up, suspend_as, try_login,
+  wait_until, with_server, workdays,
 }
 
 with scenarios
@@ -16,14 +16,14 @@ test "a suspension shuts a member out, and cancels their sessions that haven't s
   with_server(() => {
     School { admin, tia, .. } = open_small_school(600, [1, 2])
     (ann, bob) = (sign_up("ann"), sign_up("bob"))
-    under_way = bob.book_on(1, "10:00")
-    for clock in ["10:00", "12:00"] { expect bob.book_on(2, clock).status() == 201 }
+    under_way = bob.book("10:00", "10:30")
+    for clock in ["10:00", "12:00"] { expect bob.book(clock, clock, day: 2).status() == 201 }
     wait_until("10:30")
 
     for _ in 0..2 { expect suspend_as(admin, bob.id).status() == 204 }
     expect statuses(admin) == ["booked", "canceled", "canceled"]
     for clock in ["10:00", "12:00"] {
-      expect ann.book_on(2, clock).text_at("start") == "{scenes.on_day(2, clock)}"
+      expect ann.book(clock, clock, day: 2).text_at("start") == "{scenes.on_day(2, clock)}"
     }
 
     wait_until("11:00")
@@ -77,7 +77,7 @@ test "only the admin suspends, never a student, a teacher or themselves, and a r
     School { admin, tia, sam, sue } = school
     (ann, bob, head) = (sign_up("ann"), sign_up("bob"), log_in("head"))
     expect school.enroll(sue, 500).status() == 200
-    sue.offer_days([1])
+    expect sue.set_available(workdays([1])).status() == 200
     for client in [ann, sam, head] { expect client.book("10:00", "16:00").status() == 201 }
     expect suspend_as(admin, bob.id).status() == 204
     before = (admin.get("/members").body, admin.get("/sessions").body)
@@ -131,7 +131,7 @@ test "of a suspension and a role, sent at once, just one goes through" {
 test "whatever fails, a member is shut out just when their bookings are canceled" {
   with_server(() => {
     (admin, bob) = (open_small_school(600, [1]).admin, sign_up("bob"))
-    for clock in ["10:00", "12:00"] { expect bob.book_on(1, clock).status() == 201 }
+    for clock in ["10:00", "12:00"] { expect bob.book(clock, clock).status() == 201 }
     reply = simulate(() => suspend_as(admin, bob.id))
 
     outcome = (bob.api.get("/me").status(), statuses(admin).join(" "))
