@@ -1,6 +1,6 @@
 import server/scenarios { Reply, kill, start }
 import ./scenes {
-  Person, at, on_day, open_full_school, people_of, record_as, wait_until, with_server, workdays,
+  Person, at, on_day, open_stand_in_school, people_of, record_as, wait_until, with_server, workdays,
 }
 
 with scenarios
@@ -12,7 +12,7 @@ fn listed_ids(person: Person) -> List<Text> {
 
 test "absences may overlap, are listed by start until they end, and outlast a restart" {
   with_server(() => {
-    tia = open_full_school().tia
+    tia = open_stand_in_school().tia
     (late, early) = (tia.be_absent("11:00", "13:00"), tia.be_absent("10:00", "12:00"))
     expect late.status() == 201
     expect late.text_at("start") == at("11:00") and late.text_at("end") == at("13:00")
@@ -30,7 +30,7 @@ test "absences may overlap, are listed by start until they end, and outlast a re
 
 test "an absence is deleted once, and only under its own person" {
   with_server(() => {
-    school = open_full_school()
+    school = open_stand_in_school()
     (tia, tom) = (school.tia, school.tom)
     (first, second) = (tia.be_absent("10:00", "12:00"), tia.be_absent("10:00", "12:00"))
     expect tom.delete_absence(first).status() == 404
@@ -43,7 +43,7 @@ test "an absence is deleted once, and only under its own person" {
 
 test "an absence that has ended can be deleted until another is recorded" {
   with_server(() => {
-    tia = open_full_school().tia
+    tia = open_stand_in_school().tia
     (first, second) = (tia.be_absent("09:00", "10:00"), tia.be_absent("09:00", "10:00"))
     wait_until("10:00")
     expect tia.delete_absence(first).status() == 204
@@ -54,7 +54,7 @@ test "an absence that has ended can be deleted until another is recorded" {
 
 test "absences are only for that student or teacher, and the admin" {
   with_server(() => {
-    school = open_full_school()
+    school = open_stand_in_school()
     (admin, tia, path) = (school.admin, school.tia, school.tia.absences_path())
     recorded = record_as(admin, tia, on_day(1, "10:00"), on_day(1, "11:00"))
     for other in [school.ann, school.sam, school.tom] {
@@ -75,7 +75,7 @@ test "absences are only for that student or teacher, and the admin" {
 
 test "an absence is in whole minutes, lasts at most 31 days, and hasn't ended" {
   with_server(() => {
-    (tia, ten) = (open_full_school().tia, on_day(1, "10:00"))
+    (tia, ten) = (open_stand_in_school().tia, on_day(1, "10:00"))
     wait_until("10:00")
     for (first, end, status) in [
       (ten + 1h, ten + 1h, 400),
@@ -98,7 +98,7 @@ test "an absence is in whole minutes, lasts at most 31 days, and hasn't ended" {
 
 test "a person has at most 100 absences that haven't ended" {
   with_server(() => {
-    school = open_full_school()
+    school = open_stand_in_school()
     tia = school.tia
     expect tia.be_absent("09:00", "10:00").status() == 201
     for _ in 0..99 { expect tia.be_absent("09:00", "17:00").status() == 201 }
@@ -114,7 +114,7 @@ test "a person has at most 100 absences that haven't ended" {
 
 test "a new role clears someone's absences, but new availability, graduation or limit doesn't" {
   with_server(() => {
-    school = open_full_school()
+    school = open_stand_in_school()
     (admin, sid) = (school.admin, school.sid)
     graduation = `{"graduates_at":"2030-01-01T00:00:00Z"}`
     expect sid.be_absent("09:00", "17:00").status() == 201
@@ -139,7 +139,7 @@ test "a new role clears someone's absences, but new availability, graduation or 
 
 test "nobody is booked during their absence, though a session may touch it" {
   with_server(() => {
-    school = open_full_school()
+    school = open_stand_in_school()
     for person in [school.tia, school.sam] {
       expect person.be_absent("10:59", "12:00").status() == 201
     }
@@ -153,7 +153,7 @@ test "nobody is booked during their absence, though a session may touch it" {
 
 test "someone who deletes an absence can be booked again, unless another covers that time" {
   with_server(() => {
-    school = open_full_school()
+    school = open_stand_in_school()
     (long, _) = (school.sam.be_absent("09:00", "17:00"), school.sam.be_absent("10:00", "11:00"))
     expect school.sam.delete_absence(long).status() == 204
     expect people_of(school.ann.book("10:00", "10:00")) == "sue tia a"

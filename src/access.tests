@@ -3,8 +3,9 @@
 import server/scenarios { Reply, TestClient, anonymous }
 import server/two_worlds
 import ./scenes {
-  FullSchool, Person, School, add_teacher, at, between, cancel_as, foot_treatment, open_full_school,
-  open_school, require_minutes, sign_off_as, sign_up, wait_until, with_server,
+  StandInSchool, Person, School, add_teacher, at, between, cancel_as, foot_treatment,
+  open_stand_in_school, open_two_mat_school, require_minutes, sign_off_as, sign_up, wait_until,
+  with_server,
 }
 
 with scenarios
@@ -70,7 +71,7 @@ test "an outsider can't tell that a session was booked, except by asking for its
   two_worlds.run(
     with_server,
     worlds => {
-      school = open_school()
+      school = open_two_mat_school()
       (others, ann) = (add_outsiders(school), sign_up("ann"))
       hidden =
         worlds.secretly(ann.api, others.clients(has_teacher), () => ann.book("10:00", "10:00"))
@@ -87,9 +88,10 @@ test "an outsider can't tell that a session was booked, except by asking for its
 test "asking for a time that's taken doesn't tell who took it, or for which treatment" {
   set_time_limit(120s)
   two_worlds.run(with_server, worlds => {
-    school = open_school()
+    school = open_two_mat_school()
     (others, ann, cy) = (add_outsiders(school), sign_up("ann"), sign_up("cy"))
-    expect school.admin.put("/treatments/soles", foot_treatment).status() == 200
+    expect school.admin.put("/treatments/soles", foot_treatment([60], open_and_close: 10)).status()
+      == 200
     hidden = worlds.secretly_either(
       school.admin,
       others.clients(),
@@ -107,7 +109,7 @@ test "an outsider can't tell whether a session was canceled or signed off" {
   set_time_limit(120s)
   has_teacher = each(false, true)
   two_worlds.run(with_server, worlds => {
-    school = open_school()
+    school = open_two_mat_school()
     (others, ann) = (add_outsiders(school), sign_up("ann"))
     hidden = ann.book("10:00", "10:00")
     wait_until("11:00")
@@ -128,9 +130,11 @@ test "a student's progress doesn't tell another teacher who is coming, when or f
   two_worlds.run(
     with_server,
     worlds => {
-      school = open_school()
+      school = open_two_mat_school()
       (others, ann, cy) = (add_outsiders(school), sign_up("ann"), sign_up("cy"))
-      expect school.admin.put("/treatments/soles", foot_treatment).status() == 200
+      expect school.admin.put("/treatments/soles", foot_treatment([60], open_and_close: 10))
+          .status()
+        == 200
       hidden = worlds.secretly_either(
         school.sue.api,
         [others.tom.api],
@@ -148,7 +152,7 @@ test "a student's progress doesn't tell another teacher who is coming, when or f
 // A cursor isn't signed, so anyone can send one that was made for someone else's list.
 test "someone else's cursor shows only the caller's own sessions" {
   with_server(() => {
-    school = open_school()
+    school = open_two_mat_school()
     (others, ann) = (add_outsiders(school), sign_up("ann"))
     for start in ["10:00", "11:00"] { expect ann.book(start, start).status() == 201 }
     for api in [ann.api, school.sue.api, school.tia.api, school.admin] {
@@ -166,7 +170,7 @@ test "someone who was replaced can't tell what becomes of the session" {
   two_worlds.run(
     with_server,
     worlds => {
-      FullSchool { admin, tia, sam, sue, ann, .. } = open_full_school()
+      StandInSchool { admin, tia, sam, sue, ann, .. } = open_stand_in_school()
       hidden = ann.book("10:00", "10:00")
       for person in [tia, sam] {
         expect person.be_absent("09:00", "17:00").int_at("sessions.size") == 1

@@ -1,8 +1,8 @@
 import tasks
 import server/scenarios { Reply, TestClient, anonymous, as_user, kill, start }
 import ./scenes {
-  Person, log_in_as_admin, open_small_school, set_password_as, sign_off_as, sign_up, try_join,
-  try_login, wait_until, with_server,
+  Person, log_in_as_admin, open_one_mat_school, set_password_as, sign_off_as, sign_up, try_join,
+  try_login, wait_until, with_server, workdays,
 }
 
 with scenarios
@@ -11,7 +11,7 @@ const fresh = "a new long password"
 
 test "a teacher who gets a new password can sign off again, and only with that one" {
   with_server(() => {
-    school = open_small_school(600, [1])
+    school = open_one_mat_school(workdays([1]))
     (admin, tia, booked) = (school.admin, school.tia, sign_up("ann").book("10:00", "10:30"))
     wait_until("11:00")
     expect set_password_as(admin, tia.id, "abc").status() == 400
@@ -94,7 +94,7 @@ test "a login with the old password that races the new one doesn't outlast it" {
 test "a Thai client joins under her whole name, and is shown by it" {
   name = "ประภัสสรา ศรีสวัสดิ์วงศ์ไพศาล"
   with_server(() => {
-    admin = open_small_school(600, [1]).admin
+    admin = open_one_mat_school(workdays([1])).admin
     expect try_join(name, fresh).status() == 200
     kill()
     start([])

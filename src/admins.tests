@@ -2,8 +2,8 @@
 import tasks
 import server/scenarios { Reply, TestClient, as_user, checkpoint, start }
 import ./scenes {
-  add_mat, lift_as, log_in, open_small_school, restart_with_admin, set_password_as, sign_up,
-  suspend_as, try_login, with_server,
+  add_mat, lift_as, log_in, open_one_mat_school, restart_with_admin, set_password_as, sign_up,
+  suspend_as, try_login, with_server, workdays,
 }
 
 with scenarios
@@ -36,7 +36,7 @@ test "a later admin sets an earlier one's password, who is still an admin" {
 
 test "a later admin suspends an earlier one, which no restart undoes" {
   with_server(() => {
-    _ = open_small_school(600, [1])
+    _ = open_one_mat_school(workdays([1]))
     head = log_in("head")
     booked = head.book("10:00", "10:00")
     restart_with_admin("boss")

@@ -2,7 +2,7 @@ import json
 import tasks
 import server/scenarios { Reply }
 import ./scenes {
-  School, at, between, cancel_as, foot_treatment, log_in, open_school, sign_off_as, sign_up,
+  School, at, between, cancel_as, foot_treatment, log_in, open_two_mat_school, sign_off_as, sign_up,
   wait_until, with_server,
 }
 
@@ -33,7 +33,7 @@ fn make(school: School, change: Change) -> Reply {
 test "a change that would undercut a session is refused until it's canceled or over" {
   (change, is_canceled) = (each(Change.all), each(true, false))
   with_server(() => {
-    school = open_school()
+    school = open_two_mat_school()
     sues = sign_up("ann").book("10:10", "10:10")
     expect sign_up("bo").book("10:00", "10:00").status() == 201
     wait_until("11:09")
@@ -54,7 +54,7 @@ test "a change that would undercut a session is refused until it's canceled or o
 test "of a booking and a change that would undercut it, sent at once, just one goes through" {
   change = each(Change.all)
   with_server(() => {
-    school = open_school()
+    school = open_two_mat_school()
     expect school.sam.set_available(between("10:00", "11:00")).status() == 200
     expect school.admin.put("/mats/alcove", "").status() == 200
     expect school.admin.delete("/mats/window").status() == 204
@@ -76,7 +76,7 @@ test "of a booking and a change that would undercut it, sent at once, just one g
 
 test "a change that leaves room for the sessions goes through" {
   with_server(() => {
-    school = open_school()
+    school = open_two_mat_school()
     expect sign_up("ann").book("10:00", "10:00").status() == 201
     expect school.admin.delete("/mats/window").status() == 204
     expect school.admin.put("/teachers/{school.tia.id}", `{"max_students":1}`).status() == 200
@@ -88,7 +88,7 @@ test "a change that leaves room for the sessions goes through" {
 
 test "a teacher leaves only after signing off, and then can't change the minutes" {
   with_server(() => {
-    school = open_school()
+    school = open_two_mat_school()
     booked = sign_up("ann").book("10:00", "10:00")
     wait_until("12:00")
     expect school.admin.delete("/teachers/{school.tia.id}").status() == 409
@@ -100,7 +100,7 @@ test "a teacher leaves only after signing off, and then can't change the minutes
 
 test "nobody is both a student and a teacher" {
   with_server(() => {
-    School { admin, sue, tia, .. } = open_school()
+    School { admin, sue, tia, .. } = open_two_mat_school()
     expect admin.put("/teachers/{sue.id}", `{"max_students":1}`).status() == 409
     expect admin.put("/students/{tia.id}", `{"graduates_at":"2027-04-01T00:00:00Z"}`).status()
       == 409
@@ -111,8 +111,8 @@ test "nobody is both a student and a teacher" {
 
 test "a limit has to allow for the minutes that have passed of a session that's under way" {
   with_server(() => {
-    School { admin, tia, .. } = open_school()
-    whole_day = foot_treatment.replace(":60", ":480")
+    School { admin, tia, .. } = open_two_mat_school()
+    whole_day = foot_treatment([480], open_and_close: 10)
     expect admin.put("/treatments/day", whole_day).status() == 200
     for person in [tia, log_in("sam"), log_in("sue")] {
       expect person.set_available(between("00:00", "23:00")).status() == 200

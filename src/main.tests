@@ -4,30 +4,28 @@ import server/access_test { Customer }
 import server/request_search
 import server/scenarios { wait }
 import ./scenes {
-  add_mat, add_teacher, at, between, log_in, log_in_as_admin, open_school, require_minutes,
-  sign_off_as, sign_up, wait_until, with_server,
+  add_mat, add_teacher, at, between, foot_treatment, log_in, log_in_as_admin, open_two_mat_school,
+  require_minutes, sign_off_as, sign_up, wait_until, with_server,
 }
 
 with scenarios
 
 fn with_school(scene: fn()) {
   with_server(() => {
-    _ = open_school()
+    _ = open_two_mat_school()
     wait_until("10:00")
     scene()
   })
 }
 
-// Nothing is assessed, so the teacher still has room once the access test has booked one client all
-// day.
-const two_halves = `{"opening_minutes":5,"closing_minutes":5,"portions":[`
-  + `{"technique":"foot","minutes":30},{"technique":"foot","minutes":30}]}`
-
 // A customer is one client. The admin, the teacher and the students serve all of them.
 fn set_up_customer(name: Str) -> Customer {
   (admin, tia, sue) = (log_in_as_admin(), log_in("tia"), log_in("sue"))
   require_minutes(admin, "foot", 600)
-  expect admin.put("/treatments/feet", two_halves).status() == 200
+
+  // Nothing is assessed, so the teacher still has room once the access test has booked one client
+  // all day.
+  expect admin.put("/treatments/feet", foot_treatment([30, 30])).status() == 200
   expect sue.set_available(between("10:00", "18:00")).status() == 200
   (client, spare) = (sign_up(name), log_in(name).api)
   finished = client.book("10:00", "17:00")

@@ -7,7 +7,7 @@ test "the public sees the treatments that are on offer" {
   with_server(() => {
     admin = log_in_as_admin()
     require_minutes(admin, "foot", 600)
-    expect admin.put("/treatments/feet", foot_treatment).status() == 200
+    expect admin.put("/treatments/feet", foot_treatment([60])).status() == 200
 
     menu = anonymous().get("/treatments")
     expect menu.text_at("treatments.0.name") == "feet" and menu.int_at("treatments.0.minutes") == 60
@@ -20,7 +20,7 @@ test "the public sees the treatments that are on offer" {
 
 test "a treatment can only use the course's techniques" {
   with_server(() => {
-    reply = log_in_as_admin().put("/treatments/feet", foot_treatment)
+    reply = log_in_as_admin().put("/treatments/feet", foot_treatment([60]))
     expect reply.status() == 400 and reply.text_at("error") == "unknown_technique"
   })
 }
@@ -38,9 +38,7 @@ test "a treatment holds its opening and its close, and lasts at most 8 hours" {
       ([240, 241], 400),
     ]
     for (lengths, status) in cases {
-      portions = lengths.map(minutes => "\{\"technique\":\"foot\",\"minutes\":{minutes}}").join(",")
-      body = "\{\"opening_minutes\":5,\"closing_minutes\":5,\"portions\":[{portions}]}"
-      expect admin.put("/treatments/feet", body).status() == status
+      expect admin.put("/treatments/feet", foot_treatment(lengths)).status() == status
     }
   })
 }

@@ -1,6 +1,6 @@
 import server/scenarios
 import ./scenes {
-  School, add_student, add_teacher, between, log_in_as_admin, open_small_school, periods, sign_up,
+  School, add_student, add_teacher, between, log_in_as_admin, open_one_mat_school, periods, sign_up,
   with_server, workdays,
 }
 
@@ -25,10 +25,9 @@ test "the admin makes members students and teachers, and takes that back" {
 
 test "a new teacher isn't booked at the times that they offered as a student" {
   with_server(() => {
-    (school, ann) = (open_small_school(600, [1]), sign_up("ann"))
+    (school, ann) = (open_one_mat_school(workdays([1])), sign_up("ann"))
     School { admin, tia, sam, sue } = school
-    expect school.enroll(sue, 500).status() == 200
-    expect sue.set_available(workdays([1])).status() == 200
+    school.take_on(sue, 500, workdays([1]))
     expect tia.set_available([]).status() == 200
 
     expect admin.delete("/students/{sam.id}").status() == 204
@@ -48,7 +47,7 @@ test "a new teacher isn't booked at the times that they offered as a student" {
 
 test "a teacher's availability outlasts a change of limit, but not leaving and coming back" {
   with_server(() => {
-    School { admin, tia, .. } = open_small_school(600, [1])
+    School { admin, tia, .. } = open_one_mat_school(workdays([1]))
     (role, times) = ("/teachers/{tia.id}", "/members/{tia.id}/availability")
     expect admin.put(role, `{"max_students":3}`).status() == 200
     expect tia.api.get(times).body == periods(between("09:00", "17:00"))

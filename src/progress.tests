@@ -1,15 +1,15 @@
 import tasks
 import server/scenarios { Reply, anonymous, kill, start }
 import ./scenes {
-  Person, School, add_teacher, cancel_as, on_day, open_school, open_small_school, people_of,
-  record_as, require_minutes, sign_off_as, sign_up, wait_until, with_server, workdays,
+  Person, School, add_teacher, cancel_as, on_day, open_one_mat_school, open_two_mat_school,
+  people_of, record_as, require_minutes, sign_off_as, sign_up, wait_until, with_server, workdays,
 }
 
 with scenarios
 
 test "a session is upcoming until it ends, and counts only once it's signed off" {
   with_server(() => {
-    School { admin, tia, sue, .. } = open_school()
+    School { admin, tia, sue, .. } = open_two_mat_school()
     ann = sign_up("ann")
     expect cancel_as(ann.api, ann.book("12:00", "12:00")).status() == 200
     booked = ann.book("10:00", "10:00")
@@ -31,7 +31,7 @@ test "a session is upcoming until it ends, and counts only once it's signed off"
 
 test "each minute counts toward its own portion's technique, and a surplus goes nowhere else" {
   with_server(() => {
-    School { admin, tia, sue, .. } = open_school()
+    School { admin, tia, sue, .. } = open_two_mat_school()
     require_minutes(admin, "back", 15)
     mixed =
       `{"opening_minutes":5,"closing_minutes":5,"portions":[{"technique":"back","minutes":20},`
@@ -58,10 +58,10 @@ data TwoTeachers { school: School, tom: Person, ann: Person }
 // There's one mat, and Tia joined before Tom. Sam graduates in 400 days and Sue in 500, and they
 // need ten hours of "foot". Ann has no role.
 fn open_with_two_teachers() -> TwoTeachers {
-  school = open_small_school(600, [1])
+  school = open_one_mat_school(workdays([1]))
   tom = add_teacher(school.admin, "tom", 2)
-  expect school.enroll(school.sue, 500).status() == 200
-  for person in [tom, school.sue] { expect person.set_available(workdays([1])).status() == 200 }
+  expect tom.set_available(workdays([1])).status() == 200
+  school.take_on(school.sue, 500, workdays([1]))
   TwoTeachers { school, tom, ann: sign_up("ann") }
 }
 
@@ -224,7 +224,7 @@ test "a teacher still can't see a student's availability or absences, or the mem
 
 test "a former student and the admin get the hours, and nobody else does" {
   with_server(() => {
-    (school, ann) = (open_small_school(600, [1, 2]), sign_up("ann"))
+    (school, ann) = (open_one_mat_school(workdays([1, 2])), sign_up("ann"))
     School { admin, tia, sam, sue } = school
     booked = ann.book("10:00", "10:00")
     wait_until("11:00")
@@ -261,7 +261,7 @@ test "a former student and the admin get the hours, and nobody else does" {
 
 test "one signed-off minute makes a former student, even after they've left, and none doesn't" {
   with_server(() => {
-    School { admin, tia, sam, .. } = open_small_school(600, [1])
+    School { admin, tia, sam, .. } = open_one_mat_school(workdays([1]))
     booked = sign_up("ann").book("10:00", "10:00")
     wait_until("11:00")
     expect admin.delete("/students/{sam.id}").status() == 204

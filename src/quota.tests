@@ -2,19 +2,14 @@
 import tasks
 import server/scenarios { Reply, kill, start }
 import ./scenes {
-  Person, School, cancel_as, lift_as, log_in, on_day, open_small_school, record_as, sign_up,
+  Person, School, cancel_as, lift_as, log_in, on_day, open_one_mat_school, record_as, sign_up,
   suspend_as, with_server,
 }
 
 with scenarios
 
 fn open_for_400_days() -> School {
-  school = open_small_school(600, [])
-  for person in [school.tia, school.sam] {
-    expect person.set_available([(on_day(1, "00:00"), on_day(400, "09:00"))]).status() == 200
-  }
-
-  school
+  open_one_mat_school([(on_day(1, "00:00"), on_day(400, "09:00"))])
 }
 
 // Books this time on as many days, from the scene's second on.

@@ -1,7 +1,7 @@
 // Who gets a session when students already have some.
 import server/scenarios { wait }
 import ./scenes {
-  at, between, cancel_as, open_small_school, sign_off_as, sign_up, wait_until, with_server,
+  at, between, cancel_as, open_one_mat_school, sign_off_as, sign_up, wait_until, with_server,
   workdays,
 }
 
@@ -9,7 +9,7 @@ with scenarios
 
 test "a student whose need is booked up still takes a client, but only if no classmate can" {
   with_server(() => {
-    school = open_small_school(120, [1, 300])
+    school = open_one_mat_school(workdays([1, 300]), required_minutes: 120)
     (ann, bob) = (sign_up("ann"), sign_up("bob"))
     for start in ["10:00", "12:00"] {
       expect bob.book(start, start, day: 300).text_at("student.name") == "sam"
@@ -20,8 +20,7 @@ test "a student whose need is booked up still takes a client, but only if no cla
     expect first.text_at("student.name") == "sam" and first.text_at("start") == at("10:00")
 
     // Sam is needier, and is free at 12:00.
-    expect school.enroll(school.sue, 500).status() == 200
-    expect school.sue.set_available(between("14:00", "17:00")).status() == 200
+    school.take_on(school.sue, 500, between("14:00", "17:00"))
     second = ann.book("12:00", "14:00")
     expect second.text_at("student.name") == "sue" and second.text_at("start") == at("14:00")
     expect ann.book("15:00", "15:30").text_at("student.name") == "sue"
@@ -33,9 +32,8 @@ test "a student whose need is booked up still takes a client, but only if no cla
 
 test "a session that awaits sign-off holds its student's place, until it's signed off short" {
   with_server(() => {
-    (school, ann) = (open_small_school(60, [1, 2]), sign_up("ann"))
-    expect school.enroll(school.sue, 500).status() == 200
-    expect school.sue.set_available(workdays([1, 2])).status() == 200
+    (school, ann) = (open_one_mat_school(workdays([1, 2]), required_minutes: 60), sign_up("ann"))
+    school.take_on(school.sue, 500, workdays([1, 2]))
     ended = ann.book("10:00", "10:30")
     expect ended.text_at("student.name") == "sam"
     wait_until("11:00")
@@ -58,9 +56,8 @@ test "a session that awaits sign-off holds its student's place, until it's signe
 
 test "students with equal needs take turns, however long ago the unsigned session was" {
   with_server(() => {
-    (school, ann) = (open_small_school(600, [1, 9]), sign_up("ann"))
-    expect school.enroll(school.sue, 400).status() == 200
-    expect school.sue.set_available(workdays([1, 9])).status() == 200
+    (school, ann) = (open_one_mat_school(workdays([1, 9])), sign_up("ann"))
+    school.take_on(school.sue, 400, workdays([1, 9]))
     expect ann.book("10:00", "10:30").text_at("student.name") == "sam"
     wait(7 * 24h)
     expect ann.book("10:00", "10:30", day: 9).text_at("student.name") == "sue"
@@ -69,7 +66,7 @@ test "students with equal needs take turns, however long ago the unsigned sessio
 
 test "a student with nothing remaining gets no session" {
   with_server(() => {
-    (school, ann) = (open_small_school(60, [1]), sign_up("ann"))
+    (school, ann) = (open_one_mat_school(workdays([1]), required_minutes: 60), sign_up("ann"))
     booked = ann.book("10:00", "10:30")
     wait_until("11:00")
     expect sign_off_as(school.tia.api, booked, [60]).status() == 200

@@ -43,9 +43,12 @@ pub fn require_minutes(admin: TestClient, technique: Str, minutes: Int) {
   expect admin.put("/techniques/{technique}", "\{\"required_minutes\":{minutes}}").status() == 200
 }
 
-// An hour of one technique, with the teacher there for the first and last ten minutes.
-pub const foot_treatment =
-  `{"opening_minutes":10,"closing_minutes":10,"portions":[{"technique":"foot","minutes":60}]}`
+// A treatment with portions of these lengths, all in "foot" and none assessed.
+pub fn foot_treatment(lengths: [Int], open_and_close: Int = 5) -> Text {
+  portions = lengths.map(minutes => "\{\"technique\":\"foot\",\"minutes\":{minutes}}")
+  "\{\"opening_minutes\":{open_and_close},\"closing_minutes\":{open_and_close},"
+    + "\"portions\":[{portions.join(",")}]}"
+}
 
 pub fn add_mat(admin: TestClient, mat: Str) { expect admin.put("/mats/{mat}", "").status() == 200 }
 
@@ -93,25 +96,6 @@ pub fn Person.set_available(self, times: Times) -> Reply {
   @api.put("/members/{@id}/availability", periods(times))
 }
 
-pub data School { admin: TestClient, tia: Person, sam: Person, sue: Person }
-
-// Opens a school from 10:00 to 18:00, with two mats and a teacher who can take two students. Sam
-// and Sue each need two hours of "foot", and Sue graduates first.
-pub fn open_school() -> School {
-  admin = log_in_as_admin()
-  require_minutes(admin, "foot", 120)
-  expect admin.put("/treatments/feet", foot_treatment).status() == 200
-  for mat in ["door", "window"] { add_mat(admin, mat) }
-
-  tia = add_teacher(admin, "tia", 2)
-  (sam, sue) = (add_student(admin, "sam", "2027-04-01"), add_student(admin, "sue", "2027-03-11"))
-  for person in [tia, sam, sue] {
-    expect person.set_available(between("10:00", "18:00")).status() == 200
-  }
-
-  School { admin, tia, sam, sue }
-}
-
 pub fn Person.book(
   self,
   earliest: Str,
@@ -150,72 +134,6 @@ pub fn Person.progress_of(self, student: Person) -> Reply {
   @api.get("/students/{student.id}/progress")
 }
 
-pub fn School.enroll(self, student: Person, graduation_day: Int) -> Reply {
-  body = json.object().put("graduates_at", on_day(graduation_day, "09:00")).finish()
-  @admin.put("/students/{student.id}", body)
-}
-
-// Opens a school with one mat, from 09:00 to 17:00 on these days. Sam graduates in 400 days, and
-// Sue has joined but isn't a student.
-pub fn open_small_school(required_minutes: Int, days: [Int]) -> School {
-  admin = log_in_as_admin()
-  require_minutes(admin, "foot", required_minutes)
-  expect admin.put("/treatments/feet", foot_treatment.replace(":10", ":5")).status() == 200
-  add_mat(admin, "door")
-
-  school = School {
-    admin,
-    tia: add_teacher(admin, "tia", 2),
-    sam: sign_up("sam"),
-    sue: sign_up("sue"),
-  }
-
-  expect school.enroll(school.sam, 400).status() == 200
-  for person in [school.tia, school.sam] {
-    expect person.set_available(workdays(days)).status() == 200
-  }
-
-  school
-}
-
-pub data FullSchool {
-  admin: TestClient,
-  tia: Person,
-  tom: Person,
-  sam: Person,
-  sue: Person,
-  sid: Person,
-  ann: Person,
-  bob: Person,
-}
-
-// Opens a school with the mats a, b and c, from 09:00 to 17:00 on the scene's second day. Tia
-// joined before Tom, and each can take two students. Sam graduates in 400 days, Sue in 500 and Sid
-// in 600, and they need ten hours of "foot". Ann and Bob are clients.
-pub fn open_full_school() -> FullSchool {
-  admin = log_in_as_admin()
-  require_minutes(admin, "foot", 600)
-  expect admin.put("/treatments/feet", foot_treatment.replace(":10", ":5")).status() == 200
-  for mat in ["a", "b", "c"] { add_mat(admin, mat) }
-
-  school = FullSchool {
-    admin,
-    tia: add_teacher(admin, "tia", 2),
-    tom: add_teacher(admin, "tom", 2),
-    sam: add_student(admin, "sam", "2028-04-04"),
-    sue: add_student(admin, "sue", "2028-07-13"),
-    sid: add_student(admin, "sid", "2028-10-21"),
-    ann: sign_up("ann"),
-    bob: sign_up("bob"),
-  }
-
-  for person in [school.tia, school.tom, school.sam, school.sue, school.sid] {
-    expect person.set_available(workdays([1])).status() == 200
-  }
-
-  school
-}
-
 pub fn Person.absences_path(self) -> Text { "/members/{@id}/absences" }
 
 pub fn record_as(
@@ -236,4 +154,85 @@ pub fn Person.be_absent(self, start: Str, end: Str, or_cancel: Bool = false) -> 
 
 pub fn Person.delete_absence(self, recorded: Reply) -> Reply {
   @api.delete("{@absences_path()}/{recorded.text_at("id")}")
+}
+
+pub data School { admin: TestClient, tia: Person, sam: Person, sue: Person }
+
+pub fn School.enroll(self, student: Person, graduation_day: Int) -> Reply {
+  body = json.object().put("graduates_at", on_day(graduation_day, "09:00")).finish()
+  @admin.put("/students/{student.id}", body)
+}
+
+// Makes them a student who can be booked at these times.
+pub fn School.take_on(self, student: Person, graduation_day: Int, times: Times) {
+  expect @enroll(student, graduation_day).status() == 200
+  expect student.set_available(times).status() == 200
+}
+
+// Every school requires "foot" and offers "feet", which is an hour of it. Tia can take two
+// students, Sam is a student, and both are available at `times`. Sue has joined, but has no role.
+data Setup {
+  mats: List<Text>,
+  times: Times,
+  required_minutes: Int = 600,
+  open_and_close: Int = 5,
+  sams_graduation_day: Int = 400,
+}
+
+fn open(setup: Setup) -> School {
+  admin = log_in_as_admin()
+  require_minutes(admin, "foot", setup.required_minutes)
+  expect admin.put("/treatments/feet", foot_treatment([60], setup.open_and_close)).status() == 200
+  for mat in setup.mats { add_mat(admin, mat) }
+
+  tia = add_teacher(admin, "tia", 2)
+  expect tia.set_available(setup.times).status() == 200
+  school = School { admin, tia, sam: sign_up("sam"), sue: sign_up("sue") }
+  school.take_on(school.sam, setup.sams_graduation_day, setup.times)
+  school
+}
+
+// Sam is the only student.
+pub fn open_one_mat_school(times: Times, required_minutes: Int = 600) -> School {
+  open(Setup { mats: ["door"], times, required_minutes })
+}
+
+// It's open from 10:00 to 18:00, and "feet" has ten minutes to open and ten to close. Sam and Sue
+// each need two hours, and Sue graduates first.
+pub fn open_two_mat_school() -> School {
+  times = between("10:00", "18:00")
+  school = open(Setup {
+    mats: ["door", "window"],
+    times,
+    required_minutes: 120,
+    open_and_close: 10,
+    sams_graduation_day: 31,
+  })
+
+  school.take_on(school.sue, 10, times)
+  school
+}
+
+pub data StandInSchool {
+  admin: TestClient,
+  tia: Person,
+  tom: Person,
+  sam: Person,
+  sue: Person,
+  sid: Person,
+  ann: Person,
+  bob: Person,
+}
+
+// It has people to spare, from 09:00 to 17:00. Tom joined after Tia, and can also take two
+// students. Sam graduates in 400 days, Sue in 500 and Sid in 600. Ann and Bob are clients.
+pub fn open_stand_in_school() -> StandInSchool {
+  times = workdays([1])
+  school = open(Setup { mats: ["a", "b", "c"], times })
+  School { admin, tia, sam, sue } = school
+  (tom, sid) = (add_teacher(admin, "tom", 2), sign_up("sid"))
+  expect tom.set_available(times).status() == 200
+  school.take_on(sue, 500, times)
+  school.take_on(sid, 600, times)
+  StandInSchool { admin, tia, tom, sam, sue, sid, ann: sign_up("ann"), bob: sign_up("bob") }
 }

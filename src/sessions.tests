@@ -1,7 +1,7 @@
 import tasks
 import server/scenarios { Reply }
 import ./scenes {
-  Person, add_student, add_teacher, at, between, cancel_as, open_school, periods, require_minutes,
+  Person, add_teacher, at, between, cancel_as, open_two_mat_school, periods, require_minutes,
   sign_up, wait_until, with_server,
 }
 
@@ -9,7 +9,7 @@ with scenarios
 
 test "a booking gets a student, a mat and a teacher, and the next start is staggered" {
   with_server(() => {
-    school = open_school()
+    school = open_two_mat_school()
     first = sign_up("ann").book("10:00", "11:00")
     expect first.status() == 201
     expect first.text_at("start") == at("10:00") and first.text_at("end") == at("11:00")
@@ -27,7 +27,7 @@ test "a booking gets a student, a mat and a teacher, and the next start is stagg
 
 test "a session shows its treatment, its portions and each time that the teacher has to be there" {
   with_server(() => {
-    school = open_school()
+    school = open_two_mat_school()
     require_minutes(school.admin, "back", 60)
     portions = `[{"technique":"back","minutes":20,"assessed":false},`
       + `{"technique":"foot","minutes":15,"assessed":true},`
@@ -44,7 +44,7 @@ test "a session shows its treatment, its portions and each time that the teacher
 
 test "the neediest student keeps getting sessions until those would finish the requirement" {
   with_server(() => {
-    _ = open_school()
+    _ = open_two_mat_school()
     ann = sign_up("ann")
     students = ["10:00", "11:00", "12:00", "13:00"].map(
       start => ann.book(start, start).text_at("student.name")
@@ -56,11 +56,8 @@ test "the neediest student keeps getting sessions until those would finish the r
 
 test "students with equal needs take turns" {
   with_server(() => {
-    school = open_school()
-    expect add_student(school.admin, "sid", "2027-03-11")
-        .set_available(between("10:00", "18:00"))
-        .status()
-      == 200
+    school = open_two_mat_school()
+    school.take_on(sign_up("sid"), 10, between("10:00", "18:00"))
     ann = sign_up("ann")
     students =
       ["10:00", "11:00", "12:00"].map(start => ann.book(start, start).text_at("student.name"))
@@ -70,7 +67,7 @@ test "students with equal needs take turns" {
 
 test "a window that's backward, too long or past is refused, and one that has begun is cut" {
   with_server(() => {
-    _ = open_school()
+    _ = open_two_mat_school()
     ann = sign_up("ann")
     expect ann.book("11:00", "10:59").text_at("error") == "bad_window"
     expect ann.book("10:00", "22:01").text_at("error") == "bad_window"
@@ -83,7 +80,7 @@ test "a window that's backward, too long or past is refused, and one that has be
 
 test "without a latest start, a client waits up to half an hour" {
   with_server(() => {
-    _ = open_school()
+    _ = open_two_mat_school()
     ann = sign_up("ann").api
     body = json.object().put("treatment", "feet").put("earliest_start", at("09:30")).finish()
     expect ann.post("/sessions", body.replace("09:30", "09:29")).status() == 409
@@ -95,7 +92,7 @@ test "without a latest start, a client waits up to half an hour" {
 
 test "clients who book at the same moment get different starts" {
   with_server(() => {
-    _ = open_school()
+    _ = open_two_mat_school()
     clients = [sign_up("ann"), sign_up("bo"), sign_up("cy")]
     replies = simulate(only: [], () => tasks.map_index(3, i => clients[i].book("10:00", "10:30")))
     starts = replies.filter(reply => reply.status() == 201).map(reply => reply.text_at("start"))
@@ -106,7 +103,7 @@ test "clients who book at the same moment get different starts" {
 
 test "only a session's three people and the admin see it" {
   with_server(() => {
-    school = open_school()
+    school = open_two_mat_school()
     (ann, bo, tom) = (sign_up("ann"), sign_up("bo"), add_teacher(school.admin, "tom", 2))
     booked = ann.book("10:00", "10:00")
     path = "/sessions/{booked.text_at("id")}"
@@ -124,7 +121,7 @@ test "only a session's three people and the admin see it" {
 
 test "sessions are listed in order of their starts, a page at a time" {
   with_server(() => {
-    school = open_school()
+    school = open_two_mat_school()
     ann = sign_up("ann")
     for start in ["14:00", "10:00", "12:00"] { expect ann.book(start, start).status() == 201 }
 
@@ -147,7 +144,7 @@ fn book_once(client: Person, key: Int) -> Reply {
 
 test "whatever fails, a confirmed booking is kept and a retry doesn't book twice" {
   with_server(() => {
-    _ = open_school()
+    _ = open_two_mat_school()
     ann = sign_up("ann")
     replies = simulate(() => tasks.map_index(2, key => book_once(ann, key)))
 
@@ -163,7 +160,7 @@ test "whatever fails, a confirmed booking is kept and a retry doesn't book twice
 
 test "any of a session's people can cancel it, which frees its place" {
   with_server(() => {
-    school = open_school()
+    school = open_two_mat_school()
     ann = sign_up("ann")
     for api in [ann.api, school.sue.api, school.tia.api, school.admin] {
       booked = ann.book("10:00", "10:00")
@@ -179,7 +176,7 @@ test "any of a session's people can cancel it, which frees its place" {
 
 test "only the admin can cancel a session that has begun" {
   with_server(() => {
-    school = open_school()
+    school = open_two_mat_school()
     ann = sign_up("ann")
     booked = ann.book("10:00", "10:00")
     wait_until("10:00")
@@ -193,7 +190,7 @@ test "only the admin can cancel a session that has begun" {
 
 test "a client has at most 100 bookings ahead, including those that they canceled" {
   with_server(() => {
-    _ = open_school()
+    _ = open_two_mat_school()
     ann = sign_up("ann")
     for _ in 0..100 {
       expect cancel_as(ann.api, ann.book("10:00", "10:00")).status() == 200

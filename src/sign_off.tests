@@ -1,14 +1,14 @@
 import tasks
 import server/scenarios
 import ./scenes {
-  add_teacher, cancel_as, open_school, sign_off_as, sign_up, wait_until, with_server,
+  add_teacher, cancel_as, open_two_mat_school, sign_off_as, sign_up, wait_until, with_server,
 }
 
 with scenarios
 
 test "only its own teacher signs off a session, once it has ended" {
   with_server(() => {
-    school = open_school()
+    school = open_two_mat_school()
     (ann, tom) = (sign_up("ann"), add_teacher(school.admin, "tom", 2))
     booked = ann.book("10:00", "10:00")
     wait_until("10:59")
@@ -30,7 +30,7 @@ test "only its own teacher signs off a session, once it has ended" {
 
 test "each portion gets one number, from 0 to its length" {
   with_server(() => {
-    school = open_school()
+    school = open_two_mat_school()
     booked = sign_up("ann").book("10:00", "10:00")
     wait_until("11:00")
     refused: List<List<Int>> = [[], [61], [-1], [30, 30]]
@@ -44,7 +44,7 @@ test "each portion gets one number, from 0 to its length" {
 
 test "a sign-off changes who is neediest" {
   with_server(() => {
-    school = open_school()
+    school = open_two_mat_school()
     ann = sign_up("ann")
     booked = [ann.book("10:00", "10:00"), ann.book("11:00", "11:00")]
     wait_until("12:00")
@@ -62,7 +62,7 @@ test "a sign-off changes who is neediest" {
 
 test "a session that's canceled and signed off at once ends just one way" {
   with_server(() => {
-    school = open_school()
+    school = open_two_mat_school()
     booked = sign_up("ann").book("10:00", "10:00")
     wait_until("11:00")
     replies = simulate(only: [], () => tasks.map_index(2, i => {

@@ -1,8 +1,8 @@
 import tasks
 import server/scenarios { Reply, kill, start }
 import ./scenes {
-  FullSchool, at, between, cancel_as, on_day, open_full_school, people_of, periods, record_as,
-  require_minutes, sign_off_as, sign_up, wait_until, with_server,
+  StandInSchool, at, between, cancel_as, on_day, open_stand_in_school, people_of, periods,
+  record_as, require_minutes, sign_off_as, sign_up, wait_until, with_server,
 }
 
 with scenarios
@@ -10,7 +10,7 @@ with scenarios
 fn path_of(booked: Reply) -> Text { "/sessions/{booked.text_at("id")}" }
 
 // The session as it is now, as in "booked sam tia a".
-fn FullSchool.shows(self, booked: Reply) -> Text {
+fn StandInSchool.shows(self, booked: Reply) -> Text {
   shown = @admin.get(path_of(booked))
   "{shown.text_at("status")} {people_of(shown)}"
 }
@@ -30,8 +30,8 @@ fn expect_no_stand_in(refused: Reply, clock: Str) {
 
 test "a teacher's sessions go to a colleague, and are otherwise as they were" {
   with_server(() => {
-    school = open_full_school()
-    FullSchool { admin, tia, tom, ann, bob, .. } = school
+    school = open_stand_in_school()
+    StandInSchool { admin, tia, tom, ann, bob, .. } = school
     (anns, bobs) = (ann.book_with("10:00", "sam tia a"), bob.book_with("10:05", "sue tia b"))
     expect_settled(tia.be_absent("09:00", "12:00"), [(anns, "handed_over"), (bobs, "handed_over")])
 
@@ -57,8 +57,8 @@ test "a teacher's sessions go to a colleague, and are otherwise as they were" {
 
 test "a session with no stand-in refuses the whole absence, unless it may be canceled" {
   with_server(() => {
-    school = open_full_school()
-    FullSchool { admin, tia, ann, bob, .. } = school
+    school = open_stand_in_school()
+    StandInSchool { admin, tia, ann, bob, .. } = school
     (anns, _) = (ann.book_with("10:00", "sam tia a"), bob.book_with("10:00", "sue tom b"))
     cats = sign_up("cat").book_with("09:00", "sam tia a")
     before = admin.get("/sessions").body
@@ -75,7 +75,7 @@ test "a session with no stand-in refuses the whole absence, unless it may be can
 
 test "sessions are settled earliest first, and not in the order that they were booked" {
   with_server(() => {
-    school = open_full_school()
+    school = open_stand_in_school()
     expect school.admin.put("/teachers/{school.tom.id}", `{"max_students":1}`).status() == 200
     (bobs, anns) =
       (school.bob.book_with("10:05", "sam tia a"), school.ann.book_with("10:00", "sue tia b"))
@@ -87,8 +87,8 @@ test "sessions are settled earliest first, and not in the order that they were b
 
 test "a session that covers its stand-in sends the next one to another student" {
   with_server(() => {
-    school = open_full_school()
-    FullSchool { admin, sam, sue, sid, ann, .. } = school
+    school = open_stand_in_school()
+    StandInSchool { admin, sam, sue, sid, ann, .. } = school
     require_minutes(admin, "foot", 120)
     (first, second) = (ann.book_with("10:00", "sam tia a"), ann.book_with("12:00", "sam tia a"))
     _ = ann.book_with("14:00", "sue tia a")
@@ -108,8 +108,8 @@ test "a session that covers its stand-in sends the next one to another student" 
 
 test "a session is handed over again and again, even once its treatment has gone" {
   with_server(() => {
-    school = open_full_school()
-    FullSchool { admin, sam, sue, sid, ann, .. } = school
+    school = open_stand_in_school()
+    StandInSchool { admin, sam, sue, sid, ann, .. } = school
     anns = ann.book_with("10:00", "sam tia a")
     expect admin.delete("/treatments/feet").status() == 204
 
@@ -128,8 +128,8 @@ test "a session is handed over again and again, even once its treatment has gone
 
 test "an absence affects a session that it overlaps at all, unless that person is the client" {
   with_server(() => {
-    school = open_full_school()
-    FullSchool { tia, tom, ann, .. } = school
+    school = open_stand_in_school()
+    StandInSchool { tia, tom, ann, .. } = school
     anns = ann.book_with("10:00", "sam tia a")
     expect_settled(tia.be_absent("09:00", "10:00"), [])
     expect_settled(tia.be_absent("11:00", "12:00"), [])
@@ -145,8 +145,8 @@ test "an absence affects a session that it overlaps at all, unless that person i
 
 test "a session that's under way stays, and the stand-in signs off the one that's handed over" {
   with_server(() => {
-    school = open_full_school()
-    FullSchool { admin, tia, tom, sam, ann, bob, .. } = school
+    school = open_stand_in_school()
+    StandInSchool { admin, tia, tom, sam, ann, bob, .. } = school
     (anns, bobs) = (ann.book_with("10:00", "sam tia a"), bob.book_with("12:00", "sam tia a"))
     wait_until("10:00")
     recorded = record_as(admin, tia, on_day(1, "09:00"), on_day(2, "17:00"))
@@ -165,7 +165,7 @@ test "a session that's under way stays, and the stand-in signs off the one that'
 
 test "a session that nobody needs any more gets a stand-in teacher, but no student" {
   with_server(() => {
-    school = open_full_school()
+    school = open_stand_in_school()
     anns = school.ann.book_with("10:00", "sam tia a")
     require_minutes(school.admin, "foot", 0)
     expect_settled(school.tia.be_absent("09:00", "17:00"), [(anns, "handed_over")])
@@ -176,7 +176,7 @@ test "a session that nobody needs any more gets a stand-in teacher, but no stude
 test "a booking that races an absence doesn't stay with the absent person" {
   is_teacher = each(true, false)
   with_server(() => {
-    school = open_full_school()
+    school = open_stand_in_school()
     absent = if is_teacher { school.tia } else { school.sam }
     replies = simulate(only: [], () => tasks.map_index(3, i => match i {
       0 => school.ann.book("10:00", "10:00")
@@ -194,7 +194,7 @@ test "a booking that races an absence doesn't stay with the absent person" {
 
 test "of two teachers who would stand in for each other, just one gets to be absent" {
   with_server(() => {
-    school = open_full_school()
+    school = open_stand_in_school()
     (anns, teachers) = (school.ann.book_with("10:00", "sam tia a"), [school.tia, school.tom])
     replies =
       simulate(only: [], () => tasks.map_index(2, i => teachers[i].be_absent("09:00", "17:00")))
@@ -208,8 +208,8 @@ test "of two teachers who would stand in for each other, just one gets to be abs
 
 test "whatever fails, an absence is recorded just when all of its sessions are settled" {
   with_server(() => {
-    school = open_full_school()
-    FullSchool { tia, ann, bob, .. } = school
+    school = open_stand_in_school()
+    StandInSchool { tia, ann, bob, .. } = school
     (early, late) = (ann.book_with("09:00", "sam tia a"), ann.book_with("10:00", "sam tia a"))
     _ = bob.book_with("10:00", "sue tom b")
     reply = simulate(() => tia.be_absent("09:00", "17:00", or_cancel: true))

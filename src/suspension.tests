@@ -1,7 +1,7 @@
 import tasks
 import server/scenarios { Reply, TestClient, as_user, kill, start }
 import ./scenes {
-  School, lift_as, log_in, open_small_school, sign_off_as, sign_up, suspend_as, try_login,
+  School, lift_as, log_in, open_one_mat_school, sign_off_as, sign_up, suspend_as, try_login,
   wait_until, with_server, workdays,
 }
 
@@ -14,7 +14,7 @@ fn statuses(api: TestClient) -> List<Text> {
 
 test "a suspension shuts a member out, and cancels their sessions that haven't started" {
   with_server(() => {
-    School { admin, tia, .. } = open_small_school(600, [1, 2])
+    School { admin, tia, .. } = open_one_mat_school(workdays([1, 2]))
     (ann, bob) = (sign_up("ann"), sign_up("bob"))
     under_way = bob.book("10:00", "10:30")
     for clock in ["10:00", "12:00"] { expect bob.book(clock, clock, day: 2).status() == 201 }
@@ -43,7 +43,7 @@ test "a suspension shuts a member out, and cancels their sessions that haven't s
 test "a suspension cancels a session until the minute that it starts, and nobody else's" {
   (clock, status) = each(("09:59", "canceled"), ("10:00", "booked"))
   with_server(() => {
-    admin = open_small_school(600, [1]).admin
+    admin = open_one_mat_school(workdays([1])).admin
     (ann, bob, cy) = (sign_up("ann"), sign_up("bob"), sign_up("cy"))
     for (client, first) in [(bob, "10:00"), (ann, "11:00"), (cy, "12:00")] {
       expect client.book(first, first).status() == 201
@@ -73,11 +73,10 @@ test "a member is shown as suspended or not, and lifting no suspension changes n
 
 test "only the admin suspends, never a student, a teacher or themselves, and a refusal changes nothing" {
   with_server(() => {
-    school = open_small_school(600, [1])
+    school = open_one_mat_school(workdays([1]))
     School { admin, tia, sam, sue } = school
     (ann, bob, head) = (sign_up("ann"), sign_up("bob"), log_in("head"))
-    expect school.enroll(sue, 500).status() == 200
-    expect sue.set_available(workdays([1])).status() == 200
+    school.take_on(sue, 500, workdays([1]))
     for client in [ann, sam, head] { expect client.book("10:00", "16:00").status() == 201 }
     expect suspend_as(admin, bob.id).status() == 204
     before = (admin.get("/members").body, admin.get("/sessions").body)
@@ -99,7 +98,7 @@ test "only the admin suspends, never a student, a teacher or themselves, and a r
 
 test "a booking or a login that races a suspension doesn't outlast it" {
   with_server(() => {
-    (admin, bob) = (open_small_school(600, [1]).admin, sign_up("bob"))
+    (admin, bob) = (open_one_mat_school(workdays([1])).admin, sign_up("bob"))
     replies = simulate(only: [], () => tasks.map_index(4, i => match i {
       0 => suspend_as(admin, bob.id)
       1 => try_login("bob", "bob password")
@@ -119,7 +118,7 @@ test "a booking or a login that races a suspension doesn't outlast it" {
 
 test "of a suspension and a role, sent at once, just one goes through" {
   with_server(() => {
-    (school, bob) = (open_small_school(600, [1]), sign_up("bob"))
+    (school, bob) = (open_one_mat_school(workdays([1])), sign_up("bob"))
     replies = simulate(only: [], () => tasks.map_index(2, i => {
       if i == 0 { suspend_as(school.admin, bob.id) } else { school.enroll(bob, 500) }
     }))
@@ -130,7 +129,7 @@ test "of a suspension and a role, sent at once, just one goes through" {
 
 test "whatever fails, a member is shut out just when their bookings are canceled" {
   with_server(() => {
-    (admin, bob) = (open_small_school(600, [1]).admin, sign_up("bob"))
+    (admin, bob) = (open_one_mat_school(workdays([1])).admin, sign_up("bob"))
     for clock in ["10:00", "12:00"] { expect bob.book(clock, clock).status() == 201 }
     reply = simulate(() => suspend_as(admin, bob.id))
 
