@@ -150,3 +150,15 @@ test "the other rules for names hold at any length" {
     for same in ["{stem}É", "{stem}e\u{301}"] { expect try_join(same, fresh).status() == 409 }
   })
 }
+
+test "logging out ends just that token, also after a restart" {
+  with_server(() => {
+    (ended, kept) = (sign_up("ann").api, scenes.log_in("ann").api)
+    expect ended.post("/logout", "").status() == 204
+    for _ in 0..2 {
+      expect ended.get("/me").status() == 401 and kept.get("/me").status() == 200
+      kill()
+      start([])
+    }
+  })
+}

@@ -3,7 +3,7 @@ import tasks
 import server/scenarios { Reply, TestClient, as_user, checkpoint, start }
 import ./scenes {
   add_mat, lift_as, log_in, open_one_mat_school, restart_with_admin, set_password_as, sign_up,
-  suspend_as, try_login, with_server, workdays,
+  suspend_as, try_login, whole_days, with_server, workdays,
 }
 
 with scenarios
@@ -196,5 +196,15 @@ test "an ordinary restart doesn't warn that the admin is missing" {
     since = checkpoint()
     restart_with_admin(name)
     expect not since.was_logged("no working admin")
+  })
+}
+
+test "a login's `role` is an admin's rank, and 0 for anyone else" {
+  with_server(() => {
+    _ = (open_one_mat_school(whole_days(3)), sign_up("ann"))
+    for name in ["boss", "head", "chief"] { restart_with_admin(name) }
+    for (name, rank) in [("ann", 0), ("tia", 0), ("head", 1), ("boss", 2), ("chief", 3)] {
+      expect try_login(name, "{name} password").int_at("role") == rank
+    }
   })
 }

@@ -1,6 +1,7 @@
 import server/scenarios
 import ./scenes {
-  add_student, add_teacher, between, log_in_as_admin, periods, sign_up, with_server,
+  Times, add_student, add_teacher, between, log_in_as_admin, on_day, open_one_mat_school, periods,
+  sign_up, whole_days, with_server,
 }
 
 with scenarios
@@ -40,5 +41,20 @@ test "a period has to end after it starts" {
       expect tia.api.put("/members/{tia.id}/availability", periods(between("10:00", end))).status()
         == 400
     }
+  })
+}
+
+fn every_other_minute(count: Int) -> Times {
+  midnight = on_day(1, "00:00")
+  List.filled_by(count, index => (midnight + 2m * index, midnight + 2m * index + 1m))
+}
+
+test "a person has at most 500 periods" {
+  with_server(() => {
+    sam = open_one_mat_school(whole_days(3)).sam
+    expect sam.set_available(every_other_minute(500)).status() == 200
+    refused = sam.set_available(every_other_minute(501))
+    expect refused.status() == 400 and refused.text_at("field") == "periods"
+    expect sam.api.get("/members/{sam.id}/availability").body == periods(every_other_minute(500))
   })
 }

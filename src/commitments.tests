@@ -2,8 +2,8 @@ import json
 import tasks
 import server/scenarios { Reply }
 import ./scenes {
-  School, at, between, cancel_as, foot_treatment, log_in, open_two_mat_school, sign_off_as, sign_up,
-  wait_until, with_server,
+  School, at, between, cancel_as, foot_treatment, log_in, open_one_mat_school, open_two_mat_school,
+  refusal_of, sign_off_as, sign_up, wait_until, whole_days, with_server,
 }
 
 with scenarios
@@ -127,5 +127,22 @@ test "a limit has to allow for the minutes that have passed of a session that's 
       wait_until(clock)
       expect admin.put("/teachers/{tia.id}", `{"max_students":1}`).status() == status
     }
+  })
+}
+
+test "a refused change gets the message of the first rule that it breaks" {
+  with_server(() => {
+    (School { admin, tia, sam, .. }, ann) = (open_one_mat_school(whole_days(3)), sign_up("ann"))
+    booked = ann.book("10:00", "10:00")
+
+    // She would also leave the session unsigned.
+    removed = admin.delete("/teachers/{tia.id}")
+    expect refusal_of(removed) == "409 conflict"
+    expect removed.text_at("message") == "An upcoming session relies on this. Cancel it first."
+
+    expect cancel_as(ann.api, booked).status() == 200
+    hired = admin.put("/teachers/{sam.id}", `{"max_students":1}`)
+    expect refusal_of(hired) == "409 conflict"
+    expect hired.text_at("message") == "A member can't be both a student and a teacher."
   })
 }

@@ -1,14 +1,21 @@
-// Tests of the whole server, which find each route by themselves.
+// Tests of the whole server. The last two find each route by themselves.
 import time
 import server/access_test { Customer }
 import server/request_search
-import server/scenarios { wait }
+import server/scenarios { anonymous, wait }
 import ./scenes {
   add_mat, add_teacher, at, between, foot_treatment, log_in, log_in_as_admin, open_two_mat_school,
   require_minutes, sign_off_as, sign_up, wait_until, with_server,
 }
 
 with scenarios
+
+test "anyone can ask whether the server is up" {
+  with_server(() => {
+    health = anonymous().get("/healthz")
+    expect health.status() == 200 and health.body == "ok"
+  })
+}
 
 fn with_school(scene: fn()) {
   with_server(() => {

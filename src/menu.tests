@@ -42,3 +42,14 @@ test "a treatment holds its opening and its close, and lasts at most 8 hours" {
     }
   })
 }
+
+test "a treatment has at most 20 portions" {
+  with_server(() => {
+    admin = log_in_as_admin()
+    require_minutes(admin, "foot", 600)
+    expect admin.put("/treatments/feet", foot_treatment(List.filled(20, 3))).status() == 200
+    refused = admin.put("/treatments/feet", foot_treatment(List.filled(21, 3)))
+    expect refused.status() == 400 and refused.text_at("field") == "portions"
+    expect anonymous().get("/treatments").int_at("treatments.0.minutes") == 60
+  })
+}

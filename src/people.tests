@@ -66,6 +66,9 @@ test "the admin finds members a page at a time" {
     second = admin.get("/members?limit=1&cursor={first.text_at("next")}")
     expect first.text_at("members.0.name") == "head" and first.json_at("members.0.admin") == "true"
     expect second.text_at("members.0.id") == sam.id and second.json_at("next") == "null"
+    for (limit, status) in [(200, 200), (0, 400), (201, 400)] {
+      expect admin.get("/members?limit={limit}").status() == status
+    }
   })
 }
 

@@ -9,6 +9,9 @@ pub fn with_server(scene: fn()) {
   scenarios.run(server.main, settings: ["ADMIN_NAME=head", "ADMIN_PASSWORD=head password"], scene)
 }
 
+// A reply's status and its error's code, as in "409 no_opening".
+pub fn refusal_of(reply: Reply) -> Text { "{reply.status()} {reply.text_at("error")}" }
+
 pub data Person { id: Text, api: TestClient }
 
 fn enter(path: Str, name: Str) -> Person {
@@ -85,6 +88,9 @@ pub fn between(start: Str, end: Str, days: [Int] = [1]) -> Times {
 }
 
 pub fn workdays(days: [Int]) -> Times { between("09:00", "17:00", days) }
+
+// Day and night, from the start of day 1.
+pub fn whole_days(count: Int) -> Times { [(on_day(1, "00:00"), on_day(1 + count, "00:00"))] }
 
 // Someone's availability, as it's sent and received.
 pub fn periods(times: Times) -> Text {

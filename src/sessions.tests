@@ -1,8 +1,8 @@
 import tasks
 import server/scenarios { Reply }
 import ./scenes {
-  Person, add_teacher, at, between, cancel_as, open_two_mat_school, periods, require_minutes,
-  sign_up, wait_until, with_server,
+  Person, add_teacher, at, between, cancel_as, on_day, open_one_mat_school, open_two_mat_school,
+  periods, require_minutes, sign_up, wait_until, whole_days, with_server,
 }
 
 with scenarios
@@ -90,6 +90,21 @@ test "without a latest start, a client waits up to half an hour" {
   })
 }
 
+test "a start may have any offset, but has to be a whole minute" {
+  with_server(() => {
+    _ = open_one_mat_school(whole_days(3))
+    ann = sign_up("ann").api
+    refused =
+      ann.post("/sessions", `{"treatment":"feet","earliest_start":"2027-03-02T17:00:30+07:00"}`)
+    expect refused.status() == 400 and refused.text_at("error") == "bad_request"
+    expect refused.text_at("field") == "earliest_start"
+
+    booked =
+      ann.post("/sessions", `{"treatment":"feet","earliest_start":"2027-03-02T17:00:00+07:00"}`)
+    expect booked.text_at("start") == at("10:00") and booked.text_at("end") == at("11:00")
+  })
+}
+
 test "clients who book at the same moment get different starts" {
   with_server(() => {
     _ = open_two_mat_school()
@@ -131,6 +146,26 @@ test "sessions are listed in order of their starts, a page at a time" {
       second = api.get("{path}&cursor={first.text_at("next")}")
       expect first.text_at("sessions.0.start") == at("12:00")
       expect second.text_at("sessions.0.start") == at("14:00") and second.json_at("next") == "null"
+    }
+  })
+}
+
+test "a page has 50 sessions, unless the caller asks for 1 to 200" {
+  with_server(() => {
+    _ = open_one_mat_school(whole_days(3))
+    ann = sign_up("ann")
+    for hour in 0..51 {
+      clock = "{(hour % 24).zero_pad(2)}:00"
+      expect ann.book(clock, clock, day: 1 + hour / 24).status() == 201
+    }
+
+    first = ann.api.get("/sessions")
+    last = ann.api.get("/sessions?cursor={first.text_at("next")}")
+    expect first.int_at("sessions.size") == 50
+    expect last.int_at("sessions.size") == 1 and last.json_at("next") == "null"
+    expect last.text_at("sessions.0.start") == "{on_day(3, "02:00")}"
+    for (limit, status) in [(200, 200), (0, 400), (201, 400)] {
+      expect ann.api.get("/sessions?limit={limit}").status() == status
     }
   })
 }

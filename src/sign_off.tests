@@ -1,7 +1,8 @@
 import tasks
 import server/scenarios
 import ./scenes {
-  add_teacher, cancel_as, open_two_mat_school, sign_off_as, sign_up, wait_until, with_server,
+  add_teacher, cancel_as, open_one_mat_school, open_two_mat_school, refusal_of, sign_off_as,
+  sign_up, wait_until, whole_days, with_server,
 }
 
 with scenarios
@@ -76,5 +77,18 @@ test "a session that's canceled and signed off at once ends just one way" {
     expect replies.map(reply => reply.status()).sorted() == [200, 409]
     saved = school.admin.get("/sessions")
     expect saved.contains("signed_off_minutes") == (replies[1].status() == 200)
+  })
+}
+
+test "a sign-off is refused for its sender first, then for the session's state, then for its minutes" {
+  with_server(() => {
+    (school, ann) = (open_one_mat_school(whole_days(3)), sign_up("ann"))
+    booked = ann.book("10:00", "10:00")
+    expect refusal_of(sign_off_as(school.sam.api, booked, [60])) == "403 not_its_teacher"
+    expect refusal_of(sign_off_as(school.tia.api, booked, [61])) == "409 not_ended"
+
+    expect cancel_as(ann.api, booked).status() == 200
+    expect refusal_of(cancel_as(ann.api, booked)) == "409 not_booked"
+    expect refusal_of(sign_off_as(school.tia.api, booked, [60])) == "409 canceled"
   })
 }
