@@ -1,6 +1,6 @@
 // A slow model of the school, which is written from SPEC.md and NOTES.md and calls none of the
-// server's code. scheduling.tests compares the server with it. Its times are minutes after 10:00 on
-// the scene's second day.
+// server's code. model_driver.tests compares the server with it. Its times are minutes after 10:00
+// on the scene's second day.
 
 // Each recipe is spelled out a minute at a time: its technique's first letter, which is a capital
 // while the teacher has to watch.
