@@ -2,8 +2,8 @@
 import tasks
 import server/scenarios { Reply, kill, start }
 import ./scenes {
-  Person, School, cancel_as, lift_as, log_in, on_day, open_one_mat_school, record_as, sign_up,
-  suspend_as, with_server,
+  Person, School, cancel_as, lift_as, log_in, on_day, open_one_mat_school, open_two_mat_school,
+  record_as, sign_up, suspend_as, wait_until, with_server,
 }
 
 with scenarios
@@ -24,6 +24,22 @@ fn Person.book_series(self, clock: Str, count: Int, days_apart: Int = 1) -> List
 fn Person.is_at_limit(self) -> Bool {
   refused = @book("20:00", "20:30", day: 2)
   refused.status() == 409 and refused.text_at("error") == "too_many_bookings"
+}
+
+test "a client has at most 100 bookings ahead, including those that they canceled" {
+  with_server(() => {
+    _ = open_two_mat_school()
+    ann = sign_up("ann")
+    for _ in 0..100 {
+      expect cancel_as(ann.api, ann.book("10:00", "10:00")).status() == 200
+    }
+
+    expect ann.book("12:00", "12:00").text_at("error") == "too_many_bookings"
+    expect sign_up("bo").book("14:00", "14:00").status() == 201
+
+    wait_until("10:00")
+    expect ann.book("12:00", "12:00").status() == 201
+  })
 }
 
 test "a session that its student, its teacher or the admin cancels can be booked again" {

@@ -222,19 +222,3 @@ test "only the admin can cancel a session that has begun" {
     expect cancel_as(school.admin, booked).status() == 200
   })
 }
-
-test "a client has at most 100 bookings ahead, including those that they canceled" {
-  with_server(() => {
-    _ = open_two_mat_school()
-    ann = sign_up("ann")
-    for _ in 0..100 {
-      expect cancel_as(ann.api, ann.book("10:00", "10:00")).status() == 200
-    }
-
-    expect ann.book("12:00", "12:00").text_at("error") == "too_many_bookings"
-    expect sign_up("bo").book("14:00", "14:00").status() == 201
-
-    wait_until("10:00")
-    expect ann.book("12:00", "12:00").status() == 201
-  })
-}
