@@ -1,7 +1,10 @@
 // Each test plays a scene in two worlds that differ only in other people's sessions, and fails if
 // an outsider is sent anything different, in a reply, a cursor or a refusal.
+//
+// A teacher is given every current student's minutes. So a scene whose worlds differ in those has
+// two tests: that nothing tells the other outsiders, and that nothing else tells a teacher.
 import server/scenarios { Reply, TestClient, anonymous }
-import server/two_worlds
+import server/two_worlds { Worlds }
 import ./scenes {
   StandInSchool, Person, School, add_teacher, at, between, cancel_as, foot_treatment,
   open_stand_in_school, open_two_mat_school, require_minutes, sign_off_as, sign_up, wait_until,
@@ -24,13 +27,8 @@ fn add_outsiders(school: School) -> Outsiders {
   Outsiders { bo, sam, tom }
 }
 
-fn Outsiders.clients(self, has_teacher: Bool = true) -> List<TestClient> {
-  if has_teacher {
-    [@bo.api, @sam.api, @tom.api, anonymous()]
-  } else {
-    [@bo.api, @sam.api, anonymous()]
-  }
-}
+fn Outsiders.everyone(self) -> List<TestClient> { [@bo.api, @sam.api, @tom.api, anonymous()] }
+fn Outsiders.all_but_teacher(self) -> List<TestClient> { [@bo.api, @sam.api, anonymous()] }
 
 // The worlds compare the replies to all of these.
 fn Outsiders.pry(self, school: School, hidden: Reply) {
@@ -57,29 +55,43 @@ fn Outsiders.pry(self, school: School, hidden: Reply) {
   for person in [@bo, @sam] { expect person.progress_of(school.sue).status() == 404 }
 }
 
-// A teacher is given every current student's minutes. Where the worlds differ in those, a test runs
-// once with no teacher among the outsiders, and once with one. That scene ends with this, before
-// the outsiders try every route.
-fn remove_student(admin: TestClient, student: Person) {
+// A teacher isn't given the progress of a student who has left. The outsiders try every route when
+// a scene ends, so one that ends with this compares all that a teacher gets but those minutes.
+fn hide_minutes_from_teachers(admin: TestClient, student: Person) {
   wait_until("13:00")
   expect admin.delete("/students/{student.id}").status() == 204
 }
 
-test "an outsider can't tell that a session was booked, except by asking for its time" {
+fn book_in_secret(edit worlds: Worlds, school: School, others: Outsiders, unaware: [TestClient]) {
+  ann = sign_up("ann")
+  others.pry(school, worlds.secretly(ann.api, unaware, () => ann.book("10:00", "10:00")))
+
+  // Not even the id of a session that's booked next tells.
+  expect others.bo.book("12:00", "12:00").status() == 201
+}
+
+test "a client or a student can't tell that a session was booked, except by asking for its time" {
   set_time_limit(120s)
-  has_teacher = each(false, true)
   two_worlds.run(
     with_server,
     worlds => {
       school = open_two_mat_school()
-      (others, ann) = (add_outsiders(school), sign_up("ann"))
-      hidden =
-        worlds.secretly(ann.api, others.clients(has_teacher), () => ann.book("10:00", "10:00"))
-      others.pry(school, hidden)
+      others = add_outsiders(school)
+      book_in_secret(edit worlds, school, others, others.all_but_teacher())
+    },
+    except: ["POST /sessions"],
+  )
+}
 
-      // Not even the id of a session that's booked next tells.
-      expect others.bo.book("12:00", "12:00").status() == 201
-      if has_teacher { remove_student(school.admin, school.sue) }
+test "a teacher can tell that a session was booked only by its time or its student's minutes" {
+  set_time_limit(120s)
+  two_worlds.run(
+    with_server,
+    worlds => {
+      school = open_two_mat_school()
+      others = add_outsiders(school)
+      book_in_secret(edit worlds, school, others, others.everyone())
+      hide_minutes_from_teachers(school.admin, school.sue)
     },
     except: ["POST /sessions"],
   )
@@ -94,7 +106,7 @@ test "asking for a time that's taken doesn't tell who took it, or for which trea
       == 200
     hidden = worlds.secretly_either(
       school.admin,
-      others.clients(),
+      others.everyone(),
       () => ann.book("10:00", "10:00", "feet"),
       () => cy.book("10:00", "10:00", "soles"),
     )
@@ -105,23 +117,36 @@ test "asking for a time that's taken doesn't tell who took it, or for which trea
   })
 }
 
-test "an outsider can't tell whether a session was canceled or signed off" {
+fn end_in_secret(edit worlds: Worlds, school: School, others: Outsiders, unaware: [TestClient]) {
+  ann = sign_up("ann")
+  hidden = ann.book("10:00", "10:00")
+  wait_until("11:00")
+  _ = worlds.secretly_either(
+    ann.api,
+    unaware,
+    () => cancel_as(school.admin, hidden),
+    () => sign_off_as(school.tia.api, hidden, [45]),
+  )
+
+  others.pry(school, hidden)
+}
+
+test "a client or a student can't tell whether a session was canceled or signed off" {
   set_time_limit(120s)
-  has_teacher = each(false, true)
   two_worlds.run(with_server, worlds => {
     school = open_two_mat_school()
-    (others, ann) = (add_outsiders(school), sign_up("ann"))
-    hidden = ann.book("10:00", "10:00")
-    wait_until("11:00")
-    _ = worlds.secretly_either(
-      ann.api,
-      others.clients(has_teacher),
-      () => cancel_as(school.admin, hidden),
-      () => sign_off_as(school.tia.api, hidden, [45]),
-    )
+    others = add_outsiders(school)
+    end_in_secret(edit worlds, school, others, others.all_but_teacher())
+  })
+}
 
-    others.pry(school, hidden)
-    if has_teacher { remove_student(school.admin, school.sue) }
+test "a teacher can tell a canceled session from a signed-off one only by its student's minutes" {
+  set_time_limit(120s)
+  two_worlds.run(with_server, worlds => {
+    school = open_two_mat_school()
+    others = add_outsiders(school)
+    end_in_secret(edit worlds, school, others, others.everyone())
+    hide_minutes_from_teachers(school.admin, school.sue)
   })
 }
 
@@ -164,30 +189,45 @@ test "someone else's cursor shows only the caller's own sessions" {
   })
 }
 
-test "someone who was replaced can't tell what becomes of the session" {
+// Tom and Sue stand in for Tia and Sam, and then the session is canceled in one world.
+fn cancel_after_hand_over(edit worlds: Worlds, school: StandInSchool, unaware: [TestClient]) {
+  StandInSchool { admin, tia, sam, ann, .. } = school
+  hidden = ann.book("10:00", "10:00")
+  for person in [tia, sam] {
+    expect person.be_absent("09:00", "17:00").int_at("sessions.size") == 1
+  }
+
+  _ = worlds.secretly(admin, unaware, () => cancel_as(admin, hidden))
+  for person in [tia, sam] {
+    expect person.api.get("/sessions").int_at("sessions.size") == 0
+    expect person.api.get("/sessions/{hidden.text_at("id")}").status() == 404
+    expect cancel_as(person.api, hidden).status() == 404
+    expect person.api.get(person.absences_path()).status() == 200
+  }
+
+  expect sam.progress_of(sam).int_at("upcoming_sessions.size") == 0
+}
+
+test "a student who was replaced can't tell what becomes of the session" {
   set_time_limit(120s)
-  has_teacher = each(false, true)
   two_worlds.run(
     with_server,
     worlds => {
-      StandInSchool { admin, tia, sam, sue, ann, .. } = open_stand_in_school()
-      hidden = ann.book("10:00", "10:00")
-      for person in [tia, sam] {
-        expect person.be_absent("09:00", "17:00").int_at("sessions.size") == 1
-      }
+      school = open_stand_in_school()
+      cancel_after_hand_over(edit worlds, school, [school.sam.api])
+    },
+    except: ["POST /sessions"],
+  )
+}
 
-      replaced: List<TestClient> = if has_teacher { [tia.api, sam.api] } else { [sam.api] }
-      _ = worlds.secretly(admin, replaced, () => cancel_as(admin, hidden))
-
-      for person in [tia, sam] {
-        expect person.api.get("/sessions").int_at("sessions.size") == 0
-        expect person.api.get("/sessions/{hidden.text_at("id")}").status() == 404
-        expect cancel_as(person.api, hidden).status() == 404
-        expect person.api.get(person.absences_path()).status() == 200
-      }
-
-      expect sam.progress_of(sam).int_at("upcoming_sessions.size") == 0
-      if has_teacher { remove_student(admin, sue) }
+test "a teacher who was replaced can tell what becomes of it only by its student's minutes" {
+  set_time_limit(120s)
+  two_worlds.run(
+    with_server,
+    worlds => {
+      school = open_stand_in_school()
+      cancel_after_hand_over(edit worlds, school, [school.tia.api, school.sam.api])
+      hide_minutes_from_teachers(school.admin, school.sue)
     },
     except: ["POST /sessions"],
   )
