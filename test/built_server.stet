@@ -17,6 +17,10 @@ pub fn start(admin_name: Setting = "head", password: Setting = "head password") 
   server
 }
 
+pub fn stop(server: exec.Child) {
+  if exec.stop(server, :term, 10s) is not :exited(0) { panic("the server didn't stop cleanly") }
+}
+
 pub data Person { id: Text, api: web.Client }
 
 pub fn enter(path: Url, name: Str) -> Person {
@@ -31,6 +35,8 @@ pub fn enter(path: Url, name: Str) -> Person {
 pub fn Person.put(self, path: Url, body: Str) {
   _ = @api.request(path, web.Request { method: "PUT", body: :bytes("application/json", body) })
 }
+
+pub fn Person.set_available(self, body: Str) { @put("/members/{@id}/availability", body) }
 
 // Returns the reply's status, followed by its error's code if it has one.
 pub fn Person.answer(self, method: Literal, path: Url, body: Str = "") -> Text {
@@ -64,18 +70,6 @@ pub fn Person.book(self, treatment_name: Str, earliest: Moment, wait: Duration) 
 pub fn Person.be_absent(self, from: Moment, length: Duration) -> Int {
   body = json.object().put("start", from).put("end", from + length).put("or_cancel", true).finish()
   @api.post("/members/{@id}/absences", :json(body)).body.utf8_lossy().count("handed_over")
-}
-
-pub fn treatment(portion_count: Int, minutes: Int) -> Text {
-  portions = List.filled_by(portion_count, index => {
-    json.object()
-      .put("technique", "t{index}")
-      .put("minutes", minutes)
-      .put("assessed", index % 2 == 1)
-      .finish()
-  })
-
-  "\{\"opening_minutes\":5,\"closing_minutes\":5,\"portions\":[{portions.join(",")}]}"
 }
 
 pub fn timed<E>(what: Str, step: fn() fails E) {

@@ -2,50 +2,12 @@
 // checks that its sessions are really on the disk.
 import exec
 import json
-import time
-import ./built_server { Person, enter, start, timed, treatment }
-
-const mat_count = 40
-const teacher_count = 20
-const student_count = 300
-const client_count = 60
+import ./built_server { Person, enter, start, stop, timed }
+import ./schools { School, Setup, availability, days_ahead, join_all, open_school, treatment }
 
 // The most periods that are allowed, with the one that has the day's sessions last.
-fn availability(day: Moment) -> Text {
-  periods = List.filled_by(500, index => {
-    first = day - 48h * (499 - index)
-    json.object().put("start", first).put("end", first + 24h).finish()
-  })
-
-  "\{\"periods\":[{periods.join(",")}]}"
-}
-
-fn open_school(admin: Person, day: Moment) -> List<Person> {
-  for index in 0..20 {
-    admin.put("/techniques/t{index}", `{"required_minutes":1000000}`)
-  }
-
-  for index in 0..mat_count { admin.put("/mats/m{index}", "") }
-  admin.put("/treatments/hour", treatment(1, 60))
-  admin.put("/treatments/longest", treatment(20, 24))
-
-  var people = List<Person>()
-  for index in 0..teacher_count + student_count {
-    person = enter("/join", "member{index}")
-    if index < teacher_count {
-      admin.put("/teachers/{person.id}", `{"max_students":3}`)
-    } else {
-      admin.put(
-        "/students/{person.id}",
-        json.object().put("graduates_at", day + 24h * (400 - index)).finish(),
-      )
-    }
-
-    person.put("/members/{person.id}/availability", availability(day))
-    people.push(person)
-  }
-
-  people
+fn most_periods(day: Moment) -> Text {
+  availability(List.filled_by(500, index => day - 48h * (499 - index)), 24h)
 }
 
 // They have the most bookings that a client can, and then get the longest password.
@@ -94,10 +56,20 @@ fn look_up(student: Person, teachers: [Person]) {
 
 fn main() {
   var server = start()
-  (admin, day) = (enter("/login", "head"), time.date(Clock.now() + 48h).start_of_day())
-  people = open_school(admin, day)
-  clients = List.filled_by(client_count, index => enter("/join", "client{index}"))
+  day = days_ahead(2)
+  School { admin, teachers, students } = open_school(Setup {
+    technique_count: 20,
+    required_minutes: 1_000_000,
+    treatments: [("hour", treatment(1, 60)), ("longest", treatment(20, 24))],
+    mat_count: 40,
+    teacher_count: 20,
+    max_students: 3,
+    graduations: List.filled_by(300, index => day + 24h * (380 - index)),
+    availability: most_periods(day),
+  })
 
+  (first_teacher, neediest) = (teachers[0], students[students.size - 1])
+  clients = join_all("client", 60)
   suspend_a_greedy_client(admin, day)
 
   var booked = 0
@@ -117,19 +89,16 @@ fn main() {
     if not last.book("hour", day + 8h, 12h) { panic("the evening is free") }
   })
 
-  timed(
-    "a teacher's availability",
-    () => people[0].put("/members/{people[0].id}/availability", availability(day)),
-  )
+  timed("a teacher's availability", () => first_teacher.set_available(most_periods(day)))
 
-  look_up(people[people.size - 1], people[..teacher_count])
+  look_up(neediest, teachers)
 
   // The neediest student goes first, since the first teacher's absence would cancel their sessions.
-  for person in [people[people.size - 1], people[0]] { fall_ill(person, day) }
+  for person in [neediest, first_teacher] { fall_ill(person, day) }
   before = admin.api.get("/sessions?limit=200").body
 
   _ = exec.stop(server, :kill, 0s)
   server = start()
   if admin.api.get("/sessions?limit=200").body != before { panic("sessions were lost") }
-  if exec.stop(server, :term, 10s) is not :exited(0) { panic("the server didn't stop cleanly") }
+  stop(server)
 }

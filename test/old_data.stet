@@ -1,9 +1,8 @@
 // Starts the built server on data from before admins had ranks, or sessions said who canceled them.
 // A scene can't do that, since it can't check a real password's hash.
-import exec
 import io
 import json
-import ./built_server { enter, expect_answer, start }
+import ./built_server { enter, expect_answer, start, stop }
 
 // This is data/state.0 as commit 811a2c3 wrote it, without the zeros at its end. It has the admins
 // head and boss, and Ann has 100 bookings from 2127-03-02 on, of which Sam canceled the first 10.
@@ -30,12 +29,12 @@ fn main() {
     "409 too_many_bookings",
   )
 
-  _ = exec.stop(server, :term, 10s)
+  stop(server)
   server = start("chief", "chief password")
   chief = enter("/login", "chief")
   for other in [head, boss] {
     expect_answer(chief.answer("PUT", "/members/{other.id}/suspension"), "204")
   }
 
-  if exec.stop(server, :term, 10s) is not :exited(0) { panic("the server didn't stop cleanly") }
+  stop(server)
 }
