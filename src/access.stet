@@ -1,5 +1,6 @@
 // Who may do what. A route that's only for the admin says so by taking a `Staff`, and every other
-// test of the caller is here.
+// test that a route makes of its caller is here. `State.rules` tests the caller of each change
+// again, partly with tests of its own, in case a route has a bug.
 import error
 import server/http { SignedIn }
 import server/members { Member, Members }
@@ -9,50 +10,51 @@ import ./session { Session }
 import ./spans { Minute }
 import ./state { State }
 
-// The first admin has this role. An admin with a higher one outranks them, and is otherwise alike.
-pub const admin_role = 1
+// Each later admin has a higher rank, and anyone else has 0. The library keeps a rank in its field
+// `role`, but in this program a role is being a student or a teacher.
+pub const first_admin_rank = 1
 
-pub fn is_admin(role: Int) -> Bool { role >= admin_role }
+pub fn is_admin(rank: Int) -> Bool { rank >= first_admin_rank }
 
-pub fn role_for_new_admin(everyone: [Member]) -> Int {
-  claim result >= admin_role and every member in everyone { member.role < result }
+pub fn rank_for_new_admin(everyone: [Member]) -> Int {
+  claim result >= first_admin_rank and every member in everyone { member.role < result }
 
-  highest = everyone.map(member => member.role).max() else return admin_role
-  max(highest + 1, admin_role)
+  highest = everyone.map(member => member.role).max() else return first_admin_rank
+  max(highest + 1, first_admin_rank)
 }
 
 // Who is asking. Only the two functions below make one, so a handler can't make up another person.
-pub type Viewer { pub readonly id: Text, pub readonly role: Int }
+pub type Viewer { pub readonly id: Text, pub readonly rank: Int }
 
 pub fn viewer_for(caller: SignedIn<Text>) -> Viewer {
-  claim result.id == caller.id and result.role == caller.role
+  claim result.id == caller.id and result.rank == caller.role
 
-  Viewer { id: caller.id, role: caller.role }
+  Viewer { id: caller.id, rank: caller.role }
 }
 
 pub fn writer_for(tx: Tx) -> Viewer {
-  claim result.id == tx.user_id and result.role == tx.role
+  claim result.id == tx.user_id and result.rank == tx.role
 
-  Viewer { id: tx.user_id, role: tx.role }
+  Viewer { id: tx.user_id, rank: tx.role }
 }
 
 // `session_view.of` requires this, so it's proved for every route that shows a session.
 pub spec fn Viewer.may_see(self, found: Session) -> Bool {
-  @role >= admin_role
+  @rank >= first_admin_rank
     or @id == found.booking.client
     or @id == found.booking.student
     or @id == found.booking.teacher
 }
 
 pub fn Viewer.is_party_or_admin(self, found: Session) -> Bool {
-  found.booking.involves(@id) or is_admin(@role)
+  found.booking.involves(@id) or is_admin(@rank)
 }
 
 pub fn Viewer.is_client_of(self, found: Session) -> Bool { @id == found.booking.client }
 
 // Someone else's records get 404, as if they didn't exist.
 pub fn check_self_or_admin(viewer: Viewer, member_id: Str) {
-  if viewer.id != member_id and not is_admin(viewer.role) { fail error.not_found() }
+  if viewer.id != member_id and not is_admin(viewer.rank) { fail error.not_found() }
 }
 
 // A current student's progress is also open to whoever is a teacher now.
@@ -64,11 +66,13 @@ pub fn check_progress_reader(state: State, viewer: Viewer, student_id: Str) {
 // An admin may suspend a member or set their password, if they outrank that member.
 pub fn member_to_manage(viewer: Viewer, accounts: Members, id: Str) -> Member {
   claim succeeds
-    == (viewer.role >= admin_role and accounts.get(id) is some(other) and other.role < viewer.role)
+    == (viewer.rank >= first_admin_rank
+      and accounts.get(id) is some(other)
+      and other.role < viewer.rank)
 
-  if not is_admin(viewer.role) { fail error.forbidden() }
+  if not is_admin(viewer.rank) { fail error.forbidden() }
   member = error.found(accounts.get(id))
-  if member.role >= viewer.role {
+  if member.role >= viewer.rank {
     fail error.conflict("only a later admin can do that to an admin's account", code: "is_admin")
   }
 
@@ -98,7 +102,7 @@ pub fn session_page(
     state.sessions.row(id) == found and viewer.may_see(found)
   }
 
-  if is_admin(viewer.role) {
+  if is_admin(viewer.rank) {
     state.sessions.all_by(it => it.start).from(from).page(cursor, limit, (id, found) => (id, found))
   } else {
     // The index only finds the viewer's sessions, but the proof needs each one tested.
@@ -112,8 +116,8 @@ pub fn session_page(
 }
 
 // Once a session has begun, canceling it would cost the student their minutes.
-pub fn may_cancel(found: Session, user_id: Str, role: Int, now: Minute) -> Bool {
-  is_admin(role) or (found.booking.involves(user_id) and now < found.start())
+pub fn may_cancel(found: Session, user_id: Str, rank: Int, now: Minute) -> Bool {
+  is_admin(rank) or (found.booking.involves(user_id) and now < found.start())
 }
 
 pub fn may_sign_off(state: State, found: Session, user_id: Str) -> Bool {

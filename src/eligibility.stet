@@ -30,7 +30,8 @@ pub spec fn needs_practice(state: State, student: Text, portions: [Portion], now
 pub spec fn is_covered(state: State, student: Text, portions: [Portion]) -> Bool {
   every portion in portions {
     state.techniques.row(portion.technique) is none
-      or state.pending(student, portion.technique) >= state.remaining(student, portion.technique)
+      or state.pending_minutes(student, portion.technique)
+        >= state.remaining(student, portion.technique)
   }
 }
 

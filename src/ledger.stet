@@ -32,12 +32,12 @@ pub proof fn Ledger.outlasts(self, before: State, after: State, id: Text) {
   prove every student: Text {
     every technique: Text {
       if @has(student) {
-        after.pending(student, technique) == before.pending(student, technique)
+        after.pending_minutes(student, technique) == before.pending_minutes(student, technique)
       }
     }
   } by {
-    totals.at_most(earlier, later, found => found.practice_pending(student, technique))
-    totals.at_most(later, earlier, found => found.practice_pending(student, technique))
+    totals.at_most(earlier, later, found => found.pending_minutes(student, technique))
+    totals.at_most(later, earlier, found => found.pending_minutes(student, technique))
   }
 }
 

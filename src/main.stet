@@ -42,13 +42,18 @@ fn sign_in(request: http.SignInRequest) -> auth.SignIn<Text> {
   members.identify_caller(request, database.members())
 }
 
-// A name that's in use adds nobody. The library then warns unless that member has the role that it
+// A name that's in use adds nobody. The library then warns unless that member has the rank that it
 // was given, so it's given the lowest admin's.
 fn add_admin() {
   everyone = database.members()
   is_taken = Env.get("ADMIN_NAME") is some(name) and everyone.by_name(name) is not none
-  role = if is_taken { access.admin_role } else { access.role_for_new_admin(everyone.list().items) }
-  members.add_admin_from_env("ADMIN_NAME", "ADMIN_PASSWORD", database, role: role)
+  rank = if is_taken {
+    access.first_admin_rank
+  } else {
+    access.rank_for_new_admin(everyone.list().items)
+  }
+
+  members.add_admin_from_env("ADMIN_NAME", "ADMIN_PASSWORD", database, role: rank)
 }
 
 pub fn main() {
@@ -57,7 +62,7 @@ pub fn main() {
   port = settings.port("PORT") else 8080
   http_config = http.Config {
     max_body: 65_536,
-    staff_role: access.admin_role,
+    staff_role: access.first_admin_rank,
     logged_params: ["id", "name"],
   }
 

@@ -83,7 +83,7 @@ fn graduation_of(state: State, id: Str) -> Moment? {
 fn progress_of(state: State, accounts: Members, viewer: Viewer, id: Str, now: Minute) -> Progress {
   spec is_student = state.students.row(id) is not none
   spec may_read = viewer.id == id
-    or viewer.role >= access.admin_role
+    or viewer.rank >= access.first_admin_rank
     or (is_student and state.teachers.row(viewer.id) is not none)
   claim if succeeds { may_read }
   claim if is_student and may_read { succeeds }
@@ -123,8 +123,9 @@ fn progress_of(state: State, accounts: Members, viewer: Viewer, id: Str, now: Mi
   // Each pending minute is shown once, as upcoming or as awaiting sign-off.
   claim if succeeds and state.has_true_totals() {
     every shown in result.requirements {
-      shown.upcoming_minutes == state.upcoming(id, shown.technique, now)
-        and shown.upcoming_minutes + shown.awaiting_minutes == state.pending(id, shown.technique)
+      shown.upcoming_minutes == state.upcoming_minutes(id, shown.technique, now)
+        and shown.upcoming_minutes + shown.awaiting_minutes
+          == state.pending_minutes(id, shown.technique)
     }
   }
 
@@ -134,12 +135,12 @@ fn progress_of(state: State, accounts: Members, viewer: Viewer, id: Str, now: Mi
   var by_id = state.upcoming_practice(id, now)
   upcoming = by_id.values()
   prove every technique: Text {
-    upcoming.sum(found => found.minutes_in(technique)) == state.upcoming(id, technique, now)
+    upcoming.sum(found => found.minutes_in(technique)) == state.upcoming_minutes(id, technique, now)
   } by {
     totals.misses_nothing(
       by_id,
       state.sessions.contents(),
-      found => found.practice_ahead(id, technique, now),
+      found => found.upcoming_minutes(id, technique, now),
     )
   }
 

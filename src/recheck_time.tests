@@ -65,7 +65,7 @@ fn saves(edit state: State, make_edit: fn(edit State)) -> Bool {
   var after = copy state
   make_edit(edit after)
   is_allowed = tasks.isolated(limits: tasks.Limits { cpu: :total(500ms) }, () => {
-    var tx = saved_state.fake_tx("head", spans.moment(0), access.admin_role)
+    var tx = saved_state.fake_tx("head", spans.moment(0), access.first_admin_rank)
     saved_state.run_rules(before, after, edit tx)
     tx.broken_rule is none
   })

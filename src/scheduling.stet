@@ -157,7 +157,7 @@ fn choose(state: State, offered: Treatment, wish: Wish, now: Minute) -> Booking?
     mats: state.mats.all().keys(),
   }
 
-  booked = state.booked_near(reach)
+  booked = state.bookings_overlapping(reach)
   best = planner.plan(school, booked, wish.client, slots)
   prove every name: Text { school.mats.has(name) == (state.mats.row(name) is not none) }
   prove if best is some(plan) { eligibility.has_room(state, plan.booking(wish.client)) } by {
@@ -195,7 +195,7 @@ pub proof fn same_room(
   require school.students.has(plan.student), roster.is_stored_student(state, reach, plan.student)
   require school.teachers.has(plan.teacher), roster.is_stored_teacher(state, reach, plan.teacher)
   require school.mats.has(plan.mat), state.mats.row(plan.mat) is not none
-  require reach.covers(plan.slot.span), state.are_bookings_near(booked, reach)
+  require reach.covers(plan.slot.span), state.has_all_overlapping(booked, reach)
 
   claim plan.is_possible(school, booked, client) == eligibility.has_room(state, Booking {
     client,

@@ -61,7 +61,7 @@ pub fn Session.minutes_in(self, technique: Str) -> Size {
 }
 
 // The minutes of this technique that the session has in store for this student.
-pub spec fn Session.practice_ahead(self, student: Text, technique: Text, now: Minute) -> Int {
+pub spec fn Session.upcoming_minutes(self, student: Text, technique: Text, now: Minute) -> Int {
   claim result >= 0
 
   if @booking.student != student or not @is_upcoming(now) { return 0 }
@@ -69,7 +69,7 @@ pub spec fn Session.practice_ahead(self, student: Text, technique: Text, now: Mi
 }
 
 // The same for a session that's neither canceled nor signed off, whatever the time is.
-pub spec fn Session.practice_pending(self, student: Text, technique: Text) -> Int {
+pub spec fn Session.pending_minutes(self, student: Text, technique: Text) -> Int {
   claim result >= 0
 
   if @booking.student != student or @status is :canceled | :signed_off { return 0 }

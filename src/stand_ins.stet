@@ -195,7 +195,7 @@ fn with_stand_in(state: State, known: Ledger, was: Session, person: Str, now: Mi
   }
 
   school = School { students, teachers, mats: [mat] }
-  booked = state.booked_near(slot.span)
+  booked = state.bookings_overlapping(slot.span)
   best = planner.plan(school, booked, client, [slot])
   prove if best is some(plan) { eligibility.has_room(state, plan.booking(client)) } by {
     if best is some(plan) {

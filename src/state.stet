@@ -63,40 +63,44 @@ pub fn State.absences_of(self, member_id: Str) -> List<Absence> {
   @absences.get(member_id)?.list else []
 }
 
-// The bookings that overlap the span.
-pub fn State.booked_near(self, span: Span) -> List<Booking> {
-  claim @are_bookings_near(result, span)
+pub fn State.bookings_overlapping(self, span: Span) -> List<Booking> {
+  claim @has_all_overlapping(result, span)
 
   recent = @sessions.all_by(it => it.timetable).after(span.start - treatment.max_minutes)
-  var near = recent.before(span.end).to_map()
-  near.retain((_, found) => found.booking.slot.span.overlaps(span))
-  prove every id, found in near { @booking_at(id) == found.booking }
+  var overlapping = recent.before(span.end).to_map()
+  overlapping.retain((_, found) => found.booking.slot.span.overlaps(span))
+  prove every id, found in overlapping { @booking_at(id) == found.booking }
   prove every id: Text {
-    if @booking_at(id) is some(booked) and booked.slot.span.overlaps(span) { near.has(id) }
+    if @booking_at(id) is some(booked) and booked.slot.span.overlaps(span) { overlapping.has(id) }
   }
 
   prove every teacher: Text {
     every minute in span.start..span.end {
-      near.entry_list().sum(entry => entry.value.load_on(teacher, minute)) == @load(teacher, minute)
+      overlapping.entry_list().sum(entry => entry.value.load_on(teacher, minute))
+        == @load(teacher, minute)
     }
   } by {
-    totals.misses_nothing(near, @sessions.contents(), found => found.load_on(teacher, minute))
+    totals.misses_nothing(
+      overlapping,
+      @sessions.contents(),
+      found => found.load_on(teacher, minute),
+    )
   }
 
-  near.values().map(found => found.booking)
+  overlapping.values().map(found => found.booking)
 }
 
 // They're stored bookings, and include each one that overlaps the span, just once.
-pub spec fn State.are_bookings_near(self, near: [Booking], span: Span) -> Bool {
-  every booked in near {
+pub spec fn State.has_all_overlapping(self, listed: [Booking], span: Span) -> Bool {
+  every booked in listed {
     any id: Text { @booking_at(id) == booked }
   }
     and every id: Text {
-      if @booking_at(id) is some(booked) and booked.slot.span.overlaps(span) { near.has(booked) }
+      if @booking_at(id) is some(booked) and booked.slot.span.overlaps(span) { listed.has(booked) }
     }
     and every teacher: Text {
       every minute in span.start..span.end {
-        near.count(one => one.teacher == teacher and one.slot.span.has(minute))
+        listed.count(one => one.teacher == teacher and one.slot.span.has(minute))
           == @load(teacher, minute)
       }
     }
@@ -175,7 +179,7 @@ pub fn State.affected_by(self, person: Str, absent: Span, now: Minute) -> List<T
 }
 
 // The sessions that this student gives which are neither canceled nor signed off.
-fn State.pending_practice(self, student: Str) -> Map<Text, Session> {
+fn State.pending_sessions(self, student: Str) -> Map<Text, Session> {
   claim every id, found in result {
     @sessions.row(id) == found and found.status is :booked and found.booking.student == student
   }
@@ -199,20 +203,20 @@ pub fn State.standings(self, student: Str, techniques: [Text]) -> List<Standing>
     }
   }
 
-  by_id = @pending_practice(student)
+  by_id = @pending_sessions(student)
   practice = by_id.values()
   prove every technique: Text {
-    practice.sum(found => found.minutes_in(technique)) == @pending(student, technique)
+    practice.sum(found => found.minutes_in(technique)) == @pending_minutes(student, technique)
   } by {
     totals.misses_nothing(
       by_id,
       @sessions.contents(),
-      found => found.practice_pending(student, technique),
+      found => found.pending_minutes(student, technique),
     )
-    prove practice.sum(found => found.practice_pending(student, technique))
-      == @pending(student, technique)
+    prove practice.sum(found => found.pending_minutes(student, technique))
+      == @pending_minutes(student, technique)
     prove every found in practice {
-      found.minutes_in(technique) == found.practice_pending(student, technique)
+      found.minutes_in(technique) == found.pending_minutes(student, technique)
     }
   }
 
@@ -241,18 +245,18 @@ pub spec fn State.remaining(self, student: Text, technique: Text) -> Int {
   max(@required(technique) - @signed_off(student, technique), 0)
 }
 
-pub spec fn State.upcoming(self, student: Text, technique: Text, now: Minute) -> Int {
-  totals.total(@sessions.contents(), found => found.practice_ahead(student, technique, now))
+pub spec fn State.upcoming_minutes(self, student: Text, technique: Text, now: Minute) -> Int {
+  totals.total(@sessions.contents(), found => found.upcoming_minutes(student, technique, now))
 }
 
-pub spec fn State.pending(self, student: Text, technique: Text) -> Int {
-  totals.total(@sessions.contents(), found => found.practice_pending(student, technique))
+pub spec fn State.pending_minutes(self, student: Text, technique: Text) -> Int {
+  totals.total(@sessions.contents(), found => found.pending_minutes(student, technique))
 }
 
 pub spec fn State.is_standing(self, student: Text, standing: Standing) -> Bool {
   standing.required == @required(standing.technique)
     and standing.signed_off == @signed_off(student, standing.technique)
-    and standing.pending == @pending(student, standing.technique)
+    and standing.pending == @pending_minutes(student, standing.technique)
 }
 
 // The store keeps a running total of the amounts that `CreditIndexes` gives it, but a proof can't
@@ -432,7 +436,7 @@ pub State is saved_state.Stored {
       before.sessions,
       row => row.booking,
       new => {
-        after.booked_near(new.slot.span).count(other => new.clashes_with(other)) == 1
+        after.bookings_overlapping(new.slot.span).count(other => new.clashes_with(other)) == 1
       },
     )
 

@@ -5,8 +5,8 @@ import ./samples { hour_with, session_of }
 
 // Returns the name or the message of the rule that this edit breaks, or "" if it's allowed.
 fn broken_rule(before: State, user_id: Str, now: Minute = 0, make_edit: fn(edit State)) -> Text {
-  role = if user_id == "head" { access.admin_role } else { 0 }
-  var after = copy before, tx = saved_state.fake_tx(user_id, spans.moment(now), role)
+  rank = if user_id == "head" { access.first_admin_rank } else { 0 }
+  var after = copy before, tx = saved_state.fake_tx(user_id, spans.moment(now), rank)
   make_edit(edit after)
   saved_state.run_rules(before, after, edit tx)
   if tx.broken_rule is some(broken) { "{broken.text()}" } else { "" }
@@ -133,7 +133,7 @@ test "an absence leaves its person no session that hasn't started" {
 }
 
 test "a suspended member gets no role and no session" {
-  var tx = saved_state.fake_tx("head", spans.moment(0), access.admin_role)
+  var tx = saved_state.fake_tx("head", spans.moment(0), access.first_admin_rank)
   bob = members.add_account(edit tx, "bob", members.no_password(), database).id
   members.disable(edit tx, bob, members.allowed_by_app(), database)
 
@@ -204,7 +204,7 @@ test "the longest session is found until its last minute" {
   }
 
   state.sessions.put("a", session_of(long))
-  expect state.booked_near(Span { start: 479, end: 500 }) == [long]
+  expect state.bookings_overlapping(Span { start: 479, end: 500 }) == [long]
   expect state.upcoming_teaching("tia", 479).size == 1
   expect state.upcoming_teaching("tia", 480).is_empty()
   expect state.upcoming_teaching("ti", 0).is_empty()
