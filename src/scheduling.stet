@@ -21,7 +21,7 @@ const max_future_bookings = 100
 spec fn counts_toward_quota(found: Session, client: Text, now: Minute) -> Int {
   counts = match found.status {
     :booked => true
-    :canceled => not found.is_called_off
+    :canceled => not found.is_canceled_by_school
     :signed_off => false
   }
 

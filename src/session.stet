@@ -7,23 +7,26 @@ import ./treatment { Portions }
 pub type Status = booked | canceled | signed_off
 
 // `portions` is a copy of the treatment's, as they were when the session was booked.
-// A session is called off if it's canceled by anyone but its client, by an absence or by a
-// suspension. That's false of any that was canceled before this was recorded.
+// It's canceled by the school if anyone but its client cancels it, or an absence or a suspension
+// does, and then no longer counts toward the client's limit on bookings. The field is false of any
+// that was canceled before this was recorded.
 pub data Session {
   booking: Booking,
   treatment: Text,
   portions: Portions,
   status: Status = :booked,
-  is_called_off: Bool = false,
+  is_canceled_by_school: Bool = false,
 }
 
-pub fn Session.called_off(take self) -> Session {
-  Session { ..self, status: :canceled, is_called_off: true }
+pub Session is store.Row { is_canceled_by_school as "is_called_off" }
+
+pub fn Session.canceled_by_school(take self) -> Session {
+  Session { ..self, status: :canceled, is_canceled_by_school: true }
 }
 
 // Whether it counts toward its client's limit on bookings, until it starts.
 pub fn Session.uses_quota(self) -> Bool {
-  @status is :booked or (@status is :canceled and not @is_called_off)
+  @status is :booked or (@status is :canceled and not @is_canceled_by_school)
 }
 
 pub fn Session.start(self) -> Minute { @booking.slot.span.start }
@@ -84,7 +87,7 @@ pub data SessionIndexes {
   // By one person, and then by start. A proof can follow a range in these, but not in `person`,
   // which has several keys for a row.
   visits: store.Index<(Text, Minute)>,    // by client, until it's canceled or signed off
-  quota: store.Index<(Text, Minute)>,     // by client, unless it was called off or signed off
+  quota: store.Index<(Text, Minute)>,     // by client, if it `uses_quota`
   practice: store.Index<(Text, Minute)>,  // by student, until it's canceled or signed off
   teaching: store.Index<(Text, Minute)>,  // by teacher, unless it was canceled
 }

@@ -98,7 +98,12 @@ fn cancel(caller: SignedIn<Text>, request: Request, id: Str) -> Response {
       fail error.forbidden("only the admin can cancel a session that has begun", code: "has_begun")
     }
 
-    if viewer.is_client_of(found) { found.status = :canceled } else { found = found.called_off() }
+    if viewer.is_client_of(found) {
+      found.status = :canceled
+    } else {
+      found = found.canceled_by_school()
+    }
+
     state.sessions.put(id, found)
     http.json_of(200, session_view.of(state, tx.members, viewer, id, found))
   })

@@ -83,7 +83,7 @@ pub fn settle_all(
 
 spec fn is_settled(state: State, id: Text, was: Session, person: Text, or_cancel: Bool) -> Bool {
   new = state.sessions.row(id) else return false
-  (or_cancel and new == Session { ..was, status: :canceled, is_called_off: true })
+  (or_cancel and new == Session { ..was, status: :canceled, is_canceled_by_school: true })
     or (new == Session { ..was, booking: new.booking }
       and eligibility.replaces_only(person, was.booking, new.booking)
       and not state.is_absent(new.booking.student, new.booking.slot.span)
@@ -108,12 +108,12 @@ proof fn moves_add_up(first: State, second: State, third: State) {
 fn set_aside(edit state: State, edit known: Ledger, id: Str, was: Session) {
   proved require state.sessions.row(id) == was and was.status is :booked and known.is_true_of(state)
   claim only_moves_sessions(old state, state) and known.is_true_of(state)
-  claim state.sessions.row(id) == was.called_off()
+  claim state.sessions.row(id) == was.canceled_by_school()
     and state.sessions.differs_only_at((old state).sessions, id)
 
   spec before = state
   known.forget(was.booking.student)
-  state.sessions.put(id, was.called_off())
+  state.sessions.put(id, was.canceled_by_school())
   proof known.outlasts(before, state, id)
 }
 
@@ -126,7 +126,7 @@ fn hand_over(
   person: Str,
   now: Minute,
 ) -> Bool {
-  proved require state.sessions.row(id) == was.called_off()
+  proved require state.sessions.row(id) == was.canceled_by_school()
     and was.status is :booked
     and known.is_true_of(state)
   claim only_moves_sessions(old state, state) and known.is_true_of(state)

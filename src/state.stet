@@ -476,7 +476,7 @@ pub State is saved_state.Stored {
       was = old_row else return new_row?.status == :booked
       new_row is some(new)
         and (new == Session { ..was, status: new.status }
-          or new == was.called_off()
+          or new == was.canceled_by_school()
           or after.is_hand_over(was, new, now))
         and was.status is :booked
     })
@@ -500,7 +500,7 @@ pub State is saved_state.Stored {
 
     spares_client = sessions.all_changes(before.sessions, (_, _, new_row) => {
       new = new_row else return true
-      new.status is not :canceled or new.is_called_off or new.booking.client == tx.user_id
+      new.status is not :canceled or new.is_canceled_by_school or new.booking.client == tx.user_id
     })
 
     kept_client_spared =

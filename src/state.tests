@@ -224,14 +224,14 @@ test "a canceled session doesn't come back" {
     == "a session stays as it was booked, and ends only once"
 }
 
-fn call_off(edit state: State) {
-  expect state.sessions.update("a", found => { found = found.called_off() })
+fn cancel_as_school(edit state: State) {
+  expect state.sessions.update("a", found => { found = found.canceled_by_school() })
 }
 
 test "an outsider can't cancel a session" {
   before = with_one_session()
-  expect broken_rule(before, each("tia", "head"), call_off) == ""
-  expect broken_rule(before, "ann", call_off)
+  expect broken_rule(before, each("tia", "head"), cancel_as_school) == ""
+  expect broken_rule(before, "ann", cancel_as_school)
     == "a session is canceled or signed off only by those who may"
 }
 
@@ -245,7 +245,7 @@ test "only a client's own cancellation counts against them" {
 test "a client's cancellation can't be turned into the school's" {
   var before = with_one_session()
   set_status(edit before, :canceled)
-  expect broken_rule(before, "head", call_off)
+  expect broken_rule(before, "head", cancel_as_school)
     == "a session stays as it was booked, and ends only once"
 }
 

@@ -41,7 +41,7 @@ inline fn cancel_bookings(edit state: State, client: Str, now: Minute) {
         and was.booking.client == client
         and was.status is :booked
         and now < was.booking.slot.span.start {
-      state.sessions.row(id) == Session { ..was, status: :canceled, is_called_off: true }
+      state.sessions.row(id) == Session { ..was, status: :canceled, is_canceled_by_school: true }
     } else {
       state.sessions.row(id) == (old state).sessions.row(id)
     }
@@ -51,12 +51,12 @@ inline fn cancel_bookings(edit state: State, client: Str, now: Minute) {
   for done, id in ahead {
     invariant every key: Text {
       if ahead[..done].has(key) and (old state).sessions.row(key) is some(was) {
-        state.sessions.row(key) == was.called_off()
+        state.sessions.row(key) == was.canceled_by_school()
       } else {
         state.sessions.row(key) == (old state).sessions.row(key)
       }
     }
 
-    _ = state.sessions.update(id, found => { found = found.called_off() })
+    _ = state.sessions.update(id, found => { found = found.canceled_by_school() })
   }
 }
