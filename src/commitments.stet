@@ -1,6 +1,6 @@
 // What a session relies on once it's booked, which later changes to the school mustn't take away.
-import server/store
 import ./booking { Booking }
+import ./changes { changed_keys }
 import ./spans { Minute }
 import ./state { State }
 import ./totals
@@ -151,26 +151,6 @@ pub fn are_kept(before: State, after: State, now: Minute) -> Bool {
   people.all(id => are_kept_for(after, id, now))
     and teachers.all(id => not is_over_limit(after, id, now))
     and mats.all(name => after.mats.has(name) or not is_mat_booked(after, name, now))
-}
-
-// A proof can't use what `all_changes` found if its closure walks a table, so this lists the keys.
-fn changed_keys<V: Copy + Owned + Equal, By: store.Indexes<Text, V>>(
-  before: store.Table<Text, V, store.InMemory, By>,
-  after: store.Table<Text, V, store.InMemory, By>,
-) -> List<Text> {
-  claim if after.has_same_origin(before) {
-    every key: Text { result.has(key) or after.row(key) == before.row(key) }
-  }
-
-  var keys = Set<Text>()
-  _ = after.all_changes(before, (key, _, _) => {
-    keys.add(key)
-    true
-  })
-
-  // Nor can it follow a closure that edits, so it relies on this second look.
-  if not after.all_changes(before, (key, _, _) => keys.has(key)) { panic("a key was missed") }
-  keys.keys()
 }
 
 spec fn is_lower_or_allowed(before: State, after: State, teacher: Text, minute: Minute) -> Bool {

@@ -5,6 +5,7 @@ import server/saved_state { Tx }
 import server/store
 import ./access
 import ./booking { Booking }
+import ./changes { is_unchanged }
 import ./commitments
 import ./need { Standing }
 import ./session { Credit, CreditIndexes, Session, SessionIndexes }
