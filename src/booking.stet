@@ -14,6 +14,15 @@ pub fn Slot.is_observed_with(self, other: Slot) -> Bool {
 // The people are members' ids, and the mat is its name.
 pub data Booking { client: Text, student: Text, teacher: Text, mat: Text, slot: Slot }
 
+pub type Role = student | teacher
+
+pub fn Booking.has(self, role: Role, person: Str) -> Bool {
+  match role {
+    :student => person == @student
+    :teacher => person == @teacher
+  }
+}
+
 // The client and the student stay on the mat for the whole session, but the teacher comes and goes.
 pub fn Booking.occupies(self, person: Str) -> Bool { person == @client or person == @student }
 

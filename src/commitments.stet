@@ -187,8 +187,9 @@ fn are_kept_for(state: State, person: Str, now: Minute) -> Bool {
     }
   }
 
-  state.upcoming_practice(person, now).all((_, found) => has_mat_and_people(state, found.booking))
-    and state.upcoming_teaching(person, now)
+  state.upcoming_sessions(:student, person, now)
+      .all((_, found) => has_mat_and_people(state, found.booking))
+    and state.upcoming_sessions(:teacher, person, now)
       .all((_, found) => has_mat_and_people(state, found.booking))
 }
 

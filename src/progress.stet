@@ -132,7 +132,7 @@ fn progress_of(state: State, accounts: Members, viewer: Viewer, id: Str, now: Mi
   access.check_progress_reader(state, viewer, id)
   graduates_at = graduation_of(state, id)
   standings = state.standings(id, state.techniques.all().keys())
-  var by_id = state.upcoming_practice(id, now)
+  var by_id = state.upcoming_sessions(:student, id, now)
   upcoming = by_id.values()
   prove every technique: Text {
     upcoming.sum(found => found.minutes_in(technique)) == state.upcoming_minutes(id, technique, now)

@@ -4,7 +4,7 @@ part state_lookups, state_rules, state_specs
 import server/saved_state { Tx }
 import server/store
 import ./access
-import ./booking { Booking }
+import ./booking { Booking, Role }
 import ./changes { is_unchanged }
 import ./commitments
 import ./need { Standing }

@@ -205,12 +205,12 @@ test "the longest session is found until its last minute" {
 
   state.sessions.put("a", session_of(long))
   expect state.bookings_overlapping(Span { start: 479, end: 500 }) == [long]
-  expect state.upcoming_teaching("tia", 479).size == 1
-  expect state.upcoming_teaching("tia", 480).is_empty()
-  expect state.upcoming_teaching("ti", 0).is_empty()
-  expect state.upcoming_practice("student 0", 479).size == 1
-  expect state.upcoming_practice("student 0", 480).is_empty()
-  expect state.upcoming_practice("student", 0).is_empty()
+  expect state.upcoming_sessions(:teacher, "tia", 479).size == 1
+  expect state.upcoming_sessions(:teacher, "tia", 480).is_empty()
+  expect state.upcoming_sessions(:teacher, "ti", 0).is_empty()
+  expect state.upcoming_sessions(:student, "student 0", 479).size == 1
+  expect state.upcoming_sessions(:student, "student 0", 480).is_empty()
+  expect state.upcoming_sessions(:student, "student", 0).is_empty()
 }
 
 fn set_status(edit state: State, status: session.Status) {

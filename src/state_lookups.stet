@@ -44,43 +44,29 @@ pub fn State.bookings_overlapping(self, span: Span) -> List<Booking> {
   overlapping.values().map(found => found.booking)
 }
 
-// The upcoming sessions that this student gives, in order of their starts.
-pub fn State.upcoming_practice(self, student: Str, now: Minute) -> Map<Text, Session> {
+// The upcoming sessions in which this person has this role, in order of their starts.
+pub fn State.upcoming_sessions(self, role: Role, person: Str, now: Minute) -> Map<Text, Session> {
   claim every id, found in result {
-    @sessions.row(id) == found and found.is_upcoming(now) and found.booking.student == student
+    @sessions.row(id) == found and found.is_upcoming(now) and found.booking.has(role, person)
   }
 
   claim every id: Text {
     if @sessions.row(id) is some(found)
         and found.is_upcoming(now)
-        and found.booking.student == student {
+        and found.booking.has(role, person) {
       result.has(id)
     }
+  } by {
+    cases role
   }
 
-  recent = @sessions.all_by(it => it.practice).after((student, now - treatment.max_minutes))
-  var found = recent.under(student).to_map()
-  found.retain((_, one) => one.booking.student == student and one.is_upcoming(now))
-  found
-}
-
-// The upcoming sessions that this teacher supervises.
-pub fn State.upcoming_teaching(self, teacher: Str, now: Minute) -> Map<Text, Session> {
-  claim every id, found in result {
-    @sessions.row(id) == found and found.is_upcoming(now) and found.booking.teacher == teacher
+  by_person = match role {
+    :student => @sessions.all_by(it => it.practice)
+    :teacher => @sessions.all_by(it => it.teaching)
   }
 
-  claim every id: Text {
-    if @sessions.row(id) is some(found)
-        and found.is_upcoming(now)
-        and found.booking.teacher == teacher {
-      result.has(id)
-    }
-  }
-
-  recent = @sessions.all_by(it => it.teaching).after((teacher, now - treatment.max_minutes))
-  var found = recent.under(teacher).to_map()
-  found.retain((_, one) => one.booking.teacher == teacher and one.is_upcoming(now))
+  var found = by_person.after((person, now - treatment.max_minutes)).under(person).to_map()
+  found.retain((_, one) => one.booking.has(role, person) and one.is_upcoming(now))
   found
 }
 
@@ -99,8 +85,8 @@ pub fn State.affected_by(self, person: Str, absent: Span, now: Minute) -> List<T
     }
   }
 
-  var theirs = @upcoming_practice(person, now)
-  for id, found in @upcoming_teaching(person, now) {
+  var theirs = @upcoming_sessions(:student, person, now)
+  for id, found in @upcoming_sessions(:teacher, person, now) {
     invariant every key, one in theirs {
       @sessions.row(key) == one
         and one.status is :booked
