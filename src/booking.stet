@@ -101,17 +101,6 @@ pub fn load(booked: [Booking], teacher: Str, minute: Minute) -> Size {
   booked.count(booking => booking.teacher == teacher and booking.slot.span.has(minute))
 }
 
-// Whether the teacher has more than `limit` sessions at once anywhere in the span.
-pub fn load_exceeds(booked: [Booking], teacher: Str, span: Span, limit: Int) -> Bool {
-  claim result == any minute in span.start..span.end { load(booked, teacher, minute) > limit }
-
-  // The load only rises when a session starts.
-  load(booked, teacher, span.start) > limit or booked.any(booking => {
-    start = booking.slot.span.start
-    booking.teacher == teacher and span.has(start) and load(booked, teacher, start) > limit
-  })
-}
-
 // The load only rises when a session starts.
 pub proof fn load_peaks_at_a_start(booked: [Booking], teacher: Text, span: Span, limit: Int) {
   claim (any minute in span.start..span.end { load(booked, teacher, minute) >= limit })

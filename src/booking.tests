@@ -24,11 +24,3 @@ test "a mat or a person is shared only once the first session has ended" {
     expect clash(first, Booking { ..second, student: person }) == (start < 60)
   }
 }
-
-test "a teacher's load counts the sessions that run at once, and not all that touch the span" {
-  booked = [hour_with("tia", 0), hour_with("tia", 60), hour_with("tia", 100), hour_with("tom", 30)]
-  expect not load_exceeds(booked, "tia", Span { start: 30, end: 100 }, 1)
-  expect load_exceeds(booked, "tia", Span { start: 30, end: 101 }, 1)
-  expect load_exceeds(booked, "tia", Span { start: 110, end: 115 }, 1)
-  expect not load_exceeds(booked, "tia", Span { start: 0, end: 200 }, 2)
-}

@@ -3,6 +3,7 @@ import ./booking { Booking }
 import ./changes { changed_keys }
 import ./spans { Minute }
 import ./state { State }
+import ./teacher_limit
 import ./totals
 import ./treatment
 import ./session { Session }
@@ -11,14 +12,8 @@ import ./session { Session }
 pub fn is_supported(state: State, booked: Booking) -> Bool {
   claim result == state.supports(booked, 0)
 
-  teacher = state.teachers.get(booked.teacher) else return false
   has_mat_and_people(state, booked)
-    and not booking.load_exceeds(
-      teachers_bookings(state, booked),
-      booked.teacher,
-      booked.slot.span,
-      teacher.max_students,
-    )
+    and not teacher_limit.is_exceeded_in(state, booked.teacher, booked.slot.span)
 }
 
 // The same without the teacher's limit, so it reads no other session.
@@ -30,44 +25,6 @@ fn has_mat_and_people(state: State, booked: Booking) -> Bool {
     and span.end <= student.graduates_at
     and state.available(booked.student).any(free => free.covers(span))
     and state.available(booked.teacher).any(free => free.covers(span))
-}
-
-// Has every booking of the same teacher that overlaps this one.
-fn teachers_bookings(state: State, booked: Booking) -> List<Booking> {
-  claim every minute in booked.slot.span.start..booked.slot.span.end {
-    booking.load(result, booked.teacher, minute) == state.load(booked.teacher, minute)
-  }
-
-  (teacher, span) = (booked.teacher, booked.slot.span)
-  var near = taught_between(state, teacher, span.start - treatment.max_minutes, span.end)
-  near.retain((_, found) => found.booking.slot.span.overlaps(span))
-  prove every minute in span.start..span.end {
-    near.entry_list().sum(entry => entry.value.load_on(teacher, minute))
-      == state.load(teacher, minute)
-  } by {
-    totals.misses_nothing(near, state.sessions.contents(), found => found.load_on(teacher, minute))
-  }
-
-  near.values().filter(found => found.status is not :canceled).map(found => found.booking)
-}
-
-// Has each of the teacher's sessions that starts between those times, unless it was canceled.
-fn taught_between(state: State, teacher: Str, after: Minute, before: Minute) -> Map<Text, Session> {
-  claim every id, found in result { state.sessions.row(id) == found }
-  claim every id: Text {
-    if state.sessions.row(id) is some(found)
-        and found.status is not :canceled
-        and found.booking.teacher == teacher
-        and after < found.booking.slot.span.start < before {
-      result.has(id)
-    }
-  }
-
-  state.sessions
-    .all_by(it => it.teaching)
-    .from((teacher, after + 1))
-    .through((teacher, before - 1))
-    .to_map()
 }
 
 pub spec fn all_are_supported(state: State, now: Minute) -> Bool {
@@ -148,8 +105,8 @@ pub fn are_kept(before: State, after: State, now: Minute) -> Bool {
     load_rises_only_within_limit(before, after)
   }
 
-  people.all(id => are_kept_for(after, id, now))
-    and teachers.all(id => not is_over_limit(after, id, now))
+  people.all(id => upcoming_have_mat_and_people(after, id, now))
+    and teachers.all(id => not teacher_limit.is_exceeded_in_upcoming(after, id, now))
     and mats.all(name => after.mats.has(name) or not is_mat_booked(after, name, now))
 }
 
@@ -178,7 +135,8 @@ pub proof fn load_rises_only_within_limit(before: State, after: State) {
   }
 }
 
-fn are_kept_for(state: State, person: Str, now: Minute) -> Bool {
+// Whether each upcoming session that this person gives or teaches has its mat and people.
+fn upcoming_have_mat_and_people(state: State, person: Str, now: Minute) -> Bool {
   claim result == every id: Text {
     if state.sessions.row(id) is some(found)
         and found.is_upcoming(now)
@@ -191,38 +149,6 @@ fn are_kept_for(state: State, person: Str, now: Minute) -> Bool {
       .all((_, found) => has_mat_and_people(state, found.booking))
     and state.upcoming_sessions(:teacher, person, now)
       .all((_, found) => has_mat_and_people(state, found.booking))
-}
-
-// Whether the teacher is over their limit during any upcoming session. It reads their sessions just
-// once, since looking up the neighbors of each is too slow when there are thousands.
-fn is_over_limit(state: State, teacher: Str, now: Minute) -> Bool {
-  claim result
-    == (state.teachers.row(teacher) is some(row) and any id: Text {
-      state.sessions.row(id) is some(found)
-        and found.is_upcoming(now)
-        and found.booking.teacher == teacher
-        and any minute in found.booking.slot.span.start..found.booking.slot.span.end {
-          state.load(teacher, minute) > row.max_students
-        }
-    })
-
-  limit = state.teachers.get(teacher)?.max_students else return false
-
-  // A session that's under way may overlap one that began twice the longest time ago.
-  var near = taught_between(state, teacher, now - 2 * treatment.max_minutes, Int.max_value())
-  near.retain((_, found) => found.status is not :canceled and found.booking.teacher == teacher)
-  taught = near.map((_, found) => found.booking.slot.span)
-  prove every minute: Minute {
-    if minute > now - treatment.max_minutes {
-      spans.running(taught, minute) == state.load(teacher, minute)
-    }
-  } by {
-    totals.misses_nothing(near, state.sessions.contents(), found => found.load_on(teacher, minute))
-  }
-
-  spans.crowded_starts(taught, limit).any(minute => {
-    near.any((_, found) => found.is_upcoming(now) and found.booking.slot.span.has(minute))
-  })
 }
 
 fn is_mat_booked(state: State, mat: Str, now: Minute) -> Bool {

@@ -91,17 +91,10 @@ pub spec fn running(spans: [Span], minute: Minute) -> Int {
   spans.count(span => span.start <= minute < span.end)
 }
 
-// The starts at which more than `limit` of the spans are running.
-pub fn crowded_starts(spans: [Span], limit: Int) -> List<Minute> {
-  claim every minute in result { running(spans, minute) > limit }
-
-  // A span that's ever crowded has one of them.
-  claim every span in spans {
-    if any minute in span.start..span.end { running(spans, minute) > limit } {
-      result.any(start => span.has(start))
-    }
-  } by {
-    running_peaks_at_a_start(spans, span, limit)
+// Whether more than `limit` of the spans are running at once, at any of these times.
+pub fn are_crowded(spans: [Span], limit: Int, times: [Span]) -> Bool {
+  claim result == any span in times {
+    any minute in span.start..span.end { running(spans, minute) > limit }
   }
 
   starts = spans.map(span => span.start).sorted()
@@ -113,13 +106,27 @@ pub fn crowded_starts(spans: [Span], limit: Int) -> List<Minute> {
     running_is_begun_less_ended(spans, minute)
   }
 
-  crowded =
-    starts.filter(start => count_through(starts, start) - count_through(ends, start) > limit)
+  // The count only rises when a span starts.
+  crowded_starts = starts.filter(start => count_running(starts, ends, start) > limit)
+  prove every start in crowded_starts { running(spans, start) > limit }
   prove every span in spans {
-    if running(spans, span.start) > limit { crowded.has(span.start) }
+    if running(spans, span.start) > limit { crowded_starts.has(span.start) }
   }
 
-  crowded
+  prove every span in times {
+    if any minute in span.start..span.end { running(spans, minute) > limit } {
+      running(spans, span.start) > limit or crowded_starts.any(start => span.has(start))
+    }
+  } by {
+    running_peaks_at_a_start(spans, span, limit)
+  }
+
+  crowded_starts.any(start => times.any(span => span.has(start)))
+    or times.any(span => count_running(starts, ends, span.start) > limit)
+}
+
+fn count_running(starts: [Minute], ends: [Minute], minute: Minute) -> Int {
+  count_through(starts, minute) - count_through(ends, minute)
 }
 
 proof fn running_is_begun_less_ended(spans: [Span], minute: Minute) {
