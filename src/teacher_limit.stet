@@ -32,12 +32,17 @@ pub fn is_exceeded_in_upcoming(state: State, teacher: Str, now: Minute) -> Bool 
   is_exceeded(state, teacher, taught, upcoming)
 }
 
-fn is_exceeded(state: State, teacher: Str, taught: Map<Text, Session>, times: [Span]) -> Bool {
+fn is_exceeded(state: State, teacher: Str, take taught: Map<Text, Session>, times: [Span]) -> Bool {
   proved require every span in times { is_whole_load(state, teacher, taught, span) }
   claim result == any span in times { is_over_limit(state, teacher, span) }
 
   limit = state.teachers.get(teacher)?.max_students else return false
-  spans.are_crowded(taught.map((_, found) => found.booking.slot.span), limit, times)
+  spans.are_crowded(into_spans(taught), limit, times)
+}
+
+// This frees the sessions, which for a very busy teacher take most of a request's memory.
+fn into_spans(take sessions: Map<Text, Session>) -> List<Span> {
+  sessions.map((_, found) => found.booking.slot.span)
 }
 
 // The teacher's sessions that overlap the span, without those that were canceled.
