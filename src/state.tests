@@ -1,5 +1,5 @@
-// These tests break each rule in `State.rules` on purpose. The routes never do, so nothing else
-// would notice if a rule were weakened or removed.
+// These tests break the rules in `State.rules` on purpose. The routes never break most of them, so
+// nothing else would notice if one were weakened or removed. commitments.tests breaks the rest.
 import server/members
 import ./samples { hour_with, session_of }
 
