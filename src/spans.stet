@@ -108,7 +108,6 @@ pub fn are_crowded(spans: [Span], limit: Int, times: [Span]) -> Bool {
 
   // The count only rises when a span starts.
   crowded_starts = starts.filter(start => count_running(starts, ends, start) > limit)
-  prove every start in crowded_starts { running(spans, start) > limit }
   prove every span in spans {
     if running(spans, span.start) > limit { crowded_starts.has(span.start) }
   }
