@@ -22,12 +22,12 @@
     turn came.
 12. Someone's progress is given only to them and the admin, and while they're a student, to whoever is
     a teacher at that moment. All of these are shown the same signed-off and remaining minutes.
-13. An admin can suspend another admin, lift their suspension or set their password only if they
-    outrank them. Each outranks those who were added earlier, except that the admins from before there
-    were ranks are equals.
+13. No admin can suspend an admin whom they don't outrank, including themselves, or lift their
+    suspension, or set their password. Each outranks those who were added earlier, except that the
+    admins from before there were ranks are equals.
 14. A client is refused for too many bookings just when 100 of theirs that haven't started are booked,
-    or were canceled by them, or were canceled before the service recorded who cancels. One that an
-    absence or a suspension canceled never counts, even if the client is the admin who recorded it.
+    or were canceled by them, or were canceled before the service recorded who cancels. What an absence
+    or a suspension cancels isn't canceled by the client, even if they're the admin who recorded it.
 
 ## Other rules
 These are the ones that neither SPEC.md nor README.md gives.
